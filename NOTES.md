@@ -1,0 +1,13 @@
+# Notes
+
+## Open questions
+- **Is regret an amount or a percentage?** It's taken to be an amount: what a plan costs at a rate, less what the best plan costs there. A percentage would have no meaning for costs that are zero or negative.
+- **Is it an error when a later answer shows up an earlier one?** SPEC.md only names an answer that's worse than a plan already known. The other order is reported in the same way, since the earlier answer can't have been the best, and the ranges would be wrong.
+
+## Rules that must always hold
+1. The ranges cover the interval that I asked for, with no gaps and no overlaps.
+2. Neighboring plans cost exactly the same where they meet.
+3. If my optimizer is right, no plan is cheaper than a range's plan anywhere in that range.
+4. My optimizer is never asked about the same rate twice, or about one outside the interval.
+5. An answer that's worse than another plan that my optimizer gave is reported as its error, and a correct optimizer is never blamed.
+6. The safest plan never costs me more than its stated regret, and no other plan that was found has a smaller worst regret.

@@ -1,0 +1,3 @@
+// Finds the exact rates at which the best plan changes.
+
+pub module
