@@ -1,12 +1,20 @@
 // Exact fractions of any size. Two plans seldom tie at a round number, so rates and costs are never
 // rounded.
-import big { Integer }
+import big { Integer, Nat }
+
+const mantissa_bits = 53
 
 // It's kept in lowest terms, so == compares values.
 pub type Fraction { pub readonly numerator: Integer, pub readonly denominator: Integer }
   claim @denominator.value() > 0
 
 Fraction is Equal
+
+pub Fraction is Shown {
+  fn text(self) -> Text {
+    if @denominator.to_int() == 1 { "{@numerator}" } else { "{@numerator}/{@denominator}" }
+  }
+}
 
 // Fraction(3) is 3, and Fraction(7, 2) is 7/2.
 pub fn Fraction.new(numerator: Int, denominator: Int = 1) -> Fraction {
@@ -18,6 +26,47 @@ pub fn Fraction.new(numerator: Int, denominator: Int = 1) -> Fraction {
 // Returns none if the denominator is zero.
 pub fn Fraction.from_integers(numerator: Integer, denominator: Integer) -> Fraction? {
   if denominator.is_zero() { none } else { in_lowest_terms(numerator, denominator) }
+}
+
+pub fn Fraction.from_decimal<D: Decimal>(amount: D) -> Fraction {
+  Fraction(amount.units, 10.pow(D.places))
+}
+
+// Returns the float's exact value, so 0.1 doesn't give 1/10. Returns none for an infinity or NaN.
+pub fn Fraction.from_float(number: F64) -> Fraction? {
+  (mantissa, exponent) = number.frexp()
+  whole = try Integer.from_float(mantissa * F64(1 << mantissa_bits))
+  shift = exponent - mantissa_bits
+  in_lowest_terms(whole.shl(max(shift, 0)), Integer.from_int(1).shl(max(-shift, 0)))
+}
+
+// Reads a whole number, a decimal or a fraction, such as "3", "-1.35" or "7/2". Returns none for
+// anything else, and for a number of more than `max_digits` digits, which would be slow to read.
+pub fn Fraction.parse(text: Str, max_digits: Size = big.max_decimal_digits) -> Fraction? {
+  if text.cut('/') is (top, some(bottom)) {
+    numerator = try Integer.parse_decimal(top, max_digits)
+    denominator = try Nat.parse_decimal(bottom, max_digits)
+    return Fraction.from_integers(numerator, denominator.to_integer())
+  }
+
+  (whole, after_point) = text.cut('.')
+  places = after_point else ""
+  if not places.bytes.all(byte => byte.is_digit()) { return none }
+  digits = try Integer.parse_decimal("{whole}{places}", max_digits)
+  in_lowest_terms(digits, Integer.from_int(10).pow(places.size))
+}
+
+// Returns the nearest float, or none if that would be infinite.
+pub fn Fraction.to_float(self) -> F64? { @numerator.divide_to_float(@denominator) }
+
+// Writes a decimal with this many places. A half is rounded to the even digit.
+pub fn Fraction.to_fixed(self, places: Size) -> Text {
+  scaled = @numerator.mul(Integer.from_int(10).pow(places))
+  units = scaled.div_rounded(@denominator, :half_even) else panic("a denominator isn't zero")
+  sign = if units.negative { "-" } else { "" }
+  digits = units.magnitude.decimal().pad_start(places + 1, '0')
+  point = digits.size - places
+  if places == 0 { "{sign}{digits}" } else { "{sign}{digits[..point]}.{digits[point..]}" }
 }
 
 pub fn Fraction.add(self, other: Fraction) -> Fraction {

@@ -26,3 +26,54 @@ test "nothing overflows" {
   expect huge.sub(Fraction(1)) == Fraction(Int.max_value())
   expect huge.mul(huge).add(Fraction(1, 3)).sub(huge.mul(huge)) == Fraction(1, 3)
 }
+
+type Usd = Decimal(2)
+
+test "a decimal keeps its value" {
+  price: Usd = -1.35
+  expect Fraction.from_decimal(price) == Fraction(-27, 20)
+}
+
+test "a float gives its exact value" {
+  expect Fraction.from_float(-0.375) == Fraction(-3, 8)
+  expect Fraction.from_float(0.1) == Fraction(3_602_879_701_896_397, 1 << 55)
+  expect Fraction.from_float(each(F64.infinity(), -F64.infinity(), 0.0 / 0.0)) is none
+}
+
+test "any finite float comes back unchanged" (bits: u64) {
+  number = F64.from_bits(bits)
+  if number.is_finite() { expect Fraction.from_float(number)?.to_float() == number }
+}
+
+test "the largest and smallest floats come back unchanged" {
+  number = each(F64.max_value(), -F64.max_value(), F64.from_bits(1), 0.0)
+  expect Fraction.from_float(number)?.to_float() == number
+}
+
+test "whole numbers, decimals and fractions are read" {
+  expect Fraction.parse("+3") == Fraction(3)
+  expect Fraction.parse("-0.05") == Fraction(-1, 20)
+  expect Fraction.parse("-.5") == Fraction(-1, 2)
+  expect Fraction.parse("2.") == Fraction(2)
+  expect Fraction.parse("-14/4") == Fraction(-7, 2)
+}
+
+test "other text is refused" {
+  text = each("", ".", "-", ".-5", "1.2.3", "1/0", "1/-2", "1/", "1.5/2", "1/2/3", "1e3", " 1")
+  expect Fraction.parse(text) is none
+  expect Fraction.parse("1.234", max_digits: 3) is none
+}
+
+test "a fraction reads back from its text" (numerator: Int, denominator: Int) {
+  if denominator == 0 { return }
+  fraction = Fraction(numerator, denominator)
+  expect Fraction.parse("{fraction}") == fraction
+}
+
+test "a fraction is written exactly, or rounded when that's asked for" {
+  expect "{Fraction(-14, 4)} {Fraction(8, 2)}" == "-7/2 4"
+  expect Fraction(2, 3).to_fixed(2) == "0.67"
+  expect Fraction(-1, 8).to_fixed(2) == "-0.12"
+  expect Fraction(-1, 1000).to_fixed(2) == "0.00"
+  expect Fraction(247, 2).to_fixed(0) == "124"
+}
