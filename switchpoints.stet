@@ -10,6 +10,7 @@ import ./answer
 import ./cost
 import ./fraction
 import ./ranges { ranges_of }
+import ./regret { safest_of }
 import ./search { gather_answers }
 
 pub type Fraction = fraction.Fraction
@@ -17,11 +18,14 @@ pub type Cost = cost.Cost
 pub type Plan<T: Owned> = answer.Plan<T>
 pub type Answer<T: Owned> = answer.Answer<T>
 pub type Range<T: Owned> = ranges.Range<T>
+pub type Choice<T: Owned> = regret.Choice<T>
 pub type OptimizerError = answer.OptimizerError
 
 pub data Report<T: Owned> {
   // In order of rate. Each starts where the one before it ends.
   ranges: List<Range<T>>,
+  // Of all the plans in `answers`, the one whose worst regret is smallest.
+  safest: Choice<T>,
   // One for each call of the optimizer, in order of rate.
   answers: List<Answer<T>>,
 }
@@ -47,5 +51,5 @@ pub fn explore<T: Owned + Copy, E>(
   if high.is_less_than(low) { fail BackwardInterval { low, high } }
 
   answers = gather_answers(low, high, optimizer)
-  Report { ranges: ranges_of(answers), answers }
+  Report { ranges: ranges_of(answers), safest: safest_of(answers), answers }
 }

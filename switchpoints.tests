@@ -69,3 +69,26 @@ test "the optimizer's own failure ends a search that has no end" {
 
   expect calls == 21
 }
+
+fn safest_text(lines: [Line], low: Int, high: Int) -> Text {
+  safest = report_on(lines, low, high).safest
+  "{safest.plan.details} loses {safest.worst_regret} at {safest.worst_at}"
+}
+
+test "the safest plan is the one whose worst regret is smallest" {
+  expect safest_text([(0, 4), (3, 2), (12, 0)], 0, 10) == "1 loses 11 at 10"
+  expect safest_text([(0, 4), (3, 2), (12, 0)], 0, 20) == "2 loses 12 at 0"
+}
+
+test "a plan that's best throughout has no regret" {
+  expect safest_text([(0, 2), (0, 1)], 0, 10) == "1 loses 0 at 0"
+  expect safest_text([(5, 1), (6, 0)], 4, 4) == "1 loses 0 at 4"
+}
+
+test "a plan that was found can be the safest without having a range" {
+  expect safest_text([(5, 1), (0, 2), (10, 0)], 0, 10) == "0 loses 5 at 0"
+}
+
+test "of equally safe plans, the one for the lowest rate is chosen" {
+  expect safest_text([(10, 0), (0, 2)], 0, 10) == "1 loses 10 at 10"
+}
