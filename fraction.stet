@@ -100,6 +100,8 @@ pub fn Fraction.compare(self, other: Fraction) -> Int {
 pub fn Fraction.is_less_than(self, other: Fraction) -> Bool { @compare(other) < 0 }
 
 fn in_lowest_terms(numerator: Integer, denominator: Integer) -> Fraction {
+  require not denominator.is_zero()
+
   // The factor takes the denominator's sign, so that dividing by it leaves that positive.
   common = numerator.magnitude.gcd(denominator.magnitude)
   factor = Integer.from_sign_and_magnitude(denominator.negative, common)
