@@ -1,6 +1,7 @@
 // Exact fractions of any size. Two plans seldom tie at a round number, so rates and costs are never
 // rounded.
 import big { Integer, Nat }
+import ./ratio { Ratio }
 
 const mantissa_bits = 53
 
@@ -14,6 +15,10 @@ pub Fraction is Shown {
   fn text(self) -> Text {
     if @denominator.to_int() == 1 { "{@numerator}" } else { "{@numerator}/{@denominator}" }
   }
+}
+
+pub spec fn Fraction.value(self) -> Ratio {
+  Ratio { top: @numerator.value(), bottom: @denominator.value() }
 }
 
 // Fraction(3) is 3, and Fraction(7, 2) is 7/2.
@@ -70,6 +75,8 @@ pub fn Fraction.to_fixed(self, places: Size) -> Text {
 }
 
 pub fn Fraction.add(self, other: Fraction) -> Fraction {
+  claim result.value().is_same_as(@value().plus(other.value()))
+
   in_lowest_terms(
     @numerator.mul(other.denominator).add(other.numerator.mul(@denominator)),
     @denominator.mul(other.denominator),
@@ -77,6 +84,8 @@ pub fn Fraction.add(self, other: Fraction) -> Fraction {
 }
 
 pub fn Fraction.sub(self, other: Fraction) -> Fraction {
+  claim result.value().is_same_as(@value().minus(other.value()))
+
   in_lowest_terms(
     @numerator.mul(other.denominator).sub(other.numerator.mul(@denominator)),
     @denominator.mul(other.denominator),
@@ -84,23 +93,37 @@ pub fn Fraction.sub(self, other: Fraction) -> Fraction {
 }
 
 pub fn Fraction.mul(self, other: Fraction) -> Fraction {
+  claim result.value().is_same_as(@value().times(other.value()))
+
   in_lowest_terms(@numerator.mul(other.numerator), @denominator.mul(other.denominator))
 }
 
 // Returns none if the divisor is zero.
 pub fn Fraction.div(self, divisor: Fraction) -> Fraction? {
+  claim (result is none) == (divisor.numerator.value() == 0)
+  claim if result is some(quotient) { quotient.value().times(divisor.value()).is_same_as(@value()) }
+
   Fraction.from_integers(@numerator.mul(divisor.denominator), @denominator.mul(divisor.numerator))
 }
 
 // Returns -1, 0 or 1, as this fraction is less than, equal to or greater than the other.
 pub fn Fraction.compare(self, other: Fraction) -> Int {
+  claim (result <= 0) == @value().is_at_most(other.value())
+  claim (result >= 0) == other.value().is_at_most(@value())
+
   @numerator.mul(other.denominator).compare(other.numerator.mul(@denominator))
 }
 
-pub fn Fraction.is_less_than(self, other: Fraction) -> Bool { @compare(other) < 0 }
+pub fn Fraction.is_less_than(self, other: Fraction) -> Bool {
+  claim result == not other.value().is_at_most(@value())
+
+  @compare(other) < 0
+}
 
 fn in_lowest_terms(numerator: Integer, denominator: Integer) -> Fraction {
   require not denominator.is_zero()
+  claim result.numerator.value() * denominator.value()
+    == numerator.value() * result.denominator.value()
 
   // The factor takes the denominator's sign, so that dividing by it leaves that positive.
   common = numerator.magnitude.gcd(denominator.magnitude)
@@ -113,6 +136,8 @@ fn in_lowest_terms(numerator: Integer, denominator: Integer) -> Fraction {
 
 // big's gcd isn't proved, so this checks it.
 fn divide_exactly(number: Integer, factor: Integer) -> Integer {
+  claim result.value() * factor.value() == number.value()
+
   division = number.div_rem_truncated(factor) else panic("a common factor isn't zero")
   if not division.remainder.is_zero() { panic("a common factor leaves no remainder") }
   division.quotient

@@ -12,6 +12,9 @@ import ./fraction
 import ./ranges { ranges_of }
 import ./regret { safest_of }
 import ./search { gather_answers }
+import ./ratio
+
+pub type Ratio = ratio.Ratio
 
 pub type Fraction = fraction.Fraction
 pub type Cost = cost.Cost
