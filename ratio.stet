@@ -26,3 +26,46 @@ pub spec fn Ratio.is_same_as(self, other: Ratio) -> Bool {
 pub proof fn order_is_transitive(a: Ratio, b: Ratio, c: Ratio) {
   claim if a.is_at_most(b) and b.is_at_most(c) { a.is_at_most(c) }
 }
+
+// A number can stand in for another that has the same value.
+pub proof fn substitute(a: Ratio, b: Ratio, c: Ratio, d: Ratio) {
+  require a.is_same_as(b), c.is_same_as(d)
+  claim a.plus(c).is_same_as(b.plus(d))
+  claim a.minus(c).is_same_as(b.minus(d))
+  claim a.times(c).is_same_as(b.times(d))
+  claim a.is_at_most(c) == b.is_at_most(d)
+}
+
+pub proof fn sameness_is_transitive(a: Ratio, b: Ratio, c: Ratio) {
+  require a.is_same_as(b), b.is_same_as(c)
+  claim a.is_same_as(c)
+}
+
+// The difference of two straight lines is a straight line.
+pub proof fn lines_subtract(f: Ratio, p: Ratio, g: Ratio, q: Ratio, x: Ratio) {
+  claim f.plus(p.times(x))
+    .minus(g.plus(q.times(x)))
+    .is_same_as(f.minus(g).plus(p.minus(q).times(x)))
+}
+
+pub proof fn line_rises(start: Ratio, slope: Ratio, x: Ratio, y: Ratio) {
+  require x.is_at_most(y)
+  claim if slope.top >= 0 {
+    start.plus(slope.times(x)).is_at_most(start.plus(slope.times(y)))
+  }
+
+  claim if slope.top <= 0 {
+    start.plus(slope.times(y)).is_at_most(start.plus(slope.times(x)))
+  }
+
+  claim if slope.top != 0 and not y.is_at_most(x) {
+    not start.plus(slope.times(x)).is_same_as(start.plus(slope.times(y)))
+  }
+}
+
+pub proof fn signs_follow_order(a: Ratio, b: Ratio) {
+  claim if a.top <= 0 and b.top >= 0 { a.is_at_most(b) }
+  claim if a.is_at_most(b) and b.top <= 0 { a.top <= 0 }
+  claim if a.is_at_most(b) and a.top >= 0 { b.top >= 0 }
+  claim if b.top <= 0 and a.top >= 0 { b.is_at_most(a) }
+}

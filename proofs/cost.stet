@@ -1,0 +1,56 @@
+// Lemmas on how two straight lines can cross.
+part of cost
+
+// As the rate rises, the steeper of two costs loses ground to the other.
+pub proof fn excess_follows_slope(a: Cost, b: Cost, x: Fraction, y: Fraction) {
+  require x.value().is_at_most(y.value())
+  claim if b.is_no_steeper(a) { a.excess_value(b, x).is_at_most(a.excess_value(b, y)) }
+  claim if a.is_no_steeper(b) { a.excess_value(b, y).is_at_most(a.excess_value(b, x)) }
+  claim if not b.is_no_steeper(a) and not y.value().is_at_most(x.value()) {
+    not a.excess_value(b, x).is_at_most(a.excess_value(b, y))
+  }
+
+  start = a.fixed.value().minus(b.fixed.value())
+  slope = a.per_unit.value().minus(b.per_unit.value())
+  at_x = start.plus(slope.times(x.value()))
+  at_y = start.plus(slope.times(y.value()))
+  ratio.lines_subtract(
+    a.fixed.value(),
+    a.per_unit.value(),
+    b.fixed.value(),
+    b.per_unit.value(),
+    x.value(),
+  )
+  ratio.lines_subtract(
+    a.fixed.value(),
+    a.per_unit.value(),
+    b.fixed.value(),
+    b.per_unit.value(),
+    y.value(),
+  )
+  ratio.line_rises(start, slope, x.value(), y.value())
+  ratio.substitute(a.excess_value(b, x), at_x, a.excess_value(b, y), at_y)
+  ratio.substitute(a.excess_value(b, y), at_y, a.excess_value(b, x), at_x)
+}
+
+// Once the flatter of two costs has caught up, it stays ahead.
+pub proof fn flatter_stays_ahead(flat: Cost, steep: Cost, x: Fraction, y: Fraction) {
+  require x.value().is_at_most(y.value())
+  claim if flat.is_no_steeper(steep) and flat.is_at_most(steep, x) { flat.is_at_most(steep, y) }
+  claim if flat.is_no_steeper(steep) and steep.is_at_most(flat, y) { steep.is_at_most(flat, x) }
+  claim if not steep.is_no_steeper(flat)
+      and not y.value().is_at_most(x.value())
+      and flat.is_at_most(steep, x) {
+    not steep.is_at_most(flat, y)
+  }
+
+  excess_follows_slope(flat, steep, x, y)
+  sign_of_excess(flat, steep, x)
+  sign_of_excess(flat, steep, y)
+  ratio.signs_follow_order(flat.excess_value(steep, y), flat.excess_value(steep, x))
+}
+
+proof fn sign_of_excess(a: Cost, b: Cost, rate: Fraction) {
+  claim a.is_at_most(b, rate) == (a.excess_value(b, rate).top <= 0)
+  claim b.is_at_most(a, rate) == (a.excess_value(b, rate).top >= 0)
+}
