@@ -1,6 +1,10 @@
 // What the optimizer says, and how two things that it says can contradict each other.
-import ./cost { Cost }
+
+part proofs/answer
+
+import ./cost { Cost, flatter_stays_ahead }
 import ./fraction { Fraction }
+import ./ratio
 
 // `details` is the user's own description of the plan, such as a route. It's only handed back.
 pub data Plan<T: Owned> { details: T, cost: Cost }
@@ -19,13 +23,17 @@ pub OptimizerError is Shown {
   }
 }
 
-// Whether the other answer's plan is cheaper than this one's, at this one's own rate.
-pub fn Answer.is_beaten_by(self, other: Answer<T>) -> Bool {
-  other.plan.cost.is_cheaper_than(@plan.cost, @rate)
-}
-
+// Fails if the other answer's plan is cheaper than this one's, at this one's own rate.
 pub fn Answer.check_against(self, other: Answer<T>) fails OptimizerError {
-  if @is_beaten_by(other) {
+  claim fails == not @holds_against(other.plan.cost)
+  claim if fails OptimizerError(error) {
+    error.rate == @rate
+      and error.answered == @plan.cost
+      and error.better_found_at == other.rate
+      and error.better == other.plan.cost
+  }
+
+  if other.plan.cost.is_cheaper_than(@plan.cost, @rate) {
     fail OptimizerError {
       rate: @rate,
       answered: @plan.cost,
@@ -33,4 +41,31 @@ pub fn Answer.check_against(self, other: Answer<T>) fails OptimizerError {
       better_found_at: other.rate,
     }
   }
+}
+
+// The claims are written in these terms, which are never compiled.
+
+// The rival is no cheaper at this answer's rate. That's true of every plan, if the answer is right.
+pub spec fn Answer.holds_against(self, rival: Cost) -> Bool { @plan.cost.is_at_most(rival, @rate) }
+
+// The next answer is for a higher rate, and neither contradicts the other.
+pub spec fn Answer.precedes(self, next: Answer<T>) -> Bool {
+  not next.rate.is_at_most(@rate)
+    and @holds_against(next.plan.cost)
+    and next.holds_against(@plan.cost)
+}
+
+// One of the two plans is as good as the other at both rates.
+pub spec fn Answer.is_settled_up_to(self, next: Answer<T>) -> Bool {
+  @plan.cost.is_at_most(next.plan.cost, next.rate) or next.plan.cost.is_at_most(@plan.cost, @rate)
+}
+
+pub spec fn are_consistent<T: Owned>(answers: [Answer<T>]) -> Bool {
+  every j in 0..answers.size {
+    every i in 0..j { answers[i].precedes(answers[j]) }
+  }
+}
+
+pub spec fn are_settled<T: Owned>(answers: [Answer<T>]) -> Bool {
+  every i in 1..answers.size { answers[i - 1].is_settled_up_to(answers[i]) }
 }

@@ -21,6 +21,10 @@ pub spec fn Fraction.value(self) -> Ratio {
   Ratio { top: @numerator.value(), bottom: @denominator.value() }
 }
 
+pub spec fn Fraction.is_at_most(self, other: Fraction) -> Bool {
+  @value().is_at_most(other.value())
+}
+
 // Fraction(3) is 3, and Fraction(7, 2) is 7/2.
 pub fn Fraction.new(numerator: Int, denominator: Int = 1) -> Fraction {
   require denominator != 0

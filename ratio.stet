@@ -43,24 +43,45 @@ pub proof fn sameness_is_transitive(a: Ratio, b: Ratio, c: Ratio) {
 
 // The difference of two straight lines is a straight line.
 pub proof fn lines_subtract(f: Ratio, p: Ratio, g: Ratio, q: Ratio, x: Ratio) {
-  claim f.plus(p.times(x))
-    .minus(g.plus(q.times(x)))
-    .is_same_as(f.minus(g).plus(p.minus(q).times(x)))
+  spec difference = f.plus(p.times(x)).minus(g.plus(q.times(x)))
+  spec line = f.minus(g).plus(p.minus(q).times(x))
+
+  claim difference.is_same_as(line)
+
+  prove difference.top == line.top * x.bottom
+  prove difference.bottom == line.bottom * x.bottom
+  scaling_keeps_value(difference, line, x.bottom)
 }
 
-pub proof fn line_rises(start: Ratio, slope: Ratio, x: Ratio, y: Ratio) {
+proof fn scaling_keeps_value(scaled: Ratio, a: Ratio, factor: Int) {
+  require scaled.top == a.top * factor, scaled.bottom == a.bottom * factor
+  claim scaled.is_same_as(a)
+}
+
+pub proof fn line_follows_slope(start: Ratio, slope: Ratio, x: Ratio, y: Ratio) {
+  spec at_x = start.plus(slope.times(x))
+  spec at_y = start.plus(slope.times(y))
+
   require x.is_at_most(y)
-  claim if slope.top >= 0 {
-    start.plus(slope.times(x)).is_at_most(start.plus(slope.times(y)))
-  }
 
-  claim if slope.top <= 0 {
-    start.plus(slope.times(y)).is_at_most(start.plus(slope.times(x)))
-  }
+  claim if slope.top >= 0 { at_x.is_at_most(at_y) }
+  claim if slope.top <= 0 { at_y.is_at_most(at_x) }
+  claim if slope.top < 0 and not y.is_at_most(x) { not at_x.is_at_most(at_y) }
 
-  claim if slope.top != 0 and not y.is_at_most(x) {
-    not start.plus(slope.times(x)).is_same_as(start.plus(slope.times(y)))
-  }
+  product_follows_sign(slope, x, y)
+  adding_keeps_order(start, slope.times(x), slope.times(y))
+  adding_keeps_order(start, slope.times(y), slope.times(x))
+}
+
+proof fn product_follows_sign(slope: Ratio, x: Ratio, y: Ratio) {
+  require x.is_at_most(y)
+  claim if slope.top >= 0 { slope.times(x).is_at_most(slope.times(y)) }
+  claim if slope.top <= 0 { slope.times(y).is_at_most(slope.times(x)) }
+  claim if slope.top < 0 and not y.is_at_most(x) { not slope.times(x).is_at_most(slope.times(y)) }
+}
+
+proof fn adding_keeps_order(start: Ratio, a: Ratio, b: Ratio) {
+  claim start.plus(a).is_at_most(start.plus(b)) == a.is_at_most(b)
 }
 
 pub proof fn signs_follow_order(a: Ratio, b: Ratio) {

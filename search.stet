@@ -4,7 +4,8 @@
 // plans is best at both of its ends, since costs are straight lines and it's then best all the way
 // across. Otherwise the two plans tie strictly inside the gap, and that's the next rate to ask
 // about.
-import ./answer { Answer, OptimizerError, Plan }
+import ./answer { Answer, OptimizerError, Plan, are_consistent, are_settled }
+import ./cost { flatter_stays_ahead }
 import ./fraction { Fraction }
 
 // Returns every answer, in order of rate, once all the gaps are settled.
@@ -13,6 +14,16 @@ pub fn gather_answers<T: Owned, E>(
   high: Fraction,
   optimizer: fn(Fraction) -> Plan<T> fails E,
 ) -> List<Answer<T>> fails OptimizerError | E {
+  proved require low.is_at_most(high)
+  claim if succeeds {
+    result.size > 0 and are_consistent(result) and are_settled(result)
+  }
+
+  claim if succeeds {
+    result[0].rate == low
+      and result[result.size - 1].rate == if high.is_at_most(low) { low } else { high }
+  }
+
   var answers = List<Answer<T>>()
   answers.push(ask(low, optimizer))
   if not low.is_less_than(high) { return answers }
@@ -24,9 +35,16 @@ pub fn gather_answers<T: Owned, E>(
   // The gaps before answers[at] are settled.
   var at = 0
   while at + 1 < answers.size {
+    invariant 0 <= at < answers.size
+      and answers[0].rate == low
+      and answers[answers.size - 1].rate == high
+    invariant are_consistent(answers)
+    invariant are_settled(answers[..=at])
+
     if next_question(answers[at], answers[at + 1]) is some(rate) {
       middle = ask(rate, optimizer)
       check_between(answers[at], middle, answers[at + 1])
+      proof answer.insertion_is_consistent(answers, at, middle)
       answers.insert(at + 1, middle)
     } else {
       at += 1
@@ -43,7 +61,19 @@ fn ask<T: Owned, E>(rate: Fraction, optimizer: fn(Fraction) -> Plan<T> fails E) 
 
 // Returns the rate to ask about between two neighbors, or none if their gap is settled.
 fn next_question<T: Owned>(left: Answer<T>, right: Answer<T>) -> Fraction? {
+  proved require left.precedes(right)
+  claim (result is none) == left.is_settled_up_to(right)
+  claim if result is some(rate) {
+    not rate.is_at_most(left.rate)
+      and not right.rate.is_at_most(rate)
+      and left.plan.cost.ties(right.plan.cost, rate)
+  }
+
+  proof answer.later_is_flatter(left, right)
+  proof flatter_stays_ahead(left.plan.cost, right.plan.cost, left.rate, right.rate)
   tie = try left.plan.cost.tie_with(right.plan.cost)
+  proof cost.tie_divides_rates(left.plan.cost, right.plan.cost, tie, left.rate)
+  proof cost.tie_divides_rates(left.plan.cost, right.plan.cost, tie, right.rate)
   if left.rate.is_less_than(tie) and tie.is_less_than(right.rate) { tie } else { none }
 }
 

@@ -28,7 +28,7 @@ pub proof fn excess_follows_slope(a: Cost, b: Cost, x: Fraction, y: Fraction) {
     b.per_unit.value(),
     y.value(),
   )
-  ratio.line_rises(start, slope, x.value(), y.value())
+  ratio.line_follows_slope(start, slope, x.value(), y.value())
   ratio.substitute(a.excess_value(b, x), at_x, a.excess_value(b, y), at_y)
   ratio.substitute(a.excess_value(b, y), at_y, a.excess_value(b, x), at_x)
 }
@@ -53,4 +53,20 @@ pub proof fn flatter_stays_ahead(flat: Cost, steep: Cost, x: Fraction, y: Fracti
 proof fn sign_of_excess(a: Cost, b: Cost, rate: Fraction) {
   claim a.is_at_most(b, rate) == (a.excess_value(b, rate).top <= 0)
   claim b.is_at_most(a, rate) == (a.excess_value(b, rate).top >= 0)
+}
+
+pub proof fn order_is_transitive(a: Cost, b: Cost, c: Cost, rate: Fraction) {
+  claim if a.is_at_most(b, rate) and b.is_at_most(c, rate) { a.is_at_most(c, rate) }
+
+  ratio.order_is_transitive(a.value_at(rate), b.value_at(rate), c.value_at(rate))
+}
+
+// The steeper cost is the cheaper below their tie, and the flatter is above it.
+pub proof fn tie_divides_rates(steep: Cost, flat: Cost, tie: Fraction, rate: Fraction) {
+  require not steep.is_no_steeper(flat), steep.ties(flat, tie)
+  claim steep.is_at_most(flat, rate) == rate.is_at_most(tie)
+  claim flat.is_at_most(steep, rate) == tie.is_at_most(rate)
+
+  if rate.is_at_most(tie) { flatter_stays_ahead(flat, steep, rate, tie) }
+  if tie.is_at_most(rate) { flatter_stays_ahead(flat, steep, tie, rate) }
 }

@@ -1,0 +1,35 @@
+// Lemmas on answers that don't contradict each other.
+part of answer
+
+pub proof fn later_is_flatter<T: Owned>(a: Answer<T>, b: Answer<T>) {
+  require a.precedes(b)
+  claim b.plan.cost.is_no_steeper(a.plan.cost)
+
+  flatter_stays_ahead(a.plan.cost, b.plan.cost, a.rate, b.rate)
+}
+
+// This is why an answer only has to be checked against its neighbors.
+pub proof fn precedes_is_transitive<T: Owned>(a: Answer<T>, b: Answer<T>, c: Answer<T>) {
+  require a.precedes(b), b.precedes(c)
+  claim a.precedes(c)
+
+  later_is_flatter(a, b)
+  later_is_flatter(b, c)
+  flatter_stays_ahead(b.plan.cost, a.plan.cost, b.rate, c.rate)
+  flatter_stays_ahead(c.plan.cost, b.plan.cost, a.rate, b.rate)
+  cost.order_is_transitive(a.plan.cost, b.plan.cost, c.plan.cost, a.rate)
+  cost.order_is_transitive(c.plan.cost, b.plan.cost, a.plan.cost, c.rate)
+  ratio.order_is_transitive(c.rate.value(), a.rate.value(), b.rate.value())
+}
+
+pub proof fn insertion_is_consistent<T: Owned>(answers: [Answer<T>], at: Int, middle: Answer<T>) {
+  require 0 <= at, at + 1 < answers.size, are_consistent(answers)
+  require answers[at].precedes(middle), middle.precedes(answers[at + 1])
+  claim every i in 0..=at { answers[i].precedes(middle) } by {
+    if i < at { precedes_is_transitive(answers[i], answers[at], middle) }
+  }
+
+  claim every i in at + 1..answers.size { middle.precedes(answers[i]) } by {
+    if i > at + 1 { precedes_is_transitive(middle, answers[at + 1], answers[i]) }
+  }
+}
