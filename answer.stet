@@ -69,3 +69,19 @@ pub spec fn are_consistent<T: Owned>(answers: [Answer<T>]) -> Bool {
 pub spec fn are_settled<T: Owned>(answers: [Answer<T>]) -> Bool {
   every i in 1..answers.size { answers[i - 1].is_settled_up_to(answers[i]) }
 }
+
+pub spec fn was_found<T: Owned>(plan: Plan<T>, answers: [Answer<T>]) -> Bool {
+  any answer in answers { identical(answer.plan, plan) }
+}
+
+// No answer shows that a plan with this cost doesn't exist. If the optimizer is right, that's true
+// of every plan that it could choose, whether or not it ever returned it.
+pub spec fn is_possible<T: Owned>(rival: Cost, answers: [Answer<T>]) -> Bool {
+  every answer in answers { answer.holds_against(rival) }
+}
+
+pub spec fn is_best_at<T: Owned>(cost: Cost, rate: Fraction, answers: [Answer<T>]) -> Bool {
+  every rival: Cost {
+    if is_possible(rival, answers) { cost.is_at_most(rival, rate) }
+  }
+}

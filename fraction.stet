@@ -25,6 +25,14 @@ pub spec fn Fraction.is_at_most(self, other: Fraction) -> Bool {
   @value().is_at_most(other.value())
 }
 
+pub spec fn Fraction.is_same_as(self, other: Fraction) -> Bool {
+  @value().is_same_as(other.value())
+}
+
+pub spec fn Fraction.is_between(self, low: Fraction, high: Fraction) -> Bool {
+  low.is_at_most(self) and @is_at_most(high)
+}
+
 // Fraction(3) is 3, and Fraction(7, 2) is 7/2.
 pub fn Fraction.new(numerator: Int, denominator: Int = 1) -> Fraction {
   require denominator != 0

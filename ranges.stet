@@ -1,40 +1,87 @@
 // Turns the optimizer's answers into ranges of rates, each with its best plan.
-import ./answer { Answer, Plan }
+
+part proofs/ranges
+
+import ./answer { Answer, Plan, are_consistent, are_settled, is_best_at, is_possible, was_found }
+import ./cost { Cost }
 import ./fraction { Fraction }
+import ./ratio
 
 // The plan is best at every rate from `low` to `high`, including both.
 pub data Range<T: Owned> { low: Fraction, high: Fraction, plan: Plan<T> }
 
-// The answers have to be in order of rate, with every gap between them settled.
 pub fn ranges_of<T: Owned + Copy>(answers: [Answer<T>]) -> List<Range<T>> {
+  proved require answers.size > 0 and are_consistent(answers) and are_settled(answers)
+  claim result.size > 0 and result[0].low == answers[0].rate
+  claim result[result.size - 1].high == answers[answers.size - 1].rate
+  claim every i in 1..result.size { result[i - 1].hands_over_to(result[i]) }
+  claim every range in result { range.is_right(answers) }
+  claim if answers.size == 1 {
+    result.size == 1
+  } else {
+    every range in result { range.has_width() }
+  }
+
   if answers is [only] {
     return [Range { low: only.rate, high: only.rate, plan: only.plan }]
   }
 
   var ranges = List<Range<T>>()
   for at in 1..answers.size {
-    append(edit ranges, range_between(answers[at - 1], answers[at]))
+    invariant (ranges.size == 0) == (at == 1)
+    invariant if at > 1 {
+      ranges[0].low == answers[0].rate and ranges[ranges.size - 1].high == answers[at - 1].rate
+    }
+
+    invariant every i in 1..ranges.size { ranges[i - 1].hands_over_to(ranges[i]) }
+    invariant every range in ranges { range.is_right(answers) and range.has_width() }
+
+    next = range_before(answers, at)
+    proof if at > 1 { ranges_join(ranges[ranges.size - 1], next, answers) }
+
+    // The two plans tie where they meet, so the best only changes if the per-unit cost falls.
+    if edit ranges.last() is some(last)
+        and not next.plan.cost.per_unit.is_less_than(last.plan.cost.per_unit) {
+      last.high = next.high
+    } else {
+      ranges.push(next)
+    }
   }
 
   ranges
 }
 
-// The left plan is best across a settled gap, unless it has been overtaken at the right end.
-fn range_between<T: Owned + Copy>(left: Answer<T>, right: Answer<T>) -> Range<T> {
+// Returns the range for the gap that ends at answers[at].
+fn range_before<T: Owned + Copy>(answers: [Answer<T>], at: Int) -> Range<T> {
+  proved require 0 < at < answers.size and are_consistent(answers) and are_settled(answers)
+  claim result.low == answers[at - 1].rate and result.high == answers[at].rate
+  claim result.is_right(answers) and result.has_width()
+
+  left = answers[at - 1]
+  right = answers[at]
+
+  // The left plan is best across a settled gap, unless it has been overtaken at the right end.
   is_overtaken = right.plan.cost.is_cheaper_than(left.plan.cost, right.rate)
-  Range {
-    low: left.rate,
-    high: right.rate,
-    plan: if is_overtaken { right.plan } else { left.plan },
-  }
+  plan = if is_overtaken { right.plan } else { left.plan }
+  proof answer.no_dearer_is_best_too(plan.cost, left.plan.cost, left.rate, answers)
+  proof answer.no_dearer_is_best_too(plan.cost, right.plan.cost, right.rate, answers)
+  Range { low: left.rate, high: right.rate, plan }
 }
 
-// The two plans tie where they meet, so if their per-unit costs are equal, the best doesn't change.
-fn append<T: Owned>(edit ranges: List<Range<T>>, take next: Range<T>) {
-  if edit ranges.last() is some(last)
-      and not next.plan.cost.per_unit.is_less_than(last.plan.cost.per_unit) {
-    last.high = next.high
-  } else {
-    ranges.push(next)
-  }
+// The claims are written in these terms, which are never compiled.
+
+pub spec fn Range.has_width(self) -> Bool { not @high.is_at_most(@low) }
+
+// The next range starts where this one ends. Their plans tie there, and the next has a smaller
+// per-unit cost, so the best plan really does change.
+pub spec fn Range.hands_over_to(self, next: Range<T>) -> Bool {
+  @high == next.low
+    and @plan.cost.ties(next.plan.cost, @high)
+    and not @plan.cost.is_no_steeper(next.plan.cost)
+}
+
+pub spec fn Range.is_right(self, answers: [Answer<T>]) -> Bool {
+  was_found(@plan, answers)
+    and is_best_at(@plan.cost, @low, answers)
+    and is_best_at(@plan.cost, @high, answers)
 }

@@ -15,6 +15,7 @@ pub fn gather_answers<T: Owned, E>(
   optimizer: fn(Fraction) -> Plan<T> fails E,
 ) -> List<Answer<T>> fails OptimizerError | E {
   proved require low.is_at_most(high)
+  claim if succeeds { (result.size == 1) == high.is_at_most(low) }
   claim if succeeds {
     result.size > 0 and are_consistent(result) and are_settled(result)
   }

@@ -6,7 +6,7 @@
 
 pub module
 
-import ./answer
+import ./answer { is_best_at, was_found }
 import ./cost
 import ./fraction
 import ./ranges { ranges_of }
@@ -51,8 +51,43 @@ pub fn explore<T: Owned + Copy, E>(
   high: Fraction,
   optimizer: fn(Fraction) -> Plan<T> fails E,
 ) -> Report<T> fails BackwardInterval | OptimizerError | E {
+  // The ranges cover the interval, and neighboring plans cost the same where they meet.
+  claim if succeeds { covers(result.ranges, low, high) }
+
+  // Each range has a plan that the optimizer returned, and that's best all the way across it.
+  claim if succeeds {
+    every range in result.ranges {
+      was_found(range.plan, result.answers) and every rate: Fraction {
+        if rate.is_between(range.low, range.high) {
+          is_best_at(range.plan.cost, rate, result.answers)
+        }
+      }
+    }
+  }
+
   if high.is_less_than(low) { fail BackwardInterval { low, high } }
 
   answers = gather_answers(low, high, optimizer)
-  Report { ranges: ranges_of(answers), safest: safest_of(answers), answers }
+  best_ranges = ranges_of(answers)
+  prove every range in best_ranges {
+    every rate: Fraction {
+      if rate.is_between(range.low, range.high) { is_best_at(range.plan.cost, rate, answers) }
+    }
+  } by {
+    ranges.plan_is_best_throughout(range, answers)
+  }
+
+  Report { ranges: best_ranges, safest: safest_of(answers), answers }
+}
+
+spec fn covers<T: Owned>(ranges: [Range<T>], low: Fraction, high: Fraction) -> Bool {
+  ranges.size > 0
+    and ranges[0].low == low
+    and ranges[ranges.size - 1].high.is_same_as(high)
+    and (every i in 1..ranges.size { ranges[i - 1].hands_over_to(ranges[i]) })
+    and if low.is_same_as(high) {
+      ranges.size == 1
+    } else {
+      every range in ranges { range.has_width() }
+    }
 }

@@ -33,3 +33,28 @@ pub proof fn insertion_is_consistent<T: Owned>(answers: [Answer<T>], at: Int, mi
     if i > at + 1 { precedes_is_transitive(middle, answers[at + 1], answers[i]) }
   }
 }
+
+pub proof fn found_plans_are_possible<T: Owned>(answers: [Answer<T>]) {
+  require are_consistent(answers)
+  claim every j in 0..answers.size { is_possible(answers[j].plan.cost, answers) } by {
+    prove every i in 0..answers.size { answers[i].holds_against(answers[j].plan.cost) } by {
+      cases i < j, j < i
+    }
+  }
+}
+
+pub proof fn no_dearer_is_best_too<T: Owned>(
+  a: Cost,
+  best: Cost,
+  rate: Fraction,
+  answers: [Answer<T>],
+) {
+  require is_best_at(best, rate, answers), a.is_at_most(best, rate)
+  claim is_best_at(a, rate, answers)
+
+  prove every rival: Cost {
+    if best.is_at_most(rival, rate) { a.is_at_most(rival, rate) }
+  } by {
+    cost.order_is_transitive(a, best, rival, rate)
+  }
+}

@@ -70,3 +70,17 @@ pub proof fn tie_divides_rates(steep: Cost, flat: Cost, tie: Fraction, rate: Fra
   if rate.is_at_most(tie) { flatter_stays_ahead(flat, steep, rate, tie) }
   if tie.is_at_most(rate) { flatter_stays_ahead(flat, steep, tie, rate) }
 }
+
+pub proof fn ends_decide_the_middle(
+  a: Cost,
+  b: Cost,
+  low: Fraction,
+  rate: Fraction,
+  high: Fraction,
+) {
+  require low.is_at_most(rate), rate.is_at_most(high)
+  claim if a.is_at_most(b, low) and a.is_at_most(b, high) { a.is_at_most(b, rate) }
+
+  flatter_stays_ahead(a, b, low, rate)
+  flatter_stays_ahead(b, a, rate, high)
+}
