@@ -90,3 +90,7 @@ pub proof fn signs_follow_order(a: Ratio, b: Ratio) {
   claim if a.is_at_most(b) and a.top >= 0 { b.top >= 0 }
   claim if b.top <= 0 and a.top >= 0 { b.is_at_most(a) }
 }
+
+pub proof fn subtracting_reverses_order(start: Ratio, a: Ratio, b: Ratio) {
+  claim start.minus(b).is_at_most(start.minus(a)) == a.is_at_most(b)
+}

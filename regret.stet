@@ -2,8 +2,13 @@
 //
 // A plan's *regret* at a rate is how much more it costs than the best plan there. Its excess over
 // any one rival is a straight line, so its worst regret is always at an end of the interval.
-import ./answer { Answer, Plan }
+
+part proofs/regret
+
+import ./answer { Answer, Plan, is_possible, was_found }
+import ./cost { Cost, excess_follows_slope }
 import ./fraction { Fraction }
+import ./ratio { Ratio }
 
 // The plan's regret is `worst_regret` at the rate `worst_at`, and no more anywhere in the interval.
 pub data Choice<T: Owned> { plan: Plan<T>, worst_regret: Fraction, worst_at: Fraction }
@@ -12,24 +17,74 @@ pub data Choice<T: Owned> { plan: Plan<T>, worst_regret: Fraction, worst_at: Fra
 // equally safe, this returns the first.
 pub fn safest_of<T: Owned + Copy>(answers: [Answer<T>]) -> Choice<T> {
   require answers.size > 0
+  claim was_found(result.plan, answers) and result.is_accurate(answers)
+  claim every answer in answers { can_lose(answer.plan.cost, result.worst_regret, answers) }
 
-  first = answers[0]
-  last = answers[answers.size - 1]
-  var safest = assess(first.plan, first, last)
+  var safest = assess(answers[0].plan, answers)
   for at in 1..answers.size {
-    choice = assess(answers[at].plan, first, last)
-    if choice.worst_regret.is_less_than(safest.worst_regret) { safest = choice }
+    invariant was_found(safest.plan, answers) and safest.is_accurate(answers)
+    invariant every i in 0..at { can_lose(answers[i].plan.cost, safest.worst_regret, answers) }
+
+    choice = assess(answers[at].plan, answers)
+    if choice.worst_regret.is_less_than(safest.worst_regret) {
+      proof smaller_loss_is_reached_too(choice.worst_regret, safest.worst_regret, answers)
+      safest = choice
+    } else {
+      proof smaller_loss_is_reached_too(safest.worst_regret, choice.worst_regret, answers)
+    }
   }
 
   safest
 }
 
-fn assess<T: Owned + Copy>(plan: Plan<T>, first: Answer<T>, last: Answer<T>) -> Choice<T> {
+fn assess<T: Owned + Copy>(plan: Plan<T>, answers: [Answer<T>]) -> Choice<T> {
+  require answers.size > 0
+  claim identical(result.plan, plan) and result.is_accurate(answers)
+  claim can_lose(plan.cost, result.worst_regret, answers)
+
+  first = answers[0]
+  last = answers[answers.size - 1]
   at_low = plan.cost.excess_over(first.plan.cost, first.rate)
   at_high = plan.cost.excess_over(last.plan.cost, last.rate)
   if at_low.is_less_than(at_high) {
+    proof ratio.order_is_transitive(regret_at(plan.cost, first), at_low.value(), at_high.value())
+    proof worst_regret_is_at_an_end(plan.cost, at_high, answers)
     Choice { plan, worst_regret: at_high, worst_at: last.rate }
   } else {
+    proof ratio.order_is_transitive(regret_at(plan.cost, last), at_high.value(), at_low.value())
+    proof worst_regret_is_at_an_end(plan.cost, at_low, answers)
     Choice { plan, worst_regret: at_low, worst_at: first.rate }
+  }
+}
+
+// The claims are written in these terms, which are never compiled.
+
+pub spec fn regret_at<T: Owned>(cost: Cost, best: Answer<T>) -> Ratio {
+  cost.excess_value(best.plan.cost, best.rate)
+}
+
+// At one end of the interval or the other, a plan with this cost has at least this much regret.
+pub spec fn can_lose<T: Owned>(cost: Cost, loss: Fraction, answers: [Answer<T>]) -> Bool {
+  answers.size > 0
+    and (loss.value().is_at_most(regret_at(cost, answers[0]))
+      or loss.value().is_at_most(regret_at(cost, answers[answers.size - 1])))
+}
+
+// No possible plan saves more than the limit, at any rate in the interval.
+pub spec fn never_loses_more<T: Owned>(cost: Cost, limit: Fraction, answers: [Answer<T>]) -> Bool {
+  answers.size > 0 and every rival: Cost {
+    every rate: Fraction {
+      if is_possible(rival, answers)
+          and rate.is_between(answers[0].rate, answers[answers.size - 1].rate) {
+        cost.excess_value(rival, rate).is_at_most(limit.value())
+      }
+    }
+  }
+}
+
+// The worst regret is never exceeded, and is reached at the rate that's named.
+pub spec fn Choice.is_accurate(self, answers: [Answer<T>]) -> Bool {
+  never_loses_more(@plan.cost, @worst_regret, answers) and any best in answers {
+    best.rate == @worst_at and regret_at(@plan.cost, best).is_same_as(@worst_regret.value())
   }
 }

@@ -6,11 +6,11 @@
 
 pub module
 
-import ./answer { is_best_at, was_found }
+import ./answer { are_consistent, is_best_at, was_found }
 import ./cost
 import ./fraction
 import ./ranges { ranges_of }
-import ./regret { safest_of }
+import ./regret { can_lose, safest_of }
 import ./search { gather_answers }
 import ./ratio
 
@@ -63,6 +63,24 @@ pub fn explore<T: Owned + Copy, E>(
         }
       }
     }
+  }
+
+  // The safest plan's worst regret is stated exactly, and no plan that was found has a smaller one.
+  claim if succeeds {
+    was_found(result.safest.plan, result.answers)
+      and result.safest.is_accurate(result.answers)
+      and every found in result.answers {
+        can_lose(found.plan.cost, result.safest.worst_regret, result.answers)
+      }
+  }
+
+  // The answers run from one end of the interval to the other, and none is worse than another's
+  // plan.
+  claim if succeeds {
+    result.answers.size > 0
+      and result.answers[0].rate == low
+      and result.answers[result.answers.size - 1].rate.is_same_as(high)
+      and are_consistent(result.answers)
   }
 
   if high.is_less_than(low) { fail BackwardInterval { low, high } }
