@@ -25,6 +25,16 @@ pub fn gather_answers<T: Owned, E>(
       and result[result.size - 1].rate == if high.is_at_most(low) { low } else { high }
   }
 
+  // No rate is asked about twice, and none is outside the interval.
+  claim before ask<T>(rate, _) {
+    rate.is_between(low, high)
+      and ask never failed
+      and every ask<T>(earlier, _) returned _ { not earlier.is_same_as(rate) }
+  } except [optimizer]
+
+  claim if succeeds { are_all_answers(result) } except [optimizer]
+  claim if fails OptimizerError(error) { has_evidence<T>(error) } except [optimizer]
+
   var answers = List<Answer<T>>()
   answers.push(ask(low, optimizer))
   if not low.is_less_than(high) { return answers }
@@ -40,9 +50,13 @@ pub fn gather_answers<T: Owned, E>(
       and answers[0].rate == low
       and answers[answers.size - 1].rate == high
     invariant are_consistent(answers)
+    invariant are_all_answers(answers) and ask never failed
     invariant are_settled(answers[..=at])
 
     if next_question(answers[at], answers[at + 1]) is some(rate) {
+      proof answer.rate_is_new(answers, at, rate)
+      prove every kept in answers { not kept.rate.is_same_as(rate) }
+      prove every ask<T>(earlier, _) returned _ { not earlier.is_same_as(rate) }
       middle = ask(rate, optimizer)
       check_between(answers[at], middle, answers[at + 1])
       proof answer.insertion_is_consistent(answers, at, middle)
@@ -55,7 +69,8 @@ pub fn gather_answers<T: Owned, E>(
   answers
 }
 
-fn ask<T: Owned, E>(rate: Fraction, optimizer: fn(Fraction) -> Plan<T> fails E) -> Answer<T>
+// Claims can't name the calls of a closure, so every call of the optimizer has to go through this.
+pub fn ask<T: Owned, E>(rate: Fraction, optimizer: fn(Fraction) -> Plan<T> fails E) -> Answer<T>
     fails E {
   Answer { rate, plan: optimizer(rate) }
 }
@@ -85,4 +100,26 @@ fn check_between<T: Owned>(left: Answer<T>, middle: Answer<T>, right: Answer<T>)
   middle.check_against(right)
   left.check_against(middle)
   right.check_against(middle)
+}
+
+// These are exactly the answers that the optimizer has given.
+pub spec fn are_all_answers<T: Owned>(answers: [Answer<T>]) -> Bool {
+  answers.size == ask.calls.size
+    and (every ask<T>(rate, _) returned given {
+      given.rate == rate and any kept in answers { identical(kept, given) }
+    })
+    and every kept in answers {
+      any ask<T>(_, _) returned given { identical(kept, given) }
+    }
+}
+
+// The optimizer did give both answers, and the one that's blamed is the worse at its own rate.
+pub spec fn has_evidence<T: Owned>(error: OptimizerError) -> Bool {
+  not error.answered.is_at_most(error.better, error.rate)
+    and (any ask<T>(_, _) returned given {
+      given.rate == error.rate and given.plan.cost == error.answered
+    })
+    and any ask<T>(_, _) returned given {
+      given.rate == error.better_found_at and given.plan.cost == error.better
+    }
 }

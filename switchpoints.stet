@@ -11,7 +11,7 @@ import ./cost
 import ./fraction
 import ./ranges { ranges_of }
 import ./regret { can_lose, safest_of }
-import ./search { gather_answers }
+import ./search { are_all_answers, gather_answers, has_evidence }
 import ./ratio
 
 pub type Ratio = ratio.Ratio
@@ -82,6 +82,12 @@ pub fn explore<T: Owned + Copy, E>(
       and result.answers[result.answers.size - 1].rate.is_same_as(high)
       and are_consistent(result.answers)
   }
+
+  claim if succeeds { are_all_answers(result.answers) } except [optimizer]
+
+  // It only refuses an interval that's backward, and only blames an optimizer that's wrong.
+  claim (fails BackwardInterval(_)) == not low.is_at_most(high)
+  claim if fails OptimizerError(error) { has_evidence<T>(error) } except [optimizer]
 
   if high.is_less_than(low) { fail BackwardInterval { low, high } }
 

@@ -58,3 +58,16 @@ pub proof fn no_dearer_is_best_too<T: Owned>(
     cost.order_is_transitive(a, best, rival, rate)
   }
 }
+
+// A rate that's strictly between two neighbors is beyond all the answers on either side of them.
+pub proof fn rate_is_new<T: Owned>(answers: [Answer<T>], at: Int, rate: Fraction) {
+  require 0 <= at, at + 1 < answers.size, are_consistent(answers)
+  require not rate.is_at_most(answers[at].rate), not answers[at + 1].rate.is_at_most(rate)
+  claim every i in 0..=at { not rate.is_at_most(answers[i].rate) } by {
+    ratio.order_is_transitive(rate.value(), answers[i].rate.value(), answers[at].rate.value())
+  }
+
+  claim every i in at + 1..answers.size { not answers[i].rate.is_at_most(rate) } by {
+    ratio.order_is_transitive(answers[at + 1].rate.value(), answers[i].rate.value(), rate.value())
+  }
+}
