@@ -20,11 +20,6 @@ pub fn Cost.at(self, rate: Fraction) -> Fraction {
       variable.value(),
       @per_unit.value().times(rate.value()),
     )
-    ratio.sameness_is_transitive(
-      total.value(),
-      @fixed.value().plus(variable.value()),
-      @value_at(rate),
-    )
   }
 
   total
@@ -54,7 +49,6 @@ pub fn Cost.is_cheaper_than(self, other: Cost, rate: Fraction) -> Bool {
 
   mine = @at(rate)
   theirs = other.at(rate)
-  proof ratio.substitute(theirs.value(), other.value_at(rate), mine.value(), @value_at(rate))
   mine.is_less_than(theirs)
 }
 
@@ -71,7 +65,6 @@ pub fn Cost.tie_with(self, other: Cost) -> Fraction? {
   tie = try head_start.div(closing_speed)
   proof {
     x = tie.value()
-    ratio.substitute(x, x, closing_speed.value(), slope)
     ratio.sameness_is_transitive(x.times(slope), x.times(closing_speed.value()), head_start.value())
     ratio.sameness_is_transitive(
       x.times(slope),

@@ -33,6 +33,7 @@ pub fn ranges_of<T: Owned + Copy>(answers: [Answer<T>]) -> List<Range<T>> {
       ranges[0].low == answers[0].rate and ranges[ranges.size - 1].high == answers[at - 1].rate
     }
 
+    // The ranges so far are already right, though the last may still grow.
     invariant every i in 1..ranges.size { ranges[i - 1].hands_over_to(ranges[i]) }
     invariant every range in ranges { range.is_right(answers) and range.has_width() }
 

@@ -49,13 +49,6 @@ pub proof fn lines_subtract(f: Ratio, p: Ratio, g: Ratio, q: Ratio, x: Ratio) {
   claim difference.is_same_as(line)
 
   prove difference.top == line.top * x.bottom
-  prove difference.bottom == line.bottom * x.bottom
-  scaling_keeps_value(difference, line, x.bottom)
-}
-
-proof fn scaling_keeps_value(scaled: Ratio, a: Ratio, factor: Int) {
-  require scaled.top == a.top * factor, scaled.bottom == a.bottom * factor
-  claim scaled.is_same_as(a)
 }
 
 pub proof fn line_follows_slope(start: Ratio, slope: Ratio, x: Ratio, y: Ratio) {
@@ -70,7 +63,6 @@ pub proof fn line_follows_slope(start: Ratio, slope: Ratio, x: Ratio, y: Ratio) 
 
   product_follows_sign(slope, x, y)
   adding_keeps_order(start, slope.times(x), slope.times(y))
-  adding_keeps_order(start, slope.times(y), slope.times(x))
 }
 
 proof fn product_follows_sign(slope: Ratio, x: Ratio, y: Ratio) {

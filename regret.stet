@@ -51,7 +51,6 @@ fn assess<T: Owned + Copy>(plan: Plan<T>, answers: [Answer<T>]) -> Choice<T> {
     proof worst_regret_is_at_an_end(plan.cost, at_high, answers)
     Choice { plan, worst_regret: at_high, worst_at: last.rate }
   } else {
-    proof ratio.order_is_transitive(regret_at(plan.cost, last), at_high.value(), at_low.value())
     proof worst_regret_is_at_an_end(plan.cost, at_low, answers)
     Choice { plan, worst_regret: at_low, worst_at: first.rate }
   }

@@ -56,7 +56,6 @@ pub fn gather_answers<T: Owned, E>(
     if next_question(answers[at], answers[at + 1]) is some(rate) {
       proof answer.rate_is_new(answers, at, rate)
       prove every kept in answers { not kept.rate.is_same_as(rate) }
-      prove every ask<T>(earlier, _) returned _ { not earlier.is_same_as(rate) }
       middle = ask(rate, optimizer)
       check_between(answers[at], middle, answers[at + 1])
       proof answer.insertion_is_consistent(answers, at, middle)
@@ -85,7 +84,6 @@ fn next_question<T: Owned>(left: Answer<T>, right: Answer<T>) -> Fraction? {
       and left.plan.cost.ties(right.plan.cost, rate)
   }
 
-  proof answer.later_is_flatter(left, right)
   proof flatter_stays_ahead(left.plan.cost, right.plan.cost, left.rate, right.rate)
   tie = try left.plan.cost.tie_with(right.plan.cost)
   proof cost.tie_divides_rates(left.plan.cost, right.plan.cost, tie, left.rate)

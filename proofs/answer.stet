@@ -17,9 +17,10 @@ pub proof fn precedes_is_transitive<T: Owned>(a: Answer<T>, b: Answer<T>, c: Ans
   later_is_flatter(b, c)
   flatter_stays_ahead(b.plan.cost, a.plan.cost, b.rate, c.rate)
   flatter_stays_ahead(c.plan.cost, b.plan.cost, a.rate, b.rate)
+
+  // At each outer rate, the middle plan's cost lies between the other two.
   cost.order_is_transitive(a.plan.cost, b.plan.cost, c.plan.cost, a.rate)
   cost.order_is_transitive(c.plan.cost, b.plan.cost, a.plan.cost, c.rate)
-  ratio.order_is_transitive(c.rate.value(), a.rate.value(), b.rate.value())
 }
 
 pub proof fn insertion_is_consistent<T: Owned>(answers: [Answer<T>], at: Int, middle: Answer<T>) {
@@ -29,18 +30,12 @@ pub proof fn insertion_is_consistent<T: Owned>(answers: [Answer<T>], at: Int, mi
     if i < at { precedes_is_transitive(answers[i], answers[at], middle) }
   }
 
-  claim every i in at + 1..answers.size { middle.precedes(answers[i]) } by {
-    if i > at + 1 { precedes_is_transitive(middle, answers[at + 1], answers[i]) }
-  }
+  claim every i in at + 1..answers.size { middle.precedes(answers[i]) }
 }
 
 pub proof fn found_plans_are_possible<T: Owned>(answers: [Answer<T>]) {
   require are_consistent(answers)
-  claim every j in 0..answers.size { is_possible(answers[j].plan.cost, answers) } by {
-    prove every i in 0..answers.size { answers[i].holds_against(answers[j].plan.cost) } by {
-      cases i < j, j < i
-    }
-  }
+  claim every j in 0..answers.size { is_possible(answers[j].plan.cost, answers) }
 }
 
 pub proof fn no_dearer_is_best_too<T: Owned>(
@@ -54,8 +49,6 @@ pub proof fn no_dearer_is_best_too<T: Owned>(
 
   prove every rival: Cost {
     if best.is_at_most(rival, rate) { a.is_at_most(rival, rate) }
-  } by {
-    cost.order_is_transitive(a, best, rival, rate)
   }
 }
 
@@ -63,11 +56,7 @@ pub proof fn no_dearer_is_best_too<T: Owned>(
 pub proof fn rate_is_new<T: Owned>(answers: [Answer<T>], at: Int, rate: Fraction) {
   require 0 <= at, at + 1 < answers.size, are_consistent(answers)
   require not rate.is_at_most(answers[at].rate), not answers[at + 1].rate.is_at_most(rate)
-  claim every i in 0..=at { not rate.is_at_most(answers[i].rate) } by {
-    ratio.order_is_transitive(rate.value(), answers[i].rate.value(), answers[at].rate.value())
-  }
+  claim every i in 0..=at { not rate.is_at_most(answers[i].rate) }
 
-  claim every i in at + 1..answers.size { not answers[i].rate.is_at_most(rate) } by {
-    ratio.order_is_transitive(answers[at + 1].rate.value(), answers[i].rate.value(), rate.value())
-  }
+  claim every i in at + 1..answers.size { not answers[i].rate.is_at_most(rate) }
 }

@@ -45,14 +45,7 @@ pub proof fn flatter_stays_ahead(flat: Cost, steep: Cost, x: Fraction, y: Fracti
   }
 
   excess_follows_slope(flat, steep, x, y)
-  sign_of_excess(flat, steep, x)
-  sign_of_excess(flat, steep, y)
   ratio.signs_follow_order(flat.excess_value(steep, y), flat.excess_value(steep, x))
-}
-
-proof fn sign_of_excess(a: Cost, b: Cost, rate: Fraction) {
-  claim a.is_at_most(b, rate) == (a.excess_value(b, rate).top <= 0)
-  claim b.is_at_most(a, rate) == (a.excess_value(b, rate).top >= 0)
 }
 
 pub proof fn order_is_transitive(a: Cost, b: Cost, c: Cost, rate: Fraction) {

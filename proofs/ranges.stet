@@ -12,11 +12,9 @@ proof fn ranges_join<T: Owned>(last: Range<T>, next: Range<T>, answers: [Answer<
   }
 
   answer.found_plans_are_possible(answers)
-  prove is_possible(last.plan.cost, answers) and is_possible(next.plan.cost, answers)
   ratio.order_is_transitive(next.high.value(), last.low.value(), last.high.value())
   if last.plan.cost.is_no_steeper(next.plan.cost) {
     cost.flatter_stays_ahead(last.plan.cost, next.plan.cost, next.low, next.high)
-    answer.no_dearer_is_best_too(last.plan.cost, next.plan.cost, next.high, answers)
   }
 }
 

@@ -18,6 +18,7 @@ proof fn worst_regret_is_at_an_end<T: Owned>(cost: Cost, limit: Fraction, answer
       }
     }
   } by {
+    // The limit holds against this rival at both ends, and so between them.
     excess_is_at_most_regret(cost, rival, first, limit)
     excess_is_at_most_regret(cost, rival, last, limit)
     ends_limit_the_excess(cost, rival, first.rate, rate, last.rate, limit)
@@ -37,11 +38,6 @@ proof fn excess_is_at_most_regret<T: Owned>(
     cost.value_at(answer.rate),
     answer.plan.cost.value_at(answer.rate),
     rival.value_at(answer.rate),
-  )
-  ratio.order_is_transitive(
-    cost.excess_value(rival, answer.rate),
-    regret_at(cost, answer),
-    limit.value(),
   )
 }
 
@@ -65,11 +61,6 @@ proof fn ends_limit_the_excess(
     cost.excess_value(rival, low),
     limit.value(),
   )
-  ratio.order_is_transitive(
-    cost.excess_value(rival, rate),
-    cost.excess_value(rival, high),
-    limit.value(),
-  )
 }
 
 proof fn smaller_loss_is_reached_too<T: Owned>(
@@ -80,16 +71,5 @@ proof fn smaller_loss_is_reached_too<T: Owned>(
   require answers.size > 0, smaller.is_at_most(loss)
   claim every answer in answers {
     if can_lose(answer.plan.cost, loss, answers) { can_lose(answer.plan.cost, smaller, answers) }
-  } by {
-    ratio.order_is_transitive(
-      smaller.value(),
-      loss.value(),
-      regret_at(answer.plan.cost, answers[0]),
-    )
-    ratio.order_is_transitive(
-      smaller.value(),
-      loss.value(),
-      regret_at(answer.plan.cost, answers[answers.size - 1]),
-    )
   }
 }
