@@ -36,12 +36,18 @@ pub spec fn Fraction.is_between(self, low: Fraction, high: Fraction) -> Bool {
 // Fraction(3) is 3, and Fraction(7, 2) is 7/2.
 pub fn Fraction.new(numerator: Int, denominator: Int = 1) -> Fraction {
   require denominator != 0
+  claim result.numerator.value() * denominator == numerator * result.denominator.value()
 
   in_lowest_terms(Integer.from_int(numerator), Integer.from_int(denominator))
 }
 
 // Returns none if the denominator is zero.
 pub fn Fraction.from_integers(numerator: Integer, denominator: Integer) -> Fraction? {
+  claim (result is none) == (denominator.value() == 0)
+  claim if result is some(made) {
+    made.numerator.value() * denominator.value() == numerator.value() * made.denominator.value()
+  }
+
   if denominator.is_zero() { none } else { in_lowest_terms(numerator, denominator) }
 }
 

@@ -6,6 +6,8 @@
 
 pub module
 
+must only panic explicitly
+
 import ./answer { are_consistent, is_best_at, was_found }
 import ./cost
 import ./fraction
