@@ -16,7 +16,7 @@ pub data Choice<T: Owned> { plan: Plan<T>, worst_regret: Fraction, worst_at: Fra
 // The answers have to be in order of rate, and include both ends of the interval. Of plans that are
 // equally safe, this returns the first.
 pub fn safest_of<T: Owned + Copy>(answers: [Answer<T>]) -> Choice<T> {
-  require answers.size > 0
+  proved require answers.size > 0
   claim was_found(result.plan, answers) and result.is_accurate(answers)
   claim every answer in answers { can_lose(answer.plan.cost, result.worst_regret, answers) }
 
@@ -38,7 +38,7 @@ pub fn safest_of<T: Owned + Copy>(answers: [Answer<T>]) -> Choice<T> {
 }
 
 fn assess<T: Owned + Copy>(plan: Plan<T>, answers: [Answer<T>]) -> Choice<T> {
-  require answers.size > 0
+  proved require answers.size > 0
   claim identical(result.plan, plan) and result.is_accurate(answers)
   claim can_lose(plan.cost, result.worst_regret, answers)
 
