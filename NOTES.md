@@ -11,3 +11,10 @@
 4. My optimizer is never asked about the same rate twice, or about one outside the interval.
 5. An answer that's worse than another plan that my optimizer gave is reported as its error, and a correct optimizer is never blamed.
 6. The safest plan never costs me more than its stated regret, and no other plan that was found has a smaller worst regret.
+
+## Other rules that a user would notice
+- A plan that's best at just one rate gets no range, unless that rate is the whole interval. If the optimizer returned it, it can still be the safest.
+- Plans with the same fixed and per-unit costs share one range, which has the one that was returned for the lowest rate.
+- Of plans that are equally safe, the one that was returned for the lowest rate is chosen. If its regret is the same at both ends, `worst_at` is the low end.
+- The optimizer is asked about the low end, then the high end, and then always about the lowest gap that's still open. So the same answers always lead to the same questions.
+- A search that fails returns none of its answers.

@@ -1,2 +1,86 @@
 # switchpoints
 Finds the exact values of a price or weight at which the best plan changes, and calls your optimizer only at well-chosen points.
+
+Each plan costs `fixed + per_unit * rate`, for a rate that nobody knows yet, such as the price of fuel. You have an optimizer that finds the cheapest plan for any one rate. `explore` asks it about the two ends of an interval, and then about the rates where known plans tie, until no better plan turns up. You get ranges of rates with their best plans, and the safest plan to commit to now. For n ranges, that takes at most 2n + 1 calls.
+
+## Using it
+Add this folder to your project with `stet add PATH/TO/switchpoints local/switchpoints`.
+
+```stet
+import local/switchpoints { Cost, Fraction, Plan }
+
+// Your optimizer. This one tries three ways to ship, but it could be a route search or a solver.
+fn cheapest(fuel_price: Fraction) -> Plan<Text> {
+  var best = plan("truck", 0, 40)
+  for other in [plan("rail", 30, 20), plan("barge", 100, 5)] {
+    if other.cost.is_cheaper_than(best.cost, fuel_price) { best = other }
+  }
+
+  best
+}
+
+fn plan(name: Str, fee: Int, liters: Int) -> Plan<Text> {
+  Plan { details: name, cost: Cost { fixed: Fraction(fee), per_unit: Fraction(liters) } }
+}
+
+fn main() {
+  report = switchpoints.explore(Fraction(1), Fraction(6), cheapest)
+  for range in report.ranges {
+    Console.print("{range.low} to {range.high}: {range.plan.details}")
+  }
+
+  safest = report.safest
+  Console.print("{safest.plan.details} costs at most {safest.worst_regret} more than the best")
+}
+```
+It prints:
+```
+1 to 3/2: truck
+3/2 to 14/3: rail
+14/3 to 6: barge
+rail costs at most 20 more than the best
+```
+demo/main.stet is a longer program, whose optimizer is a shortest-path search.
+
+| In the report | What it is |
+|-|-|
+| `ranges` | Each has `low`, `high` and a `plan` that's best from one to the other, including both. They're in order. |
+| `safest` | The `plan` whose `worst_regret` is smallest, and a rate `worst_at` where it's that large. Regret is how much more a plan costs than the best one at the same rate. Only the plans that the optimizer returned are considered, so one that's never best might be safer still. |
+| `answers` | Each `rate` that was asked about and the `plan` that came back, in order of rate. |
+
+A plan's `details` can be of any type of yours that can be copied. To maximize a profit, negate both parts of it.
+
+| `explore` fails with | When |
+|-|-|
+| `OptimizerError` | An answer is worse, at its own rate, than a plan that the optimizer returned earlier or later. It holds both rates and both costs. |
+| `BackwardInterval` | `low` is above `high`. |
+| Your own failure | Your optimizer fails. That's how to cancel a search, or limit its calls. |
+
+### Fractions
+Rates and costs are fractions of any size, and are never rounded.
+- Make one with `Fraction(3)`, `Fraction(7, 2)`, `Fraction.parse("1.35")`, `from_decimal`, `from_float` or `from_integers`.
+- Work with `add`, `sub`, `mul`, `div`, `compare`, `is_less_than` and `==`. `cost.at(rate)` is a plan's whole cost.
+- Read one with `numerator` and `denominator`, which are `big.Integer`s, or round it with `to_float()` or `to_fixed(2)`.
+
+### What your optimizer has to do
+- **Be exact.** There's no tolerance, so a solver that works in floats can get an `OptimizerError` when two plans nearly tie. If it takes whole numbers, have it minimize `fixed * denominator + per_unit * numerator`. Of plans that tie exactly, it may return any.
+- **Have finitely many best costs.** If the best plan changes smoothly with the rate, there's always another to find, and the search goes on until your optimizer fails.
+
+A plan that it never returns can't be noticed, so an optimizer that's wrong but never contradicts itself gets ranges for just the plans that it gave.
+
+## What's proved
+These hold whenever `explore` returns or fails, whatever the optimizer answers. The proofs are checked for details that are an Int, and for the demo's.
+- The ranges cover the interval with no gaps or overlaps. Each has some width, unless the interval is a single rate.
+- Neighboring plans cost exactly the same where they meet, and the later one has the smaller per-unit cost.
+- Each range's plan came from the optimizer, and no plan that was found is cheaper anywhere in that range. If the optimizer is right, nor is any plan that wasn't found.
+- No rate is asked about twice, none is outside the interval, and `answers` holds exactly what the optimizer returned.
+- There's no report if any answer is worse than another answer's plan. An `OptimizerError` always names two real answers that contradict each other, and only a backward interval is refused.
+- The safest plan's regret reaches `worst_regret` at `worst_at`, and never exceeds it in the interval. No plan that was found has a smaller worst regret.
+- Adding, subtracting, multiplying, dividing and comparing fractions are exact. Reducing one uses a common factor that's checked on every call.
+
+## What's only tested
+- That the search ends, within 2n + 1 calls, and that it stops at the first contradiction. The tests compare it with brute force, for correct and faulty optimizers on plans that often tie.
+- Which plan is chosen when several are equally good.
+- That fractions are in lowest terms, which `==` relies on, and their conversions to and from text, decimals and floats.
+
+With an optimizer that takes no time, 100,000 ranges took about half a second.
