@@ -12,11 +12,9 @@ import ./answer { are_consistent, is_best_at, was_found }
 import ./cost
 import ./fraction
 import ./ranges { ranges_of }
+import ./ratio
 import ./regret { can_lose, safest_of }
 import ./search { are_all_answers, gather_answers, has_evidence }
-import ./ratio
-
-pub type Ratio = ratio.Ratio
 
 pub type Fraction = fraction.Fraction
 pub type Cost = cost.Cost
@@ -25,6 +23,9 @@ pub type Answer<T: Owned> = answer.Answer<T>
 pub type Range<T: Owned> = ranges.Range<T>
 pub type Choice<T: Owned> = regret.Choice<T>
 pub type OptimizerError = answer.OptimizerError
+
+// Only claims use this. It's the value that a Fraction stands for.
+pub type Ratio = ratio.Ratio
 
 pub data Report<T: Owned> {
   // In order of rate. Each starts where the one before it ends.
@@ -85,6 +86,7 @@ pub fn explore<T: Owned + Copy, E>(
       and are_consistent(result.answers)
   }
 
+  // They're just what the optimizer returned, with nothing added or left out.
   claim if succeeds { are_all_answers(result.answers) } except [optimizer]
 
   // It only refuses an interval that's backward, and only blames an optimizer that's wrong.
