@@ -14,7 +14,13 @@ pub data GaveUp {}
 pub fn explore_any(low: Fraction, high: Fraction) -> Report<Int> {
   claim before Optimizer.solve(rate) { rate.is_between(low, high) }
 
-  // No call goes around `ask`, which is what the package's own claims are about.
+  // The optimizer's own failure ends the search, and is passed on.
+  claim before Optimizer.solve(_) { Optimizer.solve never failed }
+  claim (fails GaveUp(_)) == Optimizer.solve failed _
+
+  // However the search ends, no call has gone around `ask`, which is what the package's own claims
+  // are about.
+  claim Optimizer.solve.calls.size == search.ask.calls.size
   claim if succeeds { Optimizer.solve.calls.size == result.answers.size }
 
   switchpoints.explore(low, high, rate => Optimizer.solve(rate))

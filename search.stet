@@ -26,11 +26,9 @@ pub fn gather_answers<T: Owned, E>(
   }
 
   // No rate is asked about twice, and none is outside the interval.
-  claim before ask<T>(rate, _) {
-    rate.is_between(low, high)
-      and ask never failed
-      and every ask<T>(earlier, _) returned _ { not earlier.is_same_as(rate) }
-  } except [optimizer]
+  claim before ask<T>(rate, _) { rate.is_between(low, high) and is_new_question<T>(rate) } except [
+    optimizer,
+  ]
 
   claim if succeeds { are_all_answers(result) } except [optimizer]
   claim if fails OptimizerError(error) { has_evidence<T>(error) } except [optimizer]
@@ -98,6 +96,11 @@ fn check_between<T: Owned>(left: Answer<T>, middle: Answer<T>, right: Answer<T>)
   middle.check_against(right)
   left.check_against(middle)
   right.check_against(middle)
+}
+
+// Every question so far was answered, and was about another rate.
+pub spec fn is_new_question<T: Owned>(rate: Fraction) -> Bool {
+  ask never failed and every ask<T>(earlier, _) returned _ { not earlier.is_same_as(rate) }
 }
 
 // These are exactly the answers that the optimizer has given.

@@ -14,7 +14,7 @@ import ./fraction
 import ./ranges { ranges_of }
 import ./ratio
 import ./regret { can_lose, safest_of }
-import ./search { are_all_answers, gather_answers, has_evidence }
+import ./search { are_all_answers, gather_answers, has_evidence, is_new_question }
 
 pub type Fraction = fraction.Fraction
 pub type Cost = cost.Cost
@@ -88,6 +88,11 @@ pub fn explore<T: Owned + Copy, E>(
 
   // They're just what the optimizer returned, with nothing added or left out.
   claim if succeeds { are_all_answers(result.answers) } except [optimizer]
+
+  // No rate is asked about twice, and none is outside the interval, however the search ends.
+  claim before search.ask<T>(rate, _) {
+    rate.is_between(low, high) and is_new_question<T>(rate)
+  } except [optimizer]
 
   // It only refuses an interval that's backward, and only blames an optimizer that's wrong.
   claim (fails BackwardInterval(_)) == not low.is_at_most(high)
