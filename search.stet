@@ -30,6 +30,10 @@ pub fn gather_answers<T: Owned, E>(
     optimizer,
   ]
 
+  // Nothing is asked after a contradiction, and every contradiction is reported.
+  claim before ask<T>(_, _) { all_answers_agree<T>() } except [optimizer]
+  claim (fails OptimizerError(_)) == not all_answers_agree<T>() except [optimizer]
+
   claim if succeeds { are_all_answers(result) } except [optimizer]
   claim if fails OptimizerError(error) { has_evidence<T>(error) } except [optimizer]
 
@@ -49,6 +53,7 @@ pub fn gather_answers<T: Owned, E>(
       and answers[answers.size - 1].rate == high
     invariant are_consistent(answers)
     invariant are_all_answers(answers) and ask never failed
+    invariant all_answers_agree<T>()
     invariant are_settled(answers[..=at])
 
     if next_question(answers[at], answers[at + 1]) is some(rate) {
@@ -57,6 +62,15 @@ pub fn gather_answers<T: Owned, E>(
       middle = ask(rate, optimizer)
       check_between(answers[at], middle, answers[at + 1])
       proof answer.insertion_is_consistent(answers, at, middle)
+      prove every kept in answers {
+        kept.holds_against(middle.plan.cost) and middle.holds_against(kept.plan.cost)
+      }
+
+      prove middle.holds_against(middle.plan.cost)
+      prove every ask<T>(_, _) returned given {
+        given.holds_against(middle.plan.cost) and middle.holds_against(given.plan.cost)
+      }
+
       answers.insert(at + 1, middle)
     } else {
       at += 1
@@ -101,6 +115,13 @@ fn check_between<T: Owned>(left: Answer<T>, middle: Answer<T>, right: Answer<T>)
 // Every question so far was answered, and was about another rate.
 pub spec fn is_new_question<T: Owned>(rate: Fraction) -> Bool {
   ask never failed and every ask<T>(earlier, _) returned _ { not earlier.is_same_as(rate) }
+}
+
+// No answer so far is worse, at its own rate, than the plan in any other.
+pub spec fn all_answers_agree<T: Owned>() -> Bool {
+  every ask<T>(_, _) returned given {
+    every ask<T>(_, _) returned other { given.holds_against(other.plan.cost) }
+  }
 }
 
 // These are exactly the answers that the optimizer has given.

@@ -14,7 +14,9 @@ import ./fraction
 import ./ranges { ranges_of }
 import ./ratio
 import ./regret { can_lose, safest_of }
-import ./search { are_all_answers, gather_answers, has_evidence, is_new_question }
+import ./search {
+  all_answers_agree, are_all_answers, gather_answers, has_evidence, is_new_question,
+}
 
 pub type Fraction = fraction.Fraction
 pub type Cost = cost.Cost
@@ -93,6 +95,10 @@ pub fn explore<T: Owned + Copy, E>(
   claim before search.ask<T>(rate, _) {
     rate.is_between(low, high) and is_new_question<T>(rate)
   } except [optimizer]
+
+  // Nothing is asked after a contradiction, and every contradiction is reported.
+  claim before search.ask<T>(_, _) { all_answers_agree<T>() } except [optimizer]
+  claim (fails OptimizerError(_)) == not all_answers_agree<T>() except [optimizer]
 
   // It only refuses an interval that's backward, and only blames an optimizer that's wrong.
   claim (fails BackwardInterval(_)) == not low.is_at_most(high)
