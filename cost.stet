@@ -98,3 +98,7 @@ pub spec fn Cost.ties(self, other: Cost, rate: Fraction) -> Bool {
 pub spec fn Cost.is_no_steeper(self, other: Cost) -> Bool {
   @per_unit.value().is_at_most(other.per_unit.value())
 }
+
+pub spec fn Cost.is_parallel_to(self, other: Cost) -> Bool {
+  @is_no_steeper(other) and other.is_no_steeper(self)
+}

@@ -22,6 +22,7 @@ pub fn explore_any(low: Fraction, high: Fraction) -> Report<Int> {
   // are about.
   claim Optimizer.solve.calls.size == search.ask.calls.size
   claim if succeeds { Optimizer.solve.calls.size == result.answers.size }
+  claim if succeeds { Optimizer.solve.calls.size <= 2 * result.ranges.size + 1 }
 
   switchpoints.explore(low, high, rate => Optimizer.solve(rate))
 }

@@ -4,6 +4,7 @@ part proofs/ranges
 
 import ./answer { Answer, Plan, are_consistent, are_settled, is_best_at, is_possible, was_found }
 import ./cost { Cost }
+import ./few_calls { are_sparse }
 import ./fraction { Fraction }
 import ./ratio
 
@@ -22,6 +23,8 @@ pub fn ranges_of<T: Owned + Copy>(answers: [Answer<T>]) -> List<Range<T>> {
     every range in result { range.has_width() }
   }
 
+  claim if are_sparse(answers) { answers.size <= 2 * result.size + 1 }
+
   if answers is [only] {
     return [Range { low: only.rate, high: only.rate, plan: only.plan }]
   }
@@ -37,8 +40,22 @@ pub fn ranges_of<T: Owned + Copy>(answers: [Answer<T>]) -> List<Range<T>> {
     invariant every i in 1..ranges.size { ranges[i - 1].hands_over_to(ranges[i]) }
     invariant every range in ranges { range.is_right(answers) and range.has_width() }
 
+    // No range takes up more than two gaps, so at the limit the last one already has two.
+    invariant if at > 1 {
+      is_best_at(ranges[ranges.size - 1].plan.cost, answers[at - 2].rate, answers)
+    }
+
+    invariant if are_sparse(answers) and at > 1 and at > 2 * ranges.size {
+      at == 2 * ranges.size + 1
+        and is_best_at(ranges[ranges.size - 1].plan.cost, answers[at - 3].rate, answers)
+    }
+
     next = range_before(answers, at)
     proof if at > 1 { ranges_join(ranges[ranges.size - 1], next, answers) }
+    proof if are_sparse(answers) and at > 1 and at > 2 * ranges.size {
+      answer.found_plans_are_possible(answers)
+      few_calls.no_plan_spans_three_gaps(ranges[ranges.size - 1].plan.cost, answers, at)
+    }
 
     // The two plans tie where they meet, so the best only changes if the per-unit cost falls.
     if edit ranges.last() is some(last)

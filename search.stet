@@ -6,6 +6,7 @@
 // about.
 import ./answer { Answer, OptimizerError, Plan, are_consistent, are_settled }
 import ./cost { flatter_stays_ahead }
+import ./few_calls { are_sparse }
 import ./fraction { Fraction }
 
 // Returns every answer, in order of rate, once all the gaps are settled.
@@ -17,7 +18,7 @@ pub fn gather_answers<T: Owned, E>(
   proved require low.is_at_most(high)
   claim if succeeds { (result.size == 1) == high.is_at_most(low) }
   claim if succeeds {
-    result.size > 0 and are_consistent(result) and are_settled(result)
+    result.size > 0 and are_consistent(result) and are_settled(result) and are_sparse(result)
   }
 
   claim if succeeds {
@@ -51,7 +52,7 @@ pub fn gather_answers<T: Owned, E>(
     invariant 0 <= at < answers.size
       and answers[0].rate == low
       and answers[answers.size - 1].rate == high
-    invariant are_consistent(answers)
+    invariant are_consistent(answers) and are_sparse(answers)
     invariant are_all_answers(answers) and ask never failed
     invariant all_answers_agree<T>()
     invariant are_settled(answers[..=at])
@@ -71,6 +72,7 @@ pub fn gather_answers<T: Owned, E>(
         given.holds_against(middle.plan.cost) and middle.holds_against(given.plan.cost)
       }
 
+      proof few_calls.insertion_is_sparse(answers, at, middle)
       answers.insert(at + 1, middle)
     } else {
       at += 1

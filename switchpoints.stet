@@ -96,6 +96,9 @@ pub fn explore<T: Owned + Copy, E>(
     rate.is_between(low, high) and is_new_question<T>(rate)
   } except [optimizer]
 
+  // Finding n ranges takes at most 2n + 1 calls.
+  claim if succeeds { result.answers.size <= 2 * result.ranges.size + 1 }
+
   // Nothing is asked after a contradiction, and every contradiction is reported.
   claim before search.ask<T>(_, _) { all_answers_agree<T>() } except [optimizer]
   claim (fails OptimizerError(_)) == not all_answers_agree<T>() except [optimizer]

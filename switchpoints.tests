@@ -33,6 +33,11 @@ test "a plan that only ties at one rate gets no range" {
   expect ranges_text([(5, 1), (0, 2), (10, 0)], 0, 10) == "0 to 5: 1, 5 to 10: 2"
 }
 
+test "n ranges can take all of 2n + 1 calls" {
+  report = report_on([(0, 1), (10, -1), (0, 0)], 0, 10)
+  expect report.ranges.size == 1 and report.answers.size == 3
+}
+
 test "plans with the same costs share one range" {
   report = explore(Fraction(0), Fraction(10), rate => {
     Plan { details: "found at {rate}", cost: cheapest([(0, 4), (3, 2), (12, 0)], rate).cost }

@@ -77,3 +77,27 @@ pub proof fn ends_decide_the_middle(
   flatter_stays_ahead(a, b, low, rate)
   flatter_stays_ahead(b, a, rate, high)
 }
+
+pub proof fn steepness_is_transitive(a: Cost, b: Cost, c: Cost) {
+  claim if a.is_no_steeper(b) and b.is_no_steeper(c) { a.is_no_steeper(c) }
+  claim if a.is_parallel_to(b) and b.is_parallel_to(c) { a.is_parallel_to(c) }
+
+  ratio.order_is_transitive(a.per_unit.value(), b.per_unit.value(), c.per_unit.value())
+  ratio.order_is_transitive(c.per_unit.value(), b.per_unit.value(), a.per_unit.value())
+}
+
+// A rival that catches up strictly between two rates, and isn't ahead at either, is parallel.
+pub proof fn only_parallels_touch(
+  best: Cost,
+  rival: Cost,
+  low: Fraction,
+  rate: Fraction,
+  high: Fraction,
+) {
+  require not rate.is_at_most(low), not high.is_at_most(rate)
+  require best.is_at_most(rival, low), best.is_at_most(rival, high)
+  claim if rival.is_at_most(best, rate) { rival.is_parallel_to(best) }
+
+  flatter_stays_ahead(best, rival, low, rate)
+  flatter_stays_ahead(rival, best, rate, high)
+}
