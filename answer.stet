@@ -60,6 +60,15 @@ pub spec fn Answer.is_settled_up_to(self, next: Answer<T>) -> Bool {
   @plan.cost.is_at_most(next.plan.cost, next.rate) or next.plan.cost.is_at_most(@plan.cost, @rate)
 }
 
+// This answer is for the tie in a gap that isn't settled, and agrees with both of its neighbors.
+pub spec fn Answer.splits(self, left: Answer<T>, right: Answer<T>) -> Bool {
+  left.precedes(right)
+    and not left.is_settled_up_to(right)
+    and left.plan.cost.ties(right.plan.cost, @rate)
+    and left.precedes(self)
+    and @precedes(right)
+}
+
 pub spec fn are_consistent<T: Owned>(answers: [Answer<T>]) -> Bool {
   every j in 0..answers.size {
     every i in 0..j { answers[i].precedes(answers[j]) }

@@ -29,9 +29,7 @@ pub proof fn insertion_is_sparse<T: Owned>(answers: [Answer<T>], at: Int, middle
   spec grown = answers[..=at] + [middle] + answers[at + 1..]
 
   require 0 <= at, at + 1 < answers.size, are_sparse(answers)
-  require left.precedes(right), not left.is_settled_up_to(right)
-  require left.precedes(middle), middle.precedes(right)
-  require left.plan.cost.ties(right.plan.cost, middle.rate)
+  require middle.splits(left, right)
 
   claim are_sparse(grown)
 
@@ -47,10 +45,8 @@ pub proof fn insertion_is_sparse<T: Owned>(answers: [Answer<T>], at: Int, middle
   }
 }
 
-proof fn repeat_is_crossed<T: Owned>(left: Answer<T>, middle: Answer<T>, right: Answer<T>) {
-  require left.precedes(right), not left.is_settled_up_to(right)
-  require left.precedes(middle), middle.precedes(right)
-  require left.plan.cost.ties(right.plan.cost, middle.rate)
+pub proof fn repeat_is_crossed<T: Owned>(left: Answer<T>, middle: Answer<T>, right: Answer<T>) {
+  require middle.splits(left, right)
   claim if left.plan.cost.is_no_steeper(middle.plan.cost) { crosses_at(right, middle) }
   claim if middle.plan.cost.is_no_steeper(right.plan.cost) { crosses_at(left, middle) }
 

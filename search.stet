@@ -5,7 +5,8 @@
 // across. Otherwise the two plans tie strictly inside the gap, and that's the next rate to ask
 // about.
 import ./answer { Answer, OptimizerError, Plan, are_consistent, are_settled }
-import ./cost { flatter_stays_ahead }
+import ./cost { Cost, flatter_stays_ahead }
+import ./ending { is_menu, repeats_settle_gaps }
 import ./few_calls { are_sparse }
 import ./fraction { Fraction }
 
@@ -31,6 +32,9 @@ pub fn gather_answers<T: Owned, E>(
     optimizer,
   ]
 
+  // If the optimizer only returns k different costs, it's asked at most 2k + 1 times.
+  claim before ask<T>(_, _) { has_calls_left<T>() } except [optimizer]
+
   // Nothing is asked after a contradiction, and every contradiction is reported.
   claim before ask<T>(_, _) { all_answers_agree<T>() } except [optimizer]
   claim (fails OptimizerError(_)) == not all_answers_agree<T>() except [optimizer]
@@ -45,6 +49,7 @@ pub fn gather_answers<T: Owned, E>(
   answers.push(ask(high, optimizer))
   answers[1].check_against(answers[0])
   answers[0].check_against(answers[1])
+  proof ending.ends_keep_pace(answers)
 
   // The gaps before answers[at] are settled.
   var at = 0
@@ -52,7 +57,7 @@ pub fn gather_answers<T: Owned, E>(
     invariant 0 <= at < answers.size
       and answers[0].rate == low
       and answers[answers.size - 1].rate == high
-    invariant are_consistent(answers) and are_sparse(answers)
+    invariant are_consistent(answers) and are_sparse(answers) and repeats_settle_gaps(answers)
     invariant are_all_answers(answers) and ask never failed
     invariant all_answers_agree<T>()
     invariant are_settled(answers[..=at])
@@ -60,6 +65,7 @@ pub fn gather_answers<T: Owned, E>(
     if next_question(answers[at], answers[at + 1]) is some(rate) {
       proof answer.rate_is_new(answers, at, rate)
       prove every kept in answers { not kept.rate.is_same_as(rate) }
+      proof ending.open_gap_limits_answers(answers, at)
       middle = ask(rate, optimizer)
       check_between(answers[at], middle, answers[at + 1])
       proof answer.insertion_is_consistent(answers, at, middle)
@@ -73,6 +79,7 @@ pub fn gather_answers<T: Owned, E>(
       }
 
       proof few_calls.insertion_is_sparse(answers, at, middle)
+      proof ending.insertion_keeps_pace(answers, at, middle)
       answers.insert(at + 1, middle)
     } else {
       at += 1
@@ -123,6 +130,14 @@ pub spec fn is_new_question<T: Owned>(rate: Fraction) -> Bool {
 pub spec fn all_answers_agree<T: Owned>() -> Bool {
   every ask<T>(_, _) returned given {
     every ask<T>(_, _) returned other { given.holds_against(other.plan.cost) }
+  }
+}
+
+// So far there have been at most two calls for each different cost that was returned.
+pub spec fn has_calls_left<T: Owned>() -> Bool {
+  every menu: List<Cost> {
+    ask.calls.size <= 2 * menu.size
+      or any ask<T>(_, _) returned given { not menu.has(given.plan.cost) }
   }
 }
 

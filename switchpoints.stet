@@ -15,7 +15,7 @@ import ./ranges { ranges_of }
 import ./ratio
 import ./regret { can_lose, safest_of }
 import ./search {
-  all_answers_agree, are_all_answers, gather_answers, has_evidence, is_new_question,
+  all_answers_agree, are_all_answers, gather_answers, has_calls_left, has_evidence, is_new_question,
 }
 
 pub type Fraction = fraction.Fraction
@@ -98,6 +98,9 @@ pub fn explore<T: Owned + Copy, E>(
 
   // Finding n ranges takes at most 2n + 1 calls.
   claim if succeeds { result.answers.size <= 2 * result.ranges.size + 1 }
+
+  // If the optimizer only returns k different costs, it's asked at most 2k + 1 times.
+  claim before search.ask<T>(_, _) { has_calls_left<T>() } except [optimizer]
 
   // Nothing is asked after a contradiction, and every contradiction is reported.
   claim before search.ask<T>(_, _) { all_answers_agree<T>() } except [optimizer]
