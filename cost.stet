@@ -2,6 +2,7 @@
 
 part proofs/cost
 
+import big { Integer }
 import ./fraction { Fraction }
 import ./ratio { Ratio }
 
@@ -11,18 +12,17 @@ pub data Cost { fixed: Fraction, per_unit: Fraction }
 pub fn Cost.at(self, rate: Fraction) -> Fraction {
   claim result.value().is_same_as(@value_at(rate))
 
-  variable = @per_unit.mul(rate)
-  total = @fixed.add(variable)
-  proof {
-    ratio.substitute(
-      @fixed.value(),
-      @fixed.value(),
-      variable.value(),
-      @per_unit.value().times(rate.value()),
-    )
-  }
+  (top, bottom) = @unreduced_at(rate)
+  Fraction.from_integers(top, bottom) else panic("a denominator isn't zero")
+}
 
-  total
+// Returns a numerator and a denominator. Reducing is slow, and a comparison doesn't need it.
+fn Cost.unreduced_at(self, rate: Fraction) -> (Integer, Integer) {
+  claim result.0.value() == @value_at(rate).top and result.1.value() == @value_at(rate).bottom
+
+  top = @per_unit.numerator.mul(rate.numerator)
+  bottom = @per_unit.denominator.mul(rate.denominator)
+  (@fixed.numerator.mul(bottom).add(top.mul(@fixed.denominator)), @fixed.denominator.mul(bottom))
 }
 
 // Returns how much more this costs than the other at a rate, which is negative if it's cheaper.
@@ -47,9 +47,9 @@ pub fn Cost.excess_over(self, other: Cost, rate: Fraction) -> Fraction {
 pub fn Cost.is_cheaper_than(self, other: Cost, rate: Fraction) -> Bool {
   claim result == not other.is_at_most(self, rate)
 
-  mine = @at(rate)
-  theirs = other.at(rate)
-  mine.is_less_than(theirs)
+  (my_top, my_bottom) = @unreduced_at(rate)
+  (their_top, their_bottom) = other.unreduced_at(rate)
+  my_top.mul(their_bottom).compare(their_top.mul(my_bottom)) < 0
 }
 
 // Returns the one rate at which both cost the same, or none if their per-unit costs are equal.
