@@ -1,6 +1,7 @@
 // Exact fractions of any size. Two plans seldom tie at a round number, so rates and costs are never
 // rounded.
 import big { Integer, Nat }
+import ./divisor { greatest_common }
 import ./ratio { Ratio }
 
 const mantissa_bits = 53
@@ -138,13 +139,18 @@ pub fn Fraction.is_less_than(self, other: Fraction) -> Bool {
   @compare(other) < 0
 }
 
-fn in_lowest_terms(numerator: Integer, denominator: Integer) -> Fraction {
+fn in_lowest_terms(take numerator: Integer, take denominator: Integer) -> Fraction {
   require not denominator.is_zero()
   claim result.numerator.value() * denominator.value()
     == numerator.value() * result.denominator.value()
 
+  common = greatest_common(numerator.magnitude, denominator.magnitude)
+  proof divisor.gcd_divides(numerator.magnitude.value(), denominator.magnitude.value())
+  if common.to_u64() == 1 and not denominator.negative {
+    return Fraction { numerator, denominator }
+  }
+
   // The factor takes the denominator's sign, so that dividing by it leaves that positive.
-  common = numerator.magnitude.gcd(denominator.magnitude)
   factor = Integer.from_sign_and_magnitude(denominator.negative, common)
   Fraction {
     numerator: divide_exactly(numerator, factor),
@@ -152,11 +158,10 @@ fn in_lowest_terms(numerator: Integer, denominator: Integer) -> Fraction {
   }
 }
 
-// big's gcd isn't proved, so this checks it.
 fn divide_exactly(number: Integer, factor: Integer) -> Integer {
+  proved require factor.value() != 0 and number.magnitude.value() % factor.magnitude.value() == 0
   claim result.value() * factor.value() == number.value()
 
-  division = number.div_rem_truncated(factor) else panic("a common factor isn't zero")
-  if not division.remainder.is_zero() { panic("a common factor leaves no remainder") }
-  division.quotient
+  division = number.magnitude.div_rem(factor.magnitude) else panic("a common factor isn't zero")
+  Integer.from_sign_and_magnitude(number.negative != factor.negative, division.quotient)
 }

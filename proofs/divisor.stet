@@ -1,0 +1,102 @@
+// Lemmas on greatest common divisors.
+part of divisor
+
+pub proof fn gcd_divides(a: Int, b: Int) {
+  require a >= 0, b >= 0
+  decreases b
+  claim 0 <= gcd(a, b) <= max(a, b)
+  claim if a > 0 or b > 0 { gcd(a, b) > 0 and a % gcd(a, b) == 0 and b % gcd(a, b) == 0 }
+
+  if b > 0 {
+    gcd_divides(b, a % b)
+    divides_combination(gcd(a, b), b, a % b, a / b, 1)
+  }
+}
+
+pub proof fn gcd_scales(a: Int, b: Int, factor: Int) {
+  require a >= 0, b >= 0, factor > 0
+  decreases b
+  claim gcd(a * factor, b * factor) == gcd(a, b) * factor
+
+  if b > 0 {
+    gcd_scales(b, a % b, factor)
+    division_is_unique(a * factor, b * factor, a / b, a % b * factor)
+  }
+}
+
+proof fn divides_combination(d: Int, a: Int, b: Int, m: Int, n: Int) {
+  require d > 0, a % d == 0, b % d == 0
+  claim if a * m + b * n >= 0 { (a * m + b * n) % d == 0 }
+
+  prove a * m + b * n == (a / d * m + b / d * n) * d
+
+  if a * m + b * n >= 0 {
+    division_is_unique(a * m + b * n, d, a / d * m + b / d * n, 0)
+  }
+}
+
+proof fn gcd_is_greatest(a: Int, b: Int, d: Int) {
+  require a >= 0, b >= 0, a > 0 or b > 0, d > 0, a % d == 0, b % d == 0
+  claim d <= gcd(a, b)
+
+  gcd_divides(a, b)
+  gcd_scales(a / d, b / d, d)
+  prove a / d * d == a and b / d * d == b
+}
+
+// This is how std describes the gcd of two Ints.
+proof fn greatest_is_gcd(a: Int, b: Int, common: Int) {
+  require 0 <= a <= Int.max_value(), 0 <= b <= Int.max_value(), a > 0 or b > 0
+  require common > 0, a % common == 0, b % common == 0
+  require every d: Int {
+    if d > 0 and a % d == 0 and b % d == 0 { common % d == 0 }
+  }
+
+  claim common == gcd(a, b)
+
+  gcd_divides(a, b)
+  gcd_is_greatest(a, b, common)
+  prove common % gcd(a, b) == 0
+}
+
+// Each pair is made of multiples of the other, so they have the same common divisors.
+proof fn steps_keep_gcd(steps: Steps, a: Int, b: Int) {
+  spec x = a * steps.s - b * steps.q
+  spec y = b * steps.p - a * steps.r
+
+  require a >= 0, b >= 0
+
+  claim gcd(max(x, -x), max(y, -y)) == gcd(a, b)
+
+  Steps { p, q, r, s } = steps
+  turn = p * s - q * r
+  i = if x < 0 { -1 } else { 1 }
+  j = if y < 0 { -1 } else { 1 }
+  prove x * p + y * q == a * turn and x * r + y * s == b * turn
+  if a > 0 or b > 0 {
+    prove a * turn != 0 or b * turn != 0 by { cases turn == 1 }
+    prove x != 0 or y != 0
+    combinations_keep_divisor(a, b, max(x, -x), max(y, -y), s * i, -q * i, -r * j, p * j)
+    combinations_keep_divisor(
+      max(x, -x),
+      max(y, -y),
+      a,
+      b,
+      p * i * turn,
+      q * j * turn,
+      r * i * turn,
+      s * j * turn,
+    )
+  }
+}
+
+proof fn combinations_keep_divisor(a: Int, b: Int, x: Int, y: Int, k: Int, l: Int, m: Int, n: Int) {
+  require a >= 0, b >= 0, x >= 0, y >= 0, x > 0 or y > 0
+  require x == a * k + b * l, y == a * m + b * n
+  claim gcd(a, b) <= gcd(x, y)
+
+  gcd_divides(a, b)
+  divides_combination(gcd(a, b), a, b, k, l)
+  divides_combination(gcd(a, b), a, b, m, n)
+  gcd_is_greatest(x, y, gcd(a, b))
+}
