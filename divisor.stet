@@ -17,6 +17,11 @@ pub spec fn gcd(a: Int, b: Int) -> Int {
   if a < 0 or b <= 0 { a } else { gcd(b, a % b) }
 }
 
+pub spec fn are_coprime(a: Int, b: Int) -> Bool {
+  opaque
+  gcd(a, b) == 1
+}
+
 pub fn greatest_common(first: Nat, second: Nat) -> Nat {
   claim result.value() == gcd(first.value(), second.value())
 

@@ -1,7 +1,7 @@
 // Exact fractions of any size. Two plans seldom tie at a round number, so rates and costs are never
 // rounded.
 import big { Integer, Nat }
-import ./divisor { greatest_common }
+import ./divisor { are_coprime, greatest_common }
 import ./ratio { Ratio }
 
 const mantissa_bits = 53
@@ -9,6 +9,7 @@ const mantissa_bits = 53
 // It's kept in lowest terms, so == compares values.
 pub type Fraction { pub readonly numerator: Integer, pub readonly denominator: Integer }
   claim @denominator.value() > 0
+  claim are_coprime(@numerator.magnitude.value(), @denominator.magnitude.value())
 
 Fraction is Equal
 
@@ -32,6 +33,22 @@ pub spec fn Fraction.is_same_as(self, other: Fraction) -> Bool {
 
 pub spec fn Fraction.is_between(self, low: Fraction, high: Fraction) -> Bool {
   low.is_at_most(self) and @is_at_most(high)
+}
+
+// Two fractions are == exactly when they're the same number.
+pub proof fn equality_is_by_value(a: Fraction, b: Fraction) {
+  claim (a == b) == a.is_same_as(b)
+
+  a.numerator.equals_by_value(b.numerator)
+  a.denominator.equals_by_value(b.denominator)
+  if a.is_same_as(b) {
+    divisor.lowest_terms_are_unique(
+      a.numerator.magnitude.value(),
+      a.denominator.value(),
+      b.numerator.magnitude.value(),
+      b.denominator.value(),
+    )
+  }
 }
 
 // Fraction(3) is 3, and Fraction(7, 2) is 7/2.
@@ -145,7 +162,7 @@ fn in_lowest_terms(take numerator: Integer, take denominator: Integer) -> Fracti
     == numerator.value() * result.denominator.value()
 
   common = greatest_common(numerator.magnitude, denominator.magnitude)
-  proof divisor.gcd_divides(numerator.magnitude.value(), denominator.magnitude.value())
+  proof divisor.quotients_are_coprime(numerator.magnitude.value(), denominator.magnitude.value())
   if common.to_u64() == 1 and not denominator.negative {
     return Fraction { numerator, denominator }
   }

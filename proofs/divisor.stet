@@ -1,7 +1,32 @@
 // Lemmas on greatest common divisors.
 part of divisor
 
-pub proof fn gcd_divides(a: Int, b: Int) {
+pub proof fn quotients_are_coprime(a: Int, b: Int) {
+  spec common = gcd(a, b)
+
+  require a >= 0, b > 0
+
+  claim common > 0 and a % common == 0 and b % common == 0
+  claim common > 0 and are_coprime(a / common, b / common)
+
+  gcd_divides(a, b)
+  gcd_scales(a / common, b / common, common)
+  prove a / common * common == a and b / common * common == b
+  prove gcd(a / common, b / common) * common == common
+}
+
+pub proof fn lowest_terms_are_unique(a: Int, b: Int, c: Int, d: Int) {
+  require a >= 0, b > 0, c >= 0, d > 0
+  require are_coprime(a, b), are_coprime(c, d), a * d == c * b
+  claim a == c and b == d
+
+  // Both b and d are the gcd of a d and b d.
+  gcd_scales(a, b, d)
+  gcd_scales(c, d, b)
+  prove b == d
+}
+
+proof fn gcd_divides(a: Int, b: Int) {
   require a >= 0, b >= 0
   decreases b
   claim 0 <= gcd(a, b) <= max(a, b)
@@ -13,7 +38,7 @@ pub proof fn gcd_divides(a: Int, b: Int) {
   }
 }
 
-pub proof fn gcd_scales(a: Int, b: Int, factor: Int) {
+proof fn gcd_scales(a: Int, b: Int, factor: Int) {
   require a >= 0, b >= 0, factor > 0
   decreases b
   claim gcd(a * factor, b * factor) == gcd(a, b) * factor
