@@ -144,6 +144,7 @@ pub fn Fraction.div(self, divisor: Fraction) -> Fraction? {
 
 // Returns -1, 0 or 1, as this fraction is less than, equal to or greater than the other.
 pub fn Fraction.compare(self, other: Fraction) -> Int {
+  claim -1 <= result <= 1
   claim (result <= 0) == @value().is_at_most(other.value())
   claim (result >= 0) == other.value().is_at_most(@value())
 

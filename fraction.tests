@@ -34,6 +34,27 @@ test "a decimal keeps its value" {
   expect Fraction.from_decimal(price) == Fraction(-27, 20)
 }
 
+type Whole = Decimal(0)
+type Finest = Decimal(18)
+
+test "so does one with the fewest or the most places" (units: Int) {
+  expect Fraction.from_decimal(Whole.units(units)) == Fraction(units)
+  expect Fraction.from_decimal(Finest.units(units)) == Fraction(units, 1_000_000_000_000_000_000)
+}
+
+test "any decimal is read and written as std writes it" (price: Usd, fine: Finest) {
+  expect Fraction.parse("{price}") == Fraction.from_decimal(price)
+  expect Fraction.parse("{fine}") == Fraction.from_decimal(fine)
+  expect Fraction.from_decimal(fine).to_fixed(18) == "{fine}"
+}
+
+test "rounding agrees with std's" (numerator: i32, denominator: u8) {
+  for bottom in [Int(denominator) + 1, 200] {
+    rounded = Usd.from_ratio(numerator, bottom, :half_even) else panic("it's small")
+    expect Fraction(numerator, bottom).to_fixed(2) == "{rounded}"
+  }
+}
+
 test "a float gives its exact value" {
   expect Fraction.from_float(-0.375) == Fraction(-3, 8)
   expect Fraction.from_float(0.1) == Fraction(3_602_879_701_896_397, 1 << 55)
