@@ -47,6 +47,7 @@ pub fn greatest_common(first: Nat, second: Nat) -> Nat {
 }
 
 fn as_int(number: Nat) -> Int? {
+  claim (result is none) == (number.value() > Int.max_value())
   claim if result is some(small) { small == number.value() }
 
   Int.of(try number.to_u64())
@@ -77,8 +78,8 @@ fn Steps.apply(self, a: Integer, b: Integer) -> (Integer, Integer) {
 // Runs Euclid's algorithm on just the leading bits, which needs no big arithmetic.
 fn leading_steps(a: Nat, b: Nat) -> Steps {
   shift = max(max(a.bit_length(), b.bit_length()) - leading_bits, 0)
-  top_a = as_int(a.shr(shift)) else panic("the leading bits fit in an Int")
-  top_b = as_int(b.shr(shift)) else panic("the leading bits fit in an Int")
+  top_a = bits_above(a, shift)
+  top_b = bits_above(b, shift)
 
   var x = top_a, y = top_b
   var p = 1, q = 0, r = 0, s = 1
@@ -95,4 +96,13 @@ fn leading_steps(a: Nat, b: Nat) -> Steps {
   }
 
   Steps { p, q, r, s }
+}
+
+fn bits_above(number: Nat, shift: Size) -> Int {
+  proved require number.bit_length() <= leading_bits + shift
+  claim result >= 0
+  claim never panics
+
+  proof shifted_number_fits(number.value(), number.bit_length(), shift)
+  as_int(number.shr(shift)) else panic("the leading bits fit in an Int")
 }

@@ -14,6 +14,9 @@ pub data GaveUp {}
 pub fn explore_any(low: Fraction, high: Fraction) -> Report<Int> {
   claim before Optimizer.solve(rate) { rate.is_between(low, high) }
 
+  // The other claims say nothing of a search that panics. big multiplies long numbers by recursion.
+  claim never panics except ["deep recursion"]
+
   // The optimizer's own failure ends the search, and is passed on.
   claim before Optimizer.solve(_) { Optimizer.solve never failed }
   claim (fails GaveUp(_)) == Optimizer.solve failed _

@@ -125,3 +125,13 @@ proof fn combinations_keep_divisor(a: Int, b: Int, x: Int, y: Int, k: Int, l: In
   divides_combination(gcd(a, b), a, b, m, n)
   gcd_is_greatest(x, y, gcd(a, b))
 }
+
+proof fn shifted_number_fits(number: Int, bits: Int, shift: Int) {
+  require 0 <= shift, 0 <= bits <= leading_bits + shift, 0 <= number < big.power(2, bits)
+  claim number / big.power(2, shift) < 1 << leading_bits
+
+  big.power_of_two_is_monotonic(bits, leading_bits + shift)
+  big.power_of_two_is_shift(leading_bits)
+  big.exponents_add(2, leading_bits, shift)
+  quotient_bound(number, big.power(2, shift), 1 << leading_bits)
+}
