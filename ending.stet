@@ -7,7 +7,7 @@ import ./answer { Answer, are_consistent, are_settled }
 import ./cost { Cost }
 import ./few_calls
 
-pub spec fn is_menu<T: Owned>(menu: [Cost], answers: [Answer<T>]) -> Bool {
+spec fn is_menu<T: Owned>(menu: [Cost], answers: [Answer<T>]) -> Bool {
   every answer in answers { menu.has(answer.plan.cost) }
 }
 

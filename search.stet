@@ -6,7 +6,7 @@
 // about.
 import ./answer { Answer, OptimizerError, Plan, are_consistent, are_settled }
 import ./cost { Cost, flatter_stays_ahead }
-import ./ending { is_menu, repeats_settle_gaps }
+import ./ending { repeats_settle_gaps }
 import ./few_calls { are_sparse }
 import ./fraction { Fraction }
 
@@ -28,9 +28,8 @@ pub fn gather_answers<T: Owned, E>(
   }
 
   // No rate is asked about twice, and none is outside the interval.
-  claim before ask<T>(rate, _) { rate.is_between(low, high) and is_new_question<T>(rate) } except [
-    optimizer,
-  ]
+  claim before ask<T>(rate, _) { is_new_question<T>(rate) } except [optimizer]
+  claim before ask<T>(rate, _) { rate.is_between(low, high) } except [optimizer]
 
   // If the optimizer only returns k different costs, it's asked at most 2k + 1 times.
   claim before ask<T>(_, _) { has_calls_left<T>() } except [optimizer]

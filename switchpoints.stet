@@ -92,9 +92,8 @@ pub fn explore<T: Owned + Copy, E>(
   claim if succeeds { are_all_answers(result.answers) } except [optimizer]
 
   // No rate is asked about twice, and none is outside the interval, however the search ends.
-  claim before search.ask<T>(rate, _) {
-    rate.is_between(low, high) and is_new_question<T>(rate)
-  } except [optimizer]
+  claim before search.ask<T>(rate, _) { is_new_question<T>(rate) } except [optimizer]
+  claim before search.ask<T>(rate, _) { rate.is_between(low, high) } except [optimizer]
 
   // Finding n ranges takes at most 2n + 1 calls.
   claim if succeeds { result.answers.size <= 2 * result.ranges.size + 1 }
