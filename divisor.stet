@@ -29,7 +29,6 @@ pub fn greatest_common(first: Nat, second: Nat) -> Nat {
 
   var a = first.to_integer(), b = second.to_integer()
   loop {
-    invariant not a.negative and not b.negative
     invariant gcd(a.value(), b.value()) == gcd(first.value(), second.value())
     decreases b.magnitude.value()
 

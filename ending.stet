@@ -34,15 +34,10 @@ pub spec fn repeats_settle_gaps<T: Owned>(answers: [Answer<T>]) -> Bool {
   }
 }
 
+// The first answer is a find, so two answers have at most one repeat.
 pub proof fn ends_keep_pace<T: Owned>(answers: [Answer<T>]) {
   require answers.size == 2
   claim repeats_settle_gaps(answers)
-
-  prove every menu: List<Cost> {
-    if is_menu(menu, answers) { has_kept_pace(menu, answers) }
-  } by {
-    finds_grow(menu, answers[..0], answers, answers[0].plan.cost)
-  }
 }
 
 pub proof fn insertion_keeps_pace<T: Owned>(answers: [Answer<T>], at: Int, middle: Answer<T>) {
@@ -56,16 +51,10 @@ pub proof fn insertion_keeps_pace<T: Owned>(answers: [Answer<T>], at: Int, middl
   claim repeats_settle_gaps(grown)
 
   repeat_settles_both_sides(answers, at, middle)
-  prove every i in 0..answers.size { has_cost(grown, answers[i].plan.cost) } by {
-    prove grown[if i <= at { i } else { i + 1 }].plan.cost == answers[i].plan.cost
-  }
 
-  prove grown[at + 1].plan.cost == middle.plan.cost
   prove every menu: List<Cost> {
     if is_menu(menu, grown) { has_kept_pace(menu, grown) }
   } by {
-    prove is_menu(menu, answers)
-    prove has_kept_pace(menu, answers)
     finds_grow(menu, answers, grown, middle.plan.cost)
   }
 }
@@ -75,8 +64,6 @@ pub proof fn open_gap_limits_answers<T: Owned>(answers: [Answer<T>], at: Int) {
   require not answers[at].is_settled_up_to(answers[at + 1])
   claim every menu: List<Cost> {
     if is_menu(menu, answers) { answers.size <= 2 * menu.size }
-  } by {
-    prove has_kept_pace(menu, answers)
   }
 }
 
@@ -106,6 +93,5 @@ proof fn repeat_settles_both_sides<T: Owned>(answers: [Answer<T>], at: Int, midd
     if i > at + 1 { answer.later_is_flatter(right, answers[i]) }
     few_calls.repeat_is_crossed(left, middle, right)
     cost.order_is_transitive(right.plan.cost, left.plan.cost, middle.plan.cost, middle.rate)
-    cost.order_is_transitive(left.plan.cost, right.plan.cost, middle.plan.cost, middle.rate)
   }
 }

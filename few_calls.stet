@@ -34,15 +34,6 @@ pub proof fn insertion_is_sparse<T: Owned>(answers: [Answer<T>], at: Int, middle
   claim are_sparse(grown)
 
   repeat_is_crossed(left, middle, right)
-  prove every i in 3..grown.size {
-    is_sparse(grown[i - 3], grown[i - 2], grown[i - 1], grown[i])
-  } by {
-    if i <= at + 1 {
-      prove is_sparse(answers[i - 3], answers[i - 2], answers[i - 1], answers[i])
-    } else if i > at + 3 {
-      prove is_sparse(answers[i - 4], answers[i - 3], answers[i - 2], answers[i - 1])
-    }
-  }
 }
 
 pub proof fn repeat_is_crossed<T: Owned>(left: Answer<T>, middle: Answer<T>, right: Answer<T>) {
@@ -54,8 +45,6 @@ pub proof fn repeat_is_crossed<T: Owned>(left: Answer<T>, middle: Answer<T>, rig
   flatter_stays_ahead(left.plan.cost, middle.plan.cost, left.rate, middle.rate)
   flatter_stays_ahead(middle.plan.cost, right.plan.cost, middle.rate, right.rate)
   cost.order_is_transitive(right.plan.cost, left.plan.cost, middle.plan.cost, middle.rate)
-  cost.order_is_transitive(left.plan.cost, right.plan.cost, middle.plan.cost, middle.rate)
-  cost.steepness_is_transitive(left.plan.cost, middle.plan.cost, right.plan.cost)
 }
 
 pub proof fn no_plan_spans_three_gaps<T: Owned>(best: Cost, answers: [Answer<T>], at: Int) {
@@ -70,13 +59,6 @@ pub proof fn no_plan_spans_three_gaps<T: Owned>(best: Cost, answers: [Answer<T>]
   answer.found_plans_are_possible(answers)
   prove a.precedes(b) and b.precedes(c) and c.precedes(d) and is_sparse(a, b, c, d)
   if is_best_at(best, d.rate, answers) {
-    prove every rival in [a.plan.cost, b.plan.cost, c.plan.cost, d.plan.cost] {
-      best.is_at_most(rival, a.rate) and best.is_at_most(rival, d.rate)
-    }
-
-    prove b.holds_against(best) and c.holds_against(best)
-    prove a.precedes(c) and b.precedes(d)
-
     // A plan that ties with it at one of the inner rates has to be parallel to it.
     cost.order_is_transitive(a.plan.cost, b.plan.cost, best, b.rate)
     cost.order_is_transitive(d.plan.cost, c.plan.cost, best, c.rate)

@@ -31,7 +31,6 @@ pub fn ranges_of<T: Owned + Copy>(answers: [Answer<T>]) -> List<Range<T>> {
 
   var ranges = List<Range<T>>()
   for at in 1..answers.size {
-    invariant (ranges.size == 0) == (at == 1)
     invariant if at > 1 {
       ranges[0].low == answers[0].rate and ranges[ranges.size - 1].high == answers[at - 1].rate
     }

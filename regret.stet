@@ -22,6 +22,7 @@ pub fn safest_of<T: Owned + Copy>(answers: [Answer<T>]) -> Choice<T> {
 
   var safest = assess(answers[0].plan, answers)
   for at in 1..answers.size {
+    // The choice so far is already right for the answers before this one.
     invariant was_found(safest.plan, answers) and safest.is_accurate(answers)
     invariant every i in 0..at { can_lose(answers[i].plan.cost, safest.worst_regret, answers) }
 

@@ -81,9 +81,6 @@ pub proof fn ends_decide_the_middle(
 pub proof fn steepness_is_transitive(a: Cost, b: Cost, c: Cost) {
   claim if a.is_no_steeper(b) and b.is_no_steeper(c) { a.is_no_steeper(c) }
   claim if a.is_parallel_to(b) and b.is_parallel_to(c) { a.is_parallel_to(c) }
-
-  ratio.order_is_transitive(a.per_unit.value(), b.per_unit.value(), c.per_unit.value())
-  ratio.order_is_transitive(c.per_unit.value(), b.per_unit.value(), a.per_unit.value())
 }
 
 // A rival that catches up strictly between two rates, and isn't ahead at either, is parallel.

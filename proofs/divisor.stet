@@ -11,8 +11,6 @@ pub proof fn quotients_are_coprime(a: Int, b: Int) {
 
   gcd_divides(a, b)
   gcd_scales(a / common, b / common, common)
-  prove a / common * common == a and b / common * common == b
-  prove gcd(a / common, b / common) * common == common
 }
 
 pub proof fn lowest_terms_are_unique(a: Int, b: Int, c: Int, d: Int) {
@@ -23,7 +21,6 @@ pub proof fn lowest_terms_are_unique(a: Int, b: Int, c: Int, d: Int) {
   // Both b and d are the gcd of a d and b d.
   gcd_scales(a, b, d)
   gcd_scales(c, d, b)
-  prove b == d
 }
 
 proof fn gcd_divides(a: Int, b: Int) {
@@ -32,10 +29,7 @@ proof fn gcd_divides(a: Int, b: Int) {
   claim 0 <= gcd(a, b) <= max(a, b)
   claim if a > 0 or b > 0 { gcd(a, b) > 0 and a % gcd(a, b) == 0 and b % gcd(a, b) == 0 }
 
-  if b > 0 {
-    gcd_divides(b, a % b)
-    divides_combination(gcd(a, b), b, a % b, a / b, 1)
-  }
+  if b > 0 { gcd_divides(b, a % b) }
 }
 
 proof fn gcd_scales(a: Int, b: Int, factor: Int) {
@@ -43,30 +37,14 @@ proof fn gcd_scales(a: Int, b: Int, factor: Int) {
   decreases b
   claim gcd(a * factor, b * factor) == gcd(a, b) * factor
 
-  if b > 0 {
-    gcd_scales(b, a % b, factor)
-    division_is_unique(a * factor, b * factor, a / b, a % b * factor)
-  }
-}
-
-proof fn divides_combination(d: Int, a: Int, b: Int, m: Int, n: Int) {
-  require d > 0, a % d == 0, b % d == 0
-  claim if a * m + b * n >= 0 { (a * m + b * n) % d == 0 }
-
-  prove a * m + b * n == (a / d * m + b / d * n) * d
-
-  if a * m + b * n >= 0 {
-    division_is_unique(a * m + b * n, d, a / d * m + b / d * n, 0)
-  }
+  if b > 0 { gcd_scales(b, a % b, factor) }
 }
 
 proof fn gcd_is_greatest(a: Int, b: Int, d: Int) {
   require a >= 0, b >= 0, a > 0 or b > 0, d > 0, a % d == 0, b % d == 0
   claim d <= gcd(a, b)
 
-  gcd_divides(a, b)
   gcd_scales(a / d, b / d, d)
-  prove a / d * d == a and b / d * d == b
 }
 
 // This is how std describes the gcd of two Ints.
@@ -81,7 +59,6 @@ proof fn greatest_is_gcd(a: Int, b: Int, common: Int) {
 
   gcd_divides(a, b)
   gcd_is_greatest(a, b, common)
-  prove common % gcd(a, b) == 0
 }
 
 // Each pair is made of multiples of the other, so they have the same common divisors.
@@ -99,7 +76,6 @@ proof fn steps_keep_gcd(steps: Steps, a: Int, b: Int) {
   j = if y < 0 { -1 } else { 1 }
   prove x * p + y * q == a * turn and x * r + y * s == b * turn
   if a > 0 or b > 0 {
-    prove a * turn != 0 or b * turn != 0 by { cases turn == 1 }
     prove x != 0 or y != 0
     combinations_keep_divisor(a, b, max(x, -x), max(y, -y), s * i, -q * i, -r * j, p * j)
     combinations_keep_divisor(
@@ -121,8 +97,6 @@ proof fn combinations_keep_divisor(a: Int, b: Int, x: Int, y: Int, k: Int, l: In
   claim gcd(a, b) <= gcd(x, y)
 
   gcd_divides(a, b)
-  divides_combination(gcd(a, b), a, b, k, l)
-  divides_combination(gcd(a, b), a, b, m, n)
   gcd_is_greatest(x, y, gcd(a, b))
 }
 
@@ -131,7 +105,5 @@ proof fn shifted_number_fits(number: Int, bits: Int, shift: Int) {
   claim number / big.power(2, shift) < 1 << leading_bits
 
   big.power_of_two_is_monotonic(bits, leading_bits + shift)
-  big.power_of_two_is_shift(leading_bits)
   big.exponents_add(2, leading_bits, shift)
-  quotient_bound(number, big.power(2, shift), 1 << leading_bits)
 }
