@@ -11,6 +11,8 @@
 4. My optimizer is never asked about the same rate twice, or about one outside the interval.
 5. An answer that's worse than another plan that my optimizer gave is reported as its error, and a correct optimizer is never blamed.
 6. The safest plan never costs me more than its stated regret, and no other plan that was found has a smaller worst regret.
+7. Finding n ranges takes at most 2n + 1 calls of my optimizer, and it isn't called again once it has failed or contradicted itself.
+8. Two fractions are `==` exactly when they're the same number.
 
 ## Other rules that a user would notice
 - A plan that's best at just one rate gets no range, unless that rate is the whole interval. If the optimizer returned it, it can still be the safest.

@@ -69,18 +69,33 @@ Rates and costs are fractions of any size, and are never rounded.
 A plan that it never returns can't be noticed, so an optimizer that's wrong but never contradicts itself gets ranges for just the plans that it gave.
 
 ## What's proved
-These hold whenever `explore` returns or fails, whatever the optimizer answers. The proofs are checked for details that are an Int, and for the demo's.
+These hold whatever the optimizer answers. The proofs are checked for details that are an Int, and for the demo's. They rely on the claims of `big` and std.
+
+Of every report:
 - The ranges cover the interval with no gaps or overlaps. Each has some width, unless the interval is a single rate.
 - Neighboring plans cost exactly the same where they meet, and the later one has the smaller per-unit cost.
 - Each range's plan came from the optimizer, and no plan that was found is cheaper anywhere in that range. If the optimizer is right, nor is any plan that wasn't found.
-- No rate is asked about twice, none is outside the interval, and `answers` holds exactly what the optimizer returned.
-- There's no report if any answer is worse than another answer's plan. An `OptimizerError` always names two real answers that contradict each other, and only a backward interval is refused.
 - The safest plan's regret reaches `worst_regret` at `worst_at`, and never exceeds it in the interval. No plan that was found has a smaller worst regret.
-- Adding, subtracting, multiplying, dividing and comparing fractions are exact. Reducing one uses a common factor that's checked on every call.
+- `answers` holds exactly what the optimizer returned, and n ranges took at most 2n + 1 calls.
+
+Of every search that returns or fails:
+- No rate is asked about twice, and none is outside the interval.
+- An optimizer that only returns k different costs is asked at most 2k + 1 times.
+- It fails with an `OptimizerError` exactly when one answer is worse than another answer's plan, and the error names two such answers. Only a backward interval is refused.
+- Nothing more is asked after the first contradiction, or after the optimizer fails. Its failure is passed on.
+
+The limits on calls are proved at each call of `ask`, the helper that calls the optimizer, so they also hold partway through a search. That no call goes around `ask` is proved for the searches that end.
+
+No answer can make `explore` panic, short of running out of memory or stack.
+
+Of fractions:
+- Adding, subtracting, multiplying, dividing and comparing are exact.
+- Every fraction is in lowest terms, and two are `==` exactly when they're the same number.
 
 ## What's only tested
-- That the search ends, within 2n + 1 calls, and that it stops at the first contradiction. The tests compare it with brute force, for correct and faulty optimizers on plans that often tie.
-- Which plan is chosen when several are equally good.
-- That fractions are in lowest terms, which `==` relies on, and their conversions to and from text, decimals and floats.
+- That the search ends. Its calls are limited by the proofs above, but nothing proves that it can't stall between two of them.
+- The order of the questions, and which plan is chosen when several are equally good. The tests compare whole searches with brute force, on plans that often tie and on large fractions, for optimizers that are right, wrong once or wrong often.
+- Converting fractions to and from text, decimals and floats, and the wording of errors.
+- That another project can add the package, prove it and run the example above. That's test/importer.sh, which `stet test --scripts` runs.
 
 With an optimizer that takes no time, 100,000 ranges took about half a second.
