@@ -98,7 +98,8 @@ fn leading_steps(a: Nat, b: Nat) -> Steps {
 }
 
 fn bits_above(number: Nat, shift: Size) -> Int {
-  proved require number.bit_length() <= leading_bits + shift
+  // Calling `bit_length` here would keep an importer's guards from relying on the package's claims.
+  proved require big.bit_size(number.value()) <= leading_bits + shift
   claim result >= 0
   claim never panics
 
