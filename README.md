@@ -86,6 +86,8 @@ Of every search that returns or fails:
 
 The limits on calls are proved at each call of `ask`, the helper that calls the optimizer, so they also hold partway through a search. That no call goes around `ask` is proved for the searches that end.
 
+The search can't stall between two calls. Each step either gets a new answer or moves past a gap between two answers, and the arithmetic always finishes. With the limit on calls, that means it ends if the optimizer has finitely many costs and always answers.
+
 No answer can make `explore` panic, short of running out of memory or stack.
 
 Of fractions:
@@ -93,7 +95,6 @@ Of fractions:
 - Every fraction is in lowest terms, and two are `==` exactly when they're the same number.
 
 ## What's only tested
-- That the search ends. Its calls are limited by the proofs above, but nothing proves that it can't stall between two of them.
 - The order of the questions, and which plan is chosen when several are equally good. The tests compare whole searches with brute force, on plans that often tie and on large fractions, for optimizers that are right, wrong once or wrong often.
 - Converting fractions to and from text, decimals and floats, and the wording of errors.
 - That another project can add the package, prove it and run the example above. That's test/importer.sh, which `stet test --scripts` runs.

@@ -13,6 +13,7 @@ pub data Range<T: Owned> { low: Fraction, high: Fraction, plan: Plan<T> }
 
 pub fn ranges_of<T: Owned + Copy>(answers: [Answer<T>]) -> List<Range<T>> {
   proved require answers.size > 0 and are_consistent(answers) and are_settled(answers)
+  claim terminates
   claim result.size > 0 and result[0].low == answers[0].rate
   claim result[result.size - 1].high == answers[answers.size - 1].rate
   claim every i in 1..result.size { result[i - 1].hands_over_to(result[i]) }

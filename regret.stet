@@ -17,6 +17,7 @@ pub data Choice<T: Owned> { plan: Plan<T>, worst_regret: Fraction, worst_at: Fra
 // equally safe, this returns the first.
 pub fn safest_of<T: Owned + Copy>(answers: [Answer<T>]) -> Choice<T> {
   proved require answers.size > 0
+  claim terminates
   claim was_found(result.plan, answers) and result.is_accurate(answers)
   claim every answer in answers { can_lose(answer.plan.cost, result.worst_regret, answers) }
 

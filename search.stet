@@ -52,6 +52,7 @@ pub fn gather_answers<T: Owned, E>(
 
   // The gaps before answers[at] are settled.
   var at = 0
+  spec var passes = 0
   while at + 1 < answers.size {
     invariant 0 <= at < answers.size
       and answers[0].rate == low
@@ -60,6 +61,12 @@ pub fn gather_answers<T: Owned, E>(
     invariant are_all_answers(answers) and ask never failed
     invariant all_answers_agree<T>()
     invariant are_settled(answers[..=at])
+
+    // The search can't stall, since each pass either adds an answer or moves past a gap. There's no
+    // `decreases`, because an optimizer that always has a new plan keeps it going.
+    invariant passes == answers.size - 2 + at
+
+    spec passes += 1
 
     if next_question(answers[at], answers[at + 1]) is some(rate) {
       proof answer.rate_is_new(answers, at, rate)
@@ -97,6 +104,7 @@ pub fn ask<T: Owned, E>(rate: Fraction, optimizer: fn(Fraction) -> Plan<T> fails
 // Returns the rate to ask about between two neighbors, or none if their gap is settled.
 fn next_question<T: Owned>(left: Answer<T>, right: Answer<T>) -> Fraction? {
   proved require left.precedes(right)
+  claim terminates
   claim (result is none) == left.is_settled_up_to(right)
   claim if result is some(rate) {
     not rate.is_at_most(left.rate)
@@ -114,6 +122,8 @@ fn next_question<T: Owned>(left: Answer<T>, right: Answer<T>) -> Fraction? {
 // An answer that agrees with both of its neighbors agrees with all the others too.
 fn check_between<T: Owned>(left: Answer<T>, middle: Answer<T>, right: Answer<T>)
     fails OptimizerError {
+  claim terminates
+
   middle.check_against(left)
   middle.check_against(right)
   left.check_against(middle)
