@@ -98,5 +98,6 @@ Of fractions:
 - The order of the questions, and which plan is chosen when several are equally good. The tests compare whole searches with brute force, on plans that often tie and on large fractions, for optimizers that are right, wrong once or wrong often.
 - Converting fractions to and from text, decimals and floats, and the wording of errors.
 - That another project can add the package, prove it and run the example above. That's test/importer.sh, which `stet test --scripts` runs.
+- That a project which says `must not panic` can call every function, and rely on the claims. That's test/strict_importer.sh.
 
 With an optimizer that takes no time, 100,000 ranges took about half a second.

@@ -1,7 +1,8 @@
 #!/bin/sh
-# A project that says `must only panic explicitly` has to prove each of its indexes. It should be
-# able to do that from the package's claims. But a guard can't rest on claims that only hold if some
-# code returns, and one such claim can spoil the rest. So this calls every public function.
+# A project that says `must not panic` has to prove each of its guards, and the package's too. It
+# should be able to do that from the package's claims. But a guard can't rest on claims that only
+# hold if some code returns, and one such claim can spoil the rest. So this calls every public
+# function.
 set -eu
 
 package=$PWD
@@ -12,7 +13,7 @@ stet new "$work/app" tool empty
 cd "$work/app"
 stet add "$package" local/switchpoints
 cat > src/main.stet <<'END'
-must only panic explicitly
+must not panic
 
 import local/switchpoints { Cost, Fraction, Plan }
 
