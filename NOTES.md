@@ -3,6 +3,8 @@
 ## Open questions
 - **Is regret an amount or a percentage?** It's taken to be an amount: what a plan costs at a rate, less what the best plan costs there. A percentage would have no meaning for costs that are zero or negative.
 - **Is it an error when a later answer shows up an earlier one?** SPEC.md only names an answer that's worse than a plan already known. The other order is reported in the same way, since the earlier answer can't have been the best, and the ranges would be wrong.
+- **Should a search that's stopped early return what it has found?** It returns nothing, and an optimizer whose best plan changes smoothly never gets a report. The alternative is a limit on calls or on regret, with a report that's marked as approximate.
+- **Should a solver that works in floats be allowed a tolerance?** It gets none, so a rounding error can be reported as an optimizer error. With a tolerance, a range's plan would only be nearly the best.
 
 ## Rules that must always hold
 1. The ranges cover the interval that I asked for, with no gaps and no overlaps.
@@ -20,3 +22,5 @@
 - Of plans that are equally safe, the one that was returned for the lowest rate is chosen. If its regret is the same at both ends, `worst_at` is the low end.
 - The optimizer is asked about the low end, then the high end, and then always about the lowest gap that's still open. So the same answers always lead to the same questions.
 - A search that fails returns none of its answers.
+- `Fraction.parse` refuses a number of more than 5,000 digits, unless it's given a larger `max_digits`.
+- `to_fixed` rounds a half to the even digit.

@@ -63,8 +63,8 @@ Rates and costs are fractions of any size, and are never rounded.
 - Read one with `numerator` and `denominator`, which are `big.Integer`s, or round it with `to_float()` or `to_fixed(2)`.
 
 ### What your optimizer has to do
-- **Be exact.** There's no tolerance, so a solver that works in floats can get an `OptimizerError` when two plans nearly tie. If it takes whole numbers, have it minimize `fixed * denominator + per_unit * numerator`. Of plans that tie exactly, it may return any.
-- **Have finitely many best costs.** If the best plan changes smoothly with the rate, there's always another to find, and the search goes on until your optimizer fails.
+- **Be exact.** There's no tolerance, so a solver that works in floats can get an `OptimizerError` when two plans nearly tie. Give costs as exact decimals where you can, since `from_float(0.1)` isn't quite 1/10. If the solver takes whole numbers, have it minimize `fixed * denominator + per_unit * numerator`. Of plans that tie exactly, it may return any.
+- **Have finitely many best costs.** If the best plan changes smoothly with the rate, there's always another to find, and the search goes on until your optimizer fails. The rates can then double in length with each call, and take seconds each by the 18th. So to stop such a search, limit the size of `rate.denominator`, and not just the number of calls.
 
 A plan that it never returns can't be noticed, so an optimizer that's wrong but never contradicts itself gets ranges for just the plans that it gave.
 
