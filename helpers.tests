@@ -1,5 +1,7 @@
 import ./answer { Plan }
 import ./cost { Cost }
+import ./findings { Findings }
+import ./floor { Finding }
 import ./fraction { Fraction }
 
 // A fixed and a per-unit cost.
@@ -15,4 +17,16 @@ pub fn cheapest(lines: [Line], rate: Fraction) -> Plan<Int> {
   }
 
   Plan { details: best, cost: cost(lines[best]) }
+}
+
+// An answer with a floor. Its plan's details are its rate.
+pub fn finding(rate: Int, line: Line, floor: Int) -> Finding<Int> {
+  plan = Plan { details: rate, cost: cost(line) }
+  Finding { rate: Fraction(rate), plan, floor: Fraction(floor) }
+}
+
+pub fn findings_of(answers: [Finding<Int>]) -> Findings<Int> {
+  var findings = Findings<Int>.new()
+  for answer in answers { _ = findings.add(answer) }
+  findings
 }
