@@ -42,3 +42,26 @@ test "the error says what was promised, and what costs less" {
   expect "{broken(131, 6, (100, 5), 8)}"
     == "optimizer error: its floor for rate 6 is 131, but its plan for rate 8 costs only 130 there"
 }
+
+fn doubts_text(answers: [Finding<Int>], rates: [Int]) -> Text {
+  findings = findings_of(answers)
+  rates.map(rate => "{findings.doubt_at(Fraction(rate))}").join(" ")
+}
+
+test "with one answer, the doubt is how far its plan is above its floor" {
+  expect doubts_text([finding(2, (1, 3), 4)], [2]) == "3"
+}
+
+test "between two answers, a possible plan could rest on both floors" {
+  expect doubts_text([finding(0, (0, 4), 0), finding(10, (12, 0), 12)], [0, 1, 3, 10])
+    == "0 14/5 42/5 0"
+}
+
+test "a weak floor is overruled by those around it, even at its own rate" {
+  answers = [finding(0, (9, 0), 8), finding(1, (9, 0), -50), finding(4, (9, 0), 4)]
+  expect doubts_text(answers, [0, 1, 2, 4]) == "1 2 3 5"
+}
+
+test "the doubt is measured from the cheapest plan, wherever it was found" {
+  expect doubts_text([finding(0, (9, 0), 0), finding(4, (1, 1), 0)], [0]) == "1"
+}
