@@ -13,52 +13,89 @@ import ./ratio { Ratio }
 // The plan's regret is `worst_regret` at the rate `worst_at`, and no more anywhere in the interval.
 pub data Choice<T: Owned> { plan: Plan<T>, worst_regret: Fraction, worst_at: Fraction }
 
-// The answers have to be in order of rate, and include both ends of the interval. Of plans that are
-// equally safe, this returns the first.
+// An end of the interval, and the cost that regret is measured against there.
+pub data Benchmark { rate: Fraction, cost: Cost }
+
+// The answers have to be in order of rate, and include both ends of the interval.
 pub fn safest_of<T: Owned + Copy>(answers: [Answer<T>]) -> Choice<T> {
   proved require answers.size > 0
   claim terminates
   claim was_found(result.plan, answers) and result.is_accurate(answers)
   claim every answer in answers { can_lose(answer.plan.cost, result.worst_regret, answers) }
 
-  var safest = assess(answers[0].plan, answers)
+  first = answers[0]
+  last = answers[answers.size - 1]
+  low = Benchmark { rate: first.rate, cost: first.plan.cost }
+  high = Benchmark { rate: last.rate, cost: last.plan.cost }
+  safest = safest_against(answers, low, high)
+  proof worst_regret_is_at_an_end(safest.plan.cost, safest.worst_regret, answers)
+  safest
+}
+
+// Of plans that are equally safe, this returns the first.
+pub fn safest_against<T: Owned + Copy>(
+  answers: [Answer<T>],
+  low: Benchmark,
+  high: Benchmark,
+) -> Choice<T> {
+  proved require answers.size > 0
+  claim terminates
+  claim was_found(result.plan, answers) and result.is_measured_by(low, high)
+  claim every answer in answers {
+    falls_behind(answer.plan.cost, result.worst_regret, low, high)
+  }
+
+  var safest = assess(answers[0].plan, low, high)
   for at in 1..answers.size {
     // The choice so far is already right for the answers before this one.
-    invariant was_found(safest.plan, answers) and safest.is_accurate(answers)
-    invariant every i in 0..at { can_lose(answers[i].plan.cost, safest.worst_regret, answers) }
+    invariant was_found(safest.plan, answers) and safest.is_measured_by(low, high)
+    invariant every i in 0..at {
+      falls_behind(answers[i].plan.cost, safest.worst_regret, low, high)
+    }
 
-    choice = assess(answers[at].plan, answers)
+    choice = assess(answers[at].plan, low, high)
     if choice.worst_regret.is_less_than(safest.worst_regret) {
-      proof smaller_loss_is_reached_too(choice.worst_regret, safest.worst_regret, answers)
+      proof smaller_loss_is_reached_too(choice.worst_regret, safest.worst_regret, low, high)
       safest = choice
     } else {
-      proof smaller_loss_is_reached_too(safest.worst_regret, choice.worst_regret, answers)
+      proof smaller_loss_is_reached_too(safest.worst_regret, choice.worst_regret, low, high)
     }
   }
 
   safest
 }
 
-fn assess<T: Owned + Copy>(plan: Plan<T>, answers: [Answer<T>]) -> Choice<T> {
-  proved require answers.size > 0
-  claim identical(result.plan, plan) and result.is_accurate(answers)
-  claim can_lose(plan.cost, result.worst_regret, answers)
+fn assess<T: Owned + Copy>(plan: Plan<T>, low: Benchmark, high: Benchmark) -> Choice<T> {
+  claim identical(result.plan, plan) and result.is_measured_by(low, high)
+  claim falls_behind(plan.cost, result.worst_regret, low, high)
 
-  first = answers[0]
-  last = answers[answers.size - 1]
-  at_low = plan.cost.excess_over(first.plan.cost, first.rate)
-  at_high = plan.cost.excess_over(last.plan.cost, last.rate)
+  at_low = plan.cost.excess_over(low.cost, low.rate)
+  at_high = plan.cost.excess_over(high.cost, high.rate)
   if at_low.is_less_than(at_high) {
-    proof ratio.order_is_transitive(regret_at(plan.cost, first), at_low.value(), at_high.value())
-    proof worst_regret_is_at_an_end(plan.cost, at_high, answers)
-    Choice { plan, worst_regret: at_high, worst_at: last.rate }
+    proof ratio.order_is_transitive(low.regret_of(plan.cost), at_low.value(), at_high.value())
+    Choice { plan, worst_regret: at_high, worst_at: high.rate }
   } else {
-    proof worst_regret_is_at_an_end(plan.cost, at_low, answers)
-    Choice { plan, worst_regret: at_low, worst_at: first.rate }
+    Choice { plan, worst_regret: at_low, worst_at: low.rate }
   }
 }
 
 // The claims are written in these terms, which are never compiled.
+
+pub spec fn Benchmark.regret_of(self, cost: Cost) -> Ratio { cost.excess_value(@cost, @rate) }
+
+// Against one benchmark or the other, a plan with this cost has at least this much regret.
+pub spec fn falls_behind(cost: Cost, loss: Fraction, low: Benchmark, high: Benchmark) -> Bool {
+  loss.value().is_at_most(low.regret_of(cost)) or loss.value().is_at_most(high.regret_of(cost))
+}
+
+// The worst regret is the greater of those against the two benchmarks, and names that one's rate.
+internal spec fn Choice.is_measured_by(self, low: Benchmark, high: Benchmark) -> Bool {
+  worst = @worst_regret.value()
+  low.regret_of(@plan.cost).is_at_most(worst)
+    and high.regret_of(@plan.cost).is_at_most(worst)
+    and ((@worst_at == low.rate and low.regret_of(@plan.cost).is_same_as(worst))
+      or (@worst_at == high.rate and high.regret_of(@plan.cost).is_same_as(worst)))
+}
 
 pub spec fn regret_at<T: Owned>(cost: Cost, best: Answer<T>) -> Ratio {
   cost.excess_value(best.plan.cost, best.rate)

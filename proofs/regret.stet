@@ -63,13 +63,14 @@ proof fn ends_limit_the_excess(
   )
 }
 
-proof fn smaller_loss_is_reached_too<T: Owned>(
+proof fn smaller_loss_is_reached_too(
   smaller: Fraction,
   loss: Fraction,
-  answers: [Answer<T>],
+  low: Benchmark,
+  high: Benchmark,
 ) {
-  require answers.size > 0, smaller.is_at_most(loss)
-  claim every answer in answers {
-    if can_lose(answer.plan.cost, loss, answers) { can_lose(answer.plan.cost, smaller, answers) }
+  require smaller.is_at_most(loss)
+  claim every cost: Cost {
+    if falls_behind(cost, loss, low, high) { falls_behind(cost, smaller, low, high) }
   }
 }
