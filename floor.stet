@@ -21,7 +21,7 @@ pub BrokenFloor is Shown {
 }
 
 // Fails if the other answer's plan breaks this one's floor.
-pub fn Finding.check_against(self, other: Finding<T>) fails BrokenFloor {
+internal fn Finding.check_against(self, other: Finding<T>) fails BrokenFloor {
   if other.plan.cost.at(@rate).is_less_than(@floor) {
     fail BrokenFloor { floor: @floor, rate: @rate, cost: other.plan.cost, found_at: other.rate }
   }
@@ -33,4 +33,6 @@ pub fn Finding.check_against(self, other: Finding<T>) fails BrokenFloor {
 //
 // The left side is a straight line in `per_unit`, and this returns it. So floors can be kept in an
 // envelope, as plans are, and the lowest line at a per-unit cost is the floor that's broken first.
-pub fn Finding.floor_line(self) -> Cost { Cost { fixed: Fraction(0).sub(@floor), per_unit: @rate } }
+internal fn Finding.floor_line(self) -> Cost {
+  Cost { fixed: Fraction(0).sub(@floor), per_unit: @rate }
+}

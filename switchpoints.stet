@@ -3,6 +3,8 @@
 // Each plan costs a fixed amount, and so much for each unit of a rate that isn't known yet, such as
 // the price of fuel. Given an optimizer that finds the cheapest plan for any one rate, `explore`
 // finds the cheapest plan for every rate in an interval, with about two calls for each such plan.
+// `survey` is for an optimizer that's slow or only nearly right. It can stop early, and says how
+// much it may have missed.
 
 pub module
 
@@ -10,6 +12,7 @@ must only panic explicitly
 
 import ./answer { are_consistent, is_best_at, was_found }
 import ./cost
+import ./floor
 import ./fraction
 import ./ranges { ranges_of }
 import ./ratio
@@ -17,6 +20,8 @@ import ./regret { can_lose, safest_of }
 import ./search {
   all_answers_agree, are_all_answers, gather_answers, has_calls_left, has_evidence, is_new_question,
 }
+import ./survey_report
+import ./survey_search { gather_findings, unanswered_ends }
 
 pub type Fraction = fraction.Fraction
 pub type Cost = cost.Cost
@@ -25,6 +30,11 @@ pub type Answer<T: Owned> = answer.Answer<T>
 pub type Range<T: Owned> = ranges.Range<T>
 pub type Choice<T: Owned> = regret.Choice<T>
 pub type OptimizerError = answer.OptimizerError
+pub type Estimate<T: Owned> = floor.Estimate<T>
+pub type Finding<T: Owned> = floor.Finding<T>
+pub type BrokenFloor = floor.BrokenFloor
+pub type SurveyRange<T: Owned> = survey_report.SurveyRange<T>
+pub type SurveyReport<T: Owned> = survey_report.SurveyReport<T>
 
 // Only claims use this. It's the value that a Fraction stands for.
 pub type Ratio = ratio.Ratio
@@ -43,6 +53,27 @@ pub data BackwardInterval { low: Fraction, high: Fraction }
 pub BackwardInterval is Shown {
   fn text(self) -> Text {
     "the interval's low end, {@low}, is above its high end, {@high}"
+  }
+}
+
+pub data NegativeTolerance { tolerance: Fraction }
+
+pub NegativeTolerance is Shown {
+  fn text(self) -> Text { "the tolerance, {@tolerance}, is negative" }
+}
+
+pub data DuplicateAnswer { rate: Fraction }
+
+pub DuplicateAnswer is Shown {
+  fn text(self) -> Text { "two earlier answers are for rate {@rate}" }
+}
+
+// `needed` is the number of different ends of the interval that have no earlier answer.
+pub data TooFewCalls { max_calls: Int, needed: Int }
+
+pub TooFewCalls is Shown {
+  fn text(self) -> Text {
+    "the limit on calls, {@max_calls}, is below the {@needed} that the interval's ends need"
   }
 }
 
@@ -122,6 +153,44 @@ pub fn explore<T: Owned + Copy, E>(
   }
 
   Report { ranges: best_ranges, safest: safest_of(answers), answers }
+}
+
+// Finds good plans for all the rates from `low` to `high`, and says how much better ones could
+// save.
+//
+// The optimizer may return any plan, along with a floor. The search asks where the doubt is
+// greatest until none that it can ask about is above `tolerance`, or it has made `max_calls` calls.
+// `earlier` may be another report's answers, or your own in any order. They use up no calls. If the
+// optimizer fails, the search stops, and fails in the same way.
+pub fn survey<T: Owned + Copy, E>(
+  low: Fraction,
+  high: Fraction,
+  optimizer: fn(Fraction) -> Estimate<T> fails E,
+  tolerance: Fraction,
+  max_calls: Int,
+  earlier: [Finding<T>] = [],
+) -> SurveyReport<T>
+    fails BackwardInterval | NegativeTolerance | DuplicateAnswer | TooFewCalls | BrokenFloor | E {
+  if high.is_less_than(low) { fail BackwardInterval { low, high } }
+  if tolerance.is_less_than(Fraction(0)) { fail NegativeTolerance { tolerance } }
+  known = in_order_of_rate(earlier)
+  needed = unanswered_ends(low, high, known).size
+  if max_calls < needed { fail TooFewCalls { max_calls, needed } }
+
+  outcome = gather_findings(low, high, optimizer, tolerance, max_calls, known)
+  survey_report.report_on(outcome.findings, low, high, outcome.is_cut_short)
+}
+
+fn in_order_of_rate<T: Owned + Copy>(answers: [Finding<T>]) -> List<Finding<T>>
+    fails DuplicateAnswer {
+  var sorted = copy answers
+  sorted.sort_with((a, b) => a.rate.is_less_than(b.rate))
+  for at in 1..sorted.size {
+    rate = sorted[at].rate
+    if not sorted[at - 1].rate.is_less_than(rate) { fail DuplicateAnswer { rate } }
+  }
+
+  sorted
 }
 
 spec fn covers<T: Owned>(ranges: [Range<T>], low: Fraction, high: Fraction) -> Bool {

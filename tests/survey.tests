@@ -1,0 +1,239 @@
+// Surveys of three ways to ship, with each question and each number written out.
+import switchpoints {
+  BackwardInterval, BrokenFloor, Cost, DuplicateAnswer, Estimate, Finding, Fraction,
+  NegativeTolerance, Plan, SurveyReport, TooFewCalls, survey,
+}
+
+fn plan(name: Str, fixed: Int, per_unit: Int) -> Plan<Text> {
+  Plan { details: name, cost: Cost { fixed: Fraction(fixed), per_unit: Fraction(per_unit) } }
+}
+
+fn rail() -> Plan<Text> { plan("rail", 30, 20) }
+fn barge() -> Plan<Text> { plan("barge", 100, 5) }
+
+// Returns the cheapest plan, with its cost as the floor.
+fn exact(rate: Fraction) -> Estimate<Text> {
+  var best = plan("truck", 0, 40)
+  for other in [rail(), barge()] {
+    if other.cost.is_cheaper_than(best.cost, rate) { best = other }
+  }
+
+  Estimate { plan: best, floor: best.cost.at(rate) }
+}
+
+data Setup {
+  low: Int = 1,
+  high: Int = 6,
+  tolerance: Fraction = Fraction(0),
+  max_calls: Int = 100,
+  earlier: List<Finding<Text>> = [],
+}
+
+// It has the report, or else the failure's message.
+data Run { asked: Text, report: SurveyReport<Text>?, failure: Text = "" }
+
+fn Setup.run(self, optimizer: fn(Fraction) -> Estimate<Text>) -> Run {
+  var asked = List<Text>()
+  report = survey(Fraction(@low), Fraction(@high), rate => {
+    asked.push("{rate}")
+    optimizer(rate)
+  }, @tolerance, @max_calls, @earlier) catch failure {
+    return Run { asked: asked.join(" "), report: none, failure: "{failure}" }
+  }
+
+  Run { asked: asked.join(" "), report }
+}
+
+fn Run.result(self) -> SurveyReport<Text> { @report else panic("the survey failed") }
+
+fn Run.ranges(self) -> Text {
+  @result().ranges.map(range => "{range.plan.details} {range.low} to {range.high}").join(", ")
+}
+
+fn Run.doubts(self) -> Text { @result().ranges.map(range => "{range.doubt}").join(" ") }
+
+fn Run.answered(self) -> Text { @result().answers.map(answer => "{answer.rate}").join(" ") }
+
+fn Run.safest(self) -> Text {
+  safest = @result().safest
+  "{safest.plan.details} loses {safest.worst_regret} at {safest.worst_at}"
+}
+
+const usual_ranges = "truck 1 to 3/2, rail 3/2 to 14/3, barge 14/3 to 6"
+
+fn three_answers() -> List<Finding<Text>> { Setup { max_calls: 3 }.run(exact).result().answers }
+
+test "a survey of just the ends is cut short, and says what it may have missed" {
+  run = Setup { max_calls: 2 }.run(exact)
+  expect run.asked == "1 6" and run.ranges() == "truck 1 to 20/7, barge 20/7 to 6"
+  expect run.doubts() == "286/7 286/7" and run.result().is_cut_short
+  expect run.safest() == "barge loses 65 at 1"
+}
+
+test "a survey that needs all of its calls isn't cut short" {
+  run = Setup { max_calls: 5 }.run(exact)
+  expect run.asked == "1 6 20/7 14/3 3/2" and run.ranges() == usual_ranges
+  expect run.doubts() == "0 0 0" and not run.result().is_cut_short
+  expect run.safest() == "rail loses 20 at 6"
+}
+
+test "a survey that was cut short can be continued from its answers" {
+  first = Setup { max_calls: 3 }.run(exact)
+  expect first.asked == "1 6 20/7" and first.ranges() == usual_ranges
+  expect first.doubts() == "95/13 380/33 380/33" and first.result().is_cut_short
+
+  again = Setup { max_calls: 0, earlier: three_answers() }.run(exact)
+  expect again.asked == "" and again.report == first.report
+
+  further = Setup { max_calls: 1, earlier: three_answers().reversed() }.run(exact)
+  expect further.asked == "14/3" and further.doubts() == "95/13 95/13 0"
+  expect further.result().is_cut_short and further.answered() == "1 20/7 14/3 6"
+}
+
+test "a doubt that's within the tolerance isn't asked about" {
+  loose = Setup { tolerance: Fraction(380, 33) }.run(exact)
+  expect loose.asked == "1 6 20/7" and loose.result().doubt == Fraction(380, 33)
+
+  tighter = Setup { tolerance: Fraction(10) }.run(exact)
+  expect tighter.asked == "1 6 20/7 14/3" and tighter.result().doubt == Fraction(95, 13)
+  expect not loose.result().is_cut_short and not tighter.result().is_cut_short
+}
+
+test "the doubt draws on all floors, and not just the nearest" {
+  run = Setup { max_calls: 3 }.run(rate => {
+    if rate == Fraction(20, 7) {
+      Estimate { plan: rail(), floor: Fraction(260, 7) }
+    } else {
+      exact(rate)
+    }
+  })
+
+  expect run.ranges() == usual_ranges and run.doubts() == "11 52/3 52/3"
+}
+
+fn rail_at_six(rate: Fraction, floor: Int) -> Estimate<Text> {
+  if rate == Fraction(6) { Estimate { plan: rail(), floor: Fraction(floor) } } else { exact(rate) }
+}
+
+test "a plan that isn't the best leaves doubt, and no error" {
+  run = Setup {}.run(rate => rail_at_six(rate, 128))
+  expect run.asked == "1 6 3/2" and run.ranges() == "truck 1 to 3/2, rail 3/2 to 6"
+  expect run.doubts() == "0 22" and not run.result().is_cut_short
+  expect run.safest() == "rail loses 22 at 6"
+}
+
+fn error_from(floor_at_six: Int, earlier: [Finding<Text>]) -> BrokenFloor? {
+  _ = survey(
+    Fraction(1),
+    Fraction(6),
+    rate => rail_at_six(rate, floor_at_six),
+    Fraction(0),
+    100,
+    earlier,
+  ) catch BrokenFloor(error) {
+    return error
+  }
+
+  none
+}
+
+test "a floor that's broken is an optimizer error, and nothing more is asked" {
+  earlier = [Finding { rate: Fraction(8), plan: barge(), floor: Fraction(140) }]
+  expect Setup { earlier }.run(rate => rail_at_six(rate, 131)).asked == "1 6"
+  expect error_from(131, earlier) == BrokenFloor {
+    floor: Fraction(131),
+    rate: Fraction(6),
+    cost: barge().cost,
+    found_at: Fraction(8),
+  }
+
+  expect error_from(151, []) == BrokenFloor {
+    floor: Fraction(151),
+    rate: Fraction(6),
+    cost: rail().cost,
+    found_at: Fraction(6),
+  }
+}
+
+test "earlier answers are checked against each other before any call" {
+  run = Setup {
+    earlier: [
+      Finding { rate: Fraction(8), plan: rail(), floor: Fraction(150) },
+      Finding { rate: Fraction(9), plan: barge(), floor: Fraction(0) },
+    ],
+  }.run(exact)
+
+  expect run.asked == ""
+  expect run.failure
+    == "optimizer error: its floor for rate 8 is 150, but its plan for rate 9 costs only 140 there"
+}
+
+test "earlier answers count even outside the interval" {
+  run = Setup { low: 2, high: 3, earlier: three_answers() }.run(rate => {
+    best = exact(rate)
+    Estimate { plan: best.plan, floor: best.floor.sub(Fraction(30)) }
+  })
+
+  expect run.asked == "2 3" and run.ranges() == "rail 2 to 3" and run.doubts() == "60/13"
+  expect run.safest() == "rail loses 60/13 at 2" and run.answered() == "1 2 20/7 3 6"
+}
+
+test "a tolerance ends a search that always has a new plan" {
+  run = Setup { low: 0, high: 8, tolerance: Fraction(1) }.run(rate => {
+    cost = Cost { fixed: rate.mul(rate), per_unit: rate.mul(Fraction(-2)) }
+    Estimate { plan: Plan { details: "{rate}", cost }, floor: cost.at(rate) }
+  })
+
+  expect run.asked == "0 8 4 2 6 1 3 5 7" and not run.result().is_cut_short
+  expect run.result().ranges.map(range => "{range.low}").join(" ")
+    == "0 1/2 3/2 5/2 7/2 9/2 11/2 13/2 15/2"
+  expect run.result().ranges.all(range => range.doubt == Fraction(1, 2))
+  expect run.safest() == "4 loses 16 at 0"
+}
+
+test "a single rate takes one call" {
+  run = Setup { low: 2, high: 2, max_calls: 1 }.run(exact)
+  expect run.asked == "2" and run.ranges() == "rail 2 to 2" and run.doubts() == "0"
+}
+
+fn refusal(setup: Setup) -> Text {
+  run = setup.run(exact)
+  expect run.asked == ""
+  run.failure
+}
+
+test "a survey that makes no sense is refused with no call" {
+  at_two = Finding { rate: Fraction(2), plan: rail(), floor: Fraction(70) }
+  expect refusal(Setup { low: 6, high: 1 }) == "the interval's low end, 6, is above its high end, 1"
+  expect refusal(Setup { tolerance: Fraction(-1) }) == "the tolerance, -1, is negative"
+  expect refusal(Setup { earlier: [at_two] + three_answers() + [at_two] })
+    == "two earlier answers are for rate 2"
+  expect refusal(Setup { max_calls: 1 })
+    == "the limit on calls, 1, is below the 2 that the interval's ends need"
+  expect refusal(Setup { max_calls: -1, earlier: three_answers() })
+    == "the limit on calls, -1, is below the 0 that the interval's ends need"
+}
+
+test "a refusal comes before an error in the earlier answers" {
+  wrong = Finding { rate: Fraction(1), plan: rail(), floor: Fraction(999) }
+  (one, six, zero) = (Fraction(1), Fraction(6), Fraction(0))
+  expect survey(six, one, exact, Fraction(-1), 0, [wrong, wrong]) fails BackwardInterval { .. }
+  expect survey(one, six, exact, Fraction(-1), 0, [wrong, wrong]) fails NegativeTolerance { .. }
+  expect survey(one, six, exact, zero, 0, [wrong, wrong]) fails DuplicateAnswer { .. }
+  expect survey(one, six, exact, zero, 0, [wrong]) fails TooFewCalls { max_calls: 0, needed: 1 }
+  expect survey(one, six, exact, zero, 1, [wrong]) fails BrokenFloor { .. }
+}
+
+data GaveUp {}
+
+test "the optimizer's own failure is passed on, and nothing more is asked" {
+  last_call = each(1..=5)
+  var calls = 0
+  expect survey(Fraction(1), Fraction(6), rate => {
+    calls += 1
+    if calls == last_call { fail GaveUp {} }
+    exact(rate)
+  }, Fraction(0), 100) fails GaveUp {}
+
+  expect calls == last_call
+}
