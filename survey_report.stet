@@ -54,15 +54,16 @@ fn ranges_of<T: Owned + Copy>(
   pieces = findings.plans.pieces
   var ranges = List<SurveyRange<T>>()
   var at = findings.plans.position_at(low) else panic("there's an answer")
-  var from = low
+  var from = end_at(findings, low)
   loop {
     plan = findings.answer_for(pieces[at].found_at).plan
     if pieces.get(at + 1)?.start is some(corner) and corner.is_less_than(high) {
-      ranges.push(range_of(findings, plan, from, corner))
-      from = corner
+      to = end_at(findings, corner)
+      ranges.push(range_of(plan, from, to))
+      from = to
       at += 1
     } else {
-      ranges.push(range_of(findings, plan, from, high))
+      ranges.push(range_of(plan, from, end_at(findings, high)))
       return ranges
     }
   }
@@ -75,24 +76,21 @@ fn range_at<T: Owned + Copy>(findings: Findings<T>, rate: Fraction) -> SurveyRan
   first = findings.answers.first_where(
     answer => not cheapest.line.is_cheaper_than(answer.plan.cost, rate)
   ) else panic("the cheapest plan is in an answer")
-  range_of(findings, first.plan, rate, rate)
+  end = end_at(findings, rate)
+  range_of(first.plan, end, end)
+}
+
+// Two ranges share an end, and its doubt is slow to work out when the fractions are long.
+type End { rate: Fraction, doubt: Fraction }
+
+fn end_at<T: Owned>(findings: Findings<T>, rate: Fraction) -> End {
+  End { rate, doubt: findings.doubt_at(rate) }
 }
 
 // What any one rival saves is a straight line, so the greatest doubt is at an end of the range.
-fn range_of<T: Owned + Copy>(
-  findings: Findings<T>,
-  plan: Plan<T>,
-  low: Fraction,
-  high: Fraction,
-) -> SurveyRange<T> {
-  at_low = findings.doubt_at(low)
-  at_high = findings.doubt_at(high)
-  SurveyRange {
-    low,
-    high,
-    plan,
-    doubt: if at_low.is_less_than(at_high) { at_high } else { at_low },
-  }
+fn range_of<T: Owned + Copy>(plan: Plan<T>, low: End, high: End) -> SurveyRange<T> {
+  doubt = if low.doubt.is_less_than(high.doubt) { high.doubt } else { low.doubt }
+  SurveyRange { low: low.rate, high: high.rate, plan, doubt }
 }
 
 fn greatest_doubt<T: Owned>(ranges: [SurveyRange<T>]) -> Fraction {

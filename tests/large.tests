@@ -1,5 +1,5 @@
 import big { Integer }
-import switchpoints { Cost, Fraction, Plan, explore }
+import switchpoints { Cost, Estimate, Fraction, Plan, explore, survey }
 
 // Plan k costs k^2 - 2k * rate, so it's best at the rates that round to k.
 fn nearest_plan(rate: Fraction) -> Plan<Int> {
@@ -38,4 +38,31 @@ test "a range that's far too narrow for a float is found" {
   expect report.ranges.map(range => range.plan.details) == [0, 1, 2]
   expect report.ranges[1].low == Fraction(1).sub(tiny)
   expect report.ranges[1].high == Fraction(1).add(tiny)
+}
+
+// There's a new plan for every rate, and its floor is `gap` below its cost.
+fn tangent(rate: Fraction, gap: Fraction) -> Estimate<Int> {
+  cost = Cost { fixed: rate.mul(rate), per_unit: rate.mul(Fraction(-2)) }
+  Estimate { plan: Plan { details: 0, cost }, floor: cost.at(rate).sub(gap) }
+}
+
+test "a survey makes a thousand calls, and can be continued from them" {
+  (low, high, tolerance) = (Fraction(0), Fraction(1_024), Fraction(0))
+  first = survey(low, high, rate => tangent(rate, Fraction(3)), tolerance, 1_000)
+  expect first.answers.size == 1_000 and first.doubt == Fraction(5)
+
+  rest = survey(low, high, rate => tangent(rate, Fraction(3)), tolerance, 25, first.answers)
+  expect rest.answers.map(answer => answer.rate) == List.filled_by(1_025, k => Fraction(k))
+  expect rest.ranges.size == 1_025 and rest.ranges.all(range => range.doubt == Fraction(7, 2))
+}
+
+// Each new floor overrules many others, and the rates grow to about a thousand bits.
+test "a survey makes a thousand calls of an optimizer whose floors keep improving" {
+  var calls = 0
+  report = survey(Fraction(0), Fraction(8), rate => {
+    calls += 1
+    tangent(rate, Fraction(1_000, calls))
+  }, Fraction(0), 1_000)
+
+  expect report.ranges.size == 1_000 and report.is_cut_short
 }
