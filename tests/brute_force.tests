@@ -4,7 +4,7 @@ import ./number { Number }
 
 pub data Line { fixed: Number, per_unit: Number }
 
-fn Line.at(self, rate: Number) -> Number { @fixed.plus(@per_unit.times(rate)) }
+pub fn Line.at(self, rate: Number) -> Number { @fixed.plus(@per_unit.times(rate)) }
 
 fn Line.beats(self, other: Line, rate: Number) -> Bool { @at(rate).is_below(other.at(rate)) }
 
@@ -12,17 +12,17 @@ fn Line.tie_with(self, flatter: Line) -> Number {
   flatter.fixed.minus(@fixed).over(@per_unit.minus(flatter.per_unit))
 }
 
-fn Line.to_cost(self) -> Cost {
+pub fn Line.to_cost(self) -> Cost {
   Cost { fixed: @fixed.to_fraction(), per_unit: @per_unit.to_fraction() }
 }
 
-fn in_order(numbers: [Number]) -> List<Number> {
+pub fn in_order(numbers: [Number]) -> List<Number> {
   var sorted = copy numbers
   sorted.sort_with((a, b) => a.is_below(b))
   sorted
 }
 
-fn least_cost(lines: [Line], rate: Number) -> Number {
+pub fn least_cost(lines: [Line], rate: Number) -> Number {
   in_order(lines.map(line => line.at(rate)))[0]
 }
 
@@ -31,10 +31,10 @@ pub fn best_lines(lines: [Line], rate: Number) -> List<Line> {
   lines.filter(line => line.at(rate).equals(least))
 }
 
-data Corner { rate: Number, least_cost: Number }
+pub data Corner { rate: Number, least_cost: Number }
 
 // The two ends, and each rate between them at which different lines are best, in order.
-fn corners_of(lines: [Line], low: Number, high: Number) -> List<Corner> {
+pub fn corners_of(lines: [Line], low: Number, high: Number) -> List<Corner> {
   var rates = List<Number>()
   for steep in lines {
     for flat in lines {
@@ -63,7 +63,7 @@ fn Call.gave(self, cost: Cost, rate: Fraction) -> Bool {
   is_same(rate, @rate) and cost == @line.to_cost()
 }
 
-fn is_same(fraction: Fraction, number: Number) -> Bool {
+pub fn is_same(fraction: Fraction, number: Number) -> Bool {
   Number.from_fraction(fraction).equals(number)
 }
 

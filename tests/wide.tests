@@ -5,25 +5,25 @@ import ./number { Number }
 
 type Small = Int where -6 <= it <= 6
 type Positive = Int where it > 0
-data Quotient { top: Int, bottom: Positive }
+pub data Quotient { top: Int, bottom: Positive }
 
-fn Quotient.number(self) -> Number { Number(@top, @bottom) }
+pub fn Quotient.number(self) -> Number { Number(@top, @bottom) }
 
-type AnyCosts = List<(Quotient, Quotient)> where 1 <= it.size <= 8
+pub type AnyCosts = List<(Quotient, Quotient)> where 1 <= it.size <= 8
 
-data World { lines: List<Line>, low: Number, high: Number }
+pub data World { lines: List<Line>, low: Number, high: Number }
 
-fn World.new(lines: [Line], a: Number, b: Number) -> World {
+pub fn World.new(lines: [Line], a: Number, b: Number) -> World {
   if a.is_below(b) { World { lines, low: a, high: b } } else { World { lines, low: b, high: a } }
 }
 
-fn any_line(cost: (Quotient, Quotient)) -> Line {
+pub fn any_line(cost: (Quotient, Quotient)) -> Line {
   Line { fixed: cost.0.number(), per_unit: cost.1.number() }
 }
 
 // Costs that are drawn freely seldom tie, and few of them are ever best. So a crowded world starts
 // from lines that are each best somewhere and often meet in threes, and then changes its units.
-data Crowd {
+pub data Crowd {
   is_left_out: [Bool; 13],
   ends: (Small, Small),
   rate_unit: (Positive, Positive),
@@ -31,7 +31,7 @@ data Crowd {
   shared_cost: (Quotient, Quotient),
 }
 
-fn Crowd.world(self) -> World {
+pub fn Crowd.world(self) -> World {
   unit = Number(@rate_unit.0, @rate_unit.1)
   origin = @rate_origin.number()
   common = any_line(@shared_cost)
