@@ -1,4 +1,6 @@
 // Compares surveys with brute force, for solvers that stop short of the best or break their floors.
+import arrays
+import switchpoints { Estimate, Finding, Fraction, Range, SurveyReport, explore, survey }
 import ./brute_force { Line, best_lines, least_cost }
 import ./number { Number }
 import ./survey_brute_force { Request, Said }
@@ -108,4 +110,76 @@ test "a broken floor is reported as soon as it shows, and only then" (
   _ = request.check((rate, count) => {
     slips[1].apply(setup.habits[count % setup.habits.size].answer(world.lines, rate), count)
   })
+}
+
+// Returns the rates that were asked, and the report. The solver's answer depends only on the rate.
+fn run(
+  world: World,
+  setup: Setup,
+  max_calls: Int,
+  earlier: [Finding<Text>],
+) -> (List<Fraction>, SurveyReport<Text>) {
+  var asked = List<Fraction>()
+  tolerance = Fraction(setup.tolerance, 2)
+  report = survey(world.low.to_fraction(), world.high.to_fraction(), rate => {
+    asked.push(rate)
+    said =
+      habit_for(rate, setup.habits).answer(world.lines, Number.from_fraction(rate)).to_finding()
+    Estimate { plan: said.plan, floor: said.floor }
+  }, tolerance, max_calls, earlier)
+
+  (asked, report)
+}
+
+fn habit_for(rate: Fraction, habits: [Habit]) -> Habit {
+  habits["{rate}".bytes.sum(byte => Int(byte)) % habits.size]
+}
+
+test "continuing from a report's answers asks just what a larger limit would have" (
+  crowd: Crowd,
+  setup: Setup,
+  more_calls: CallCount,
+) {
+  set_time_limit(120s)
+  world = crowd.world()
+  earlier = setup.request(world).earlier.map(said => said.to_finding())
+  (first_asked, first) = run(world, setup, setup.max_calls, earlier)
+  (then_asked, continued) = run(world, setup, more_calls, first.answers)
+  (all_asked, whole) = run(world, setup, setup.max_calls + more_calls, earlier)
+  expect first_asked + then_asked == all_asked and continued == whole
+  expect then_asked.is_empty() == not first.is_cut_short
+}
+
+fn expect_same_as_explore(world: World, picks: [u8; 5]) {
+  setup = Setup {
+    tolerance: 0,
+    max_calls: 2,
+    earlier: [],
+    habits: arrays.map(picks, pick => Habit { is_best: true, pick, slack: 0 }),
+  }
+
+  (asked, surveyed) = run(world, setup, Int.max_value(), [])
+  explored = explore(world.low.to_fraction(), world.high.to_fraction(), rate => {
+    habit_for(rate, setup.habits).answer(world.lines, Number.from_fraction(rate)).to_finding().plan
+  })
+
+  expect surveyed.answers.map(answer => answer.rate) == explored.answers.map(answer => answer.rate)
+  expect surveyed.ranges.map(range => Range { low: range.low, high: range.high, plan: range.plan })
+    == explored.ranges
+  expect surveyed.safest == explored.safest
+  expect surveyed.doubt == Fraction(0) and not surveyed.is_cut_short
+  expect asked.size <= 2 * surveyed.ranges.size + 1
+}
+
+test "with exact floors, a survey asks and finds what explore does" (
+  costs: SmallLines,
+  ends: (Small, Small),
+  picks: [u8; 5],
+) {
+  expect_same_as_explore(small_world(costs, ends), picks)
+}
+
+test "so it does in a crowded world, where plans meet in threes" (crowd: Crowd, picks: [u8; 5]) {
+  set_time_limit(120s)
+  expect_same_as_explore(crowd.world(), picks)
 }
