@@ -98,3 +98,10 @@ pub proof fn only_parallels_touch(
   flatter_stays_ahead(best, rival, low, rate)
   flatter_stays_ahead(rival, best, rate, high)
 }
+
+pub proof fn parallels_keep_their_order(a: Cost, b: Cost, rate: Fraction) {
+  require a.is_parallel_to(b)
+  claim a.is_at_most(b, rate) == a.fixed.is_at_most(b.fixed)
+
+  fraction.equality_is_by_value(a.per_unit, b.per_unit)
+}
