@@ -11,6 +11,8 @@ pub spec fn Ratio.minus(self, other: Ratio) -> Ratio {
   Ratio { top: @top * other.bottom - other.top * @bottom, bottom: @bottom * other.bottom }
 }
 
+pub spec fn Ratio.negated(self) -> Ratio { Ratio { top: -@top, bottom: @bottom } }
+
 pub spec fn Ratio.times(self, other: Ratio) -> Ratio {
   Ratio { top: @top * other.top, bottom: @bottom * other.bottom }
 }
@@ -85,4 +87,10 @@ pub proof fn signs_follow_order(a: Ratio, b: Ratio) {
 
 pub proof fn subtracting_reverses_order(start: Ratio, a: Ratio, b: Ratio) {
   claim start.minus(b).is_at_most(start.minus(a)) == a.is_at_most(b)
+}
+
+// The order of f + p * x and y is the same when f and y change sides.
+pub proof fn terms_change_sides(f: Ratio, p: Ratio, x: Ratio, y: Ratio) {
+  claim y.is_at_most(f.plus(p.times(x))) == f.negated().is_at_most(y.negated().plus(x.times(p)))
+  claim f.plus(p.times(x)).is_at_most(y) == y.negated().plus(x.times(p)).is_at_most(f.negated())
 }
