@@ -3,11 +3,13 @@
 part proofs/findings
 
 import ./cost { Cost }
-import ./envelope { Envelope, Piece, covers }
+import ./doubt { is_cheapest_possible, is_doubt }
+import ./envelope { Envelope, covers, spans }
 import ./floor {
   BrokenFloor, Finding, are_consistent, are_in_order, is_among, is_answered, is_possible,
 }
 import ./fraction { Fraction }
+import ./ratio
 
 pub type Findings<T: Owned> {
   pub readonly answers: List<Finding<T>>,
@@ -74,19 +76,32 @@ fn Findings.check(self, answer: Finding<T>) fails BrokenFloor {
 }
 
 // Returns the most that a possible plan could save at the rate, against the cheapest that was
-// found. The rate has to be between two answers' rates, or be one of them.
+// found.
 pub fn Findings.doubt_at(self, rate: Fraction) -> Fraction {
+  proved require surround(@answers, rate)
+  claim is_doubt(result, rate, @answers)
+
   cheapest = @plans.lowest_at(rate) else panic("there's an answer")
-  cheapest.line.excess_over(@cheapest_possible(rate), rate)
+  best = @cheapest_possible(rate)
+  most = cheapest.line.excess_over(best, rate)
+  proof doubt.excess_is_doubt(cheapest.line, best, most, rate, @answers)
+  most
 }
 
 // Returns the cost of a plan that breaks no floor, and is as cheap at the rate as such a plan can
 // be. It rests on one floor on each side of the rate, and those needn't be the nearest. Its
 // per-unit cost is where their lines meet. If there's only one floor, any per-unit cost will do.
 pub fn Findings.cheapest_possible(self, rate: Fraction) -> Cost {
+  proved require surround(@answers, rate)
+  claim is_cheapest_possible(result, rate, @answers)
+
   at = @floors.count_steeper(rate)
+  proof floors_surround(self, rate)
   per_unit = @floors.pieces.get(max(at, 1))?.start else Fraction(0)
-  Cost { fixed: Fraction(0).sub(@floors.pieces[at].line.at(per_unit)), per_unit }
+  height = @floors.pieces[at].line.at(per_unit)
+  best = Cost { fixed: Fraction(0).sub(height), per_unit }
+  proof two_floors_hold_it_up(self, best, height, max(at - 1, 0), at, rate)
+  best
 }
 
 pub fn Findings.answer_for(self, rate: Fraction) -> read Finding<T> {
@@ -124,6 +139,12 @@ fn Findings.count_below(self, rate: Fraction) -> Int {
 }
 
 // The claims are written in these terms, which are never compiled.
+
+// There's an answer for this rate or a lower one, and for this rate or a higher one.
+pub spec fn surround<T: Owned>(answers: [Finding<T>], rate: Fraction) -> Bool {
+  (any answer in answers { answer.rate.is_at_most(rate) })
+    and any answer in answers { rate.is_at_most(answer.rate) }
+}
 
 // Every answer's plan was added to the envelope, and nothing else was.
 pub spec fn holds_plans<T: Owned>(plans: Envelope, answers: [Finding<T>]) -> Bool {

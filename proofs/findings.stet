@@ -105,3 +105,86 @@ proof fn tightest_floor_decides<T: Owned>(
     }
   }
 }
+
+// The floors' lines have the answers' rates as their slopes.
+proof fn floors_surround<T: Owned>(findings: Findings<T>, rate: Fraction) {
+  spec pieces = findings.floors.pieces
+
+  require surround(findings.answers, rate)
+
+  claim pieces.size > 0
+    and rate.is_at_most(pieces[0].line.per_unit)
+    and pieces[pieces.size - 1].line.per_unit.is_at_most(rate)
+
+  prove every answer in findings.answers {
+    pieces.size > 0
+      and answer.rate.is_between(pieces[pieces.size - 1].line.per_unit, pieces[0].line.per_unit)
+  }
+}
+
+// A plan that's on a floor's line costs just that floor, so no possible plan is cheaper there.
+proof fn one_floor_holds_it_up<T: Owned>(findings: Findings<T>, best: Cost, at: Int) {
+  spec pieces = findings.floors.pieces
+
+  require spans(pieces, at, best.per_unit)
+  require pieces[at].line.value_at(best.per_unit).is_same_as(best.fixed.value().negated())
+
+  claim is_cheapest_possible(best, pieces[at].line.per_unit, findings.answers)
+
+  line = pieces[at].line
+  envelope.piece_is_lowest(findings.floors, at, best.per_unit)
+  prove every answer in findings.answers {
+    if answer.has_floor_line(line) { is_cheapest_possible(best, line.per_unit, findings.answers) }
+  } by {
+    floor.line_decides(answer, line, best)
+    tightest_floor_decides(findings, answer, line, best)
+    prove every rival: Cost {
+      if answer.allows(rival) { best.is_at_most(rival, answer.rate) }
+    } by {
+      ratio.order_is_transitive(
+        best.value_at(answer.rate),
+        answer.floor.value(),
+        rival.value_at(answer.rate),
+      )
+    }
+  }
+}
+
+// No possible plan is cheaper at either floor's rate, and so none is between them.
+proof fn two_floors_hold_it_up<T: Owned>(
+  findings: Findings<T>,
+  best: Cost,
+  height: Fraction,
+  above: Int,
+  below: Int,
+  rate: Fraction,
+) {
+  spec pieces = findings.floors.pieces
+
+  require spans(pieces, above, best.per_unit), spans(pieces, below, best.per_unit)
+  require pieces[above].line.ties(pieces[below].line, best.per_unit)
+  require rate.is_between(pieces[below].line.per_unit, pieces[above].line.per_unit)
+  require height.value().is_same_as(pieces[below].line.value_at(best.per_unit))
+  require height.value().is_same_as(best.fixed.value().negated())
+
+  claim is_cheapest_possible(best, rate, findings.answers)
+
+  (low, high) = (pieces[below].line, pieces[above].line)
+  ratio.sameness_is_transitive(
+    low.value_at(best.per_unit),
+    height.value(),
+    best.fixed.value().negated(),
+  )
+  ratio.sameness_is_transitive(
+    high.value_at(best.per_unit),
+    low.value_at(best.per_unit),
+    best.fixed.value().negated(),
+  )
+  one_floor_holds_it_up(findings, best, below)
+  one_floor_holds_it_up(findings, best, above)
+  prove every rival: Cost {
+    if is_possible(rival, findings.answers) { best.is_at_most(rival, rate) }
+  } by {
+    cost.ends_decide_the_middle(best, rival, low.per_unit, rate, high.per_unit)
+  }
+}

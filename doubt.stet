@@ -1,0 +1,111 @@
+// What doubt means, in terms of every answer and every possible plan. Nothing here is compiled.
+import ./cost { Cost }
+import ./floor { Finding, is_possible }
+import ./fraction { Fraction }
+import ./ratio
+
+pub spec fn is_cheapest_found<T: Owned>(cost: Cost, rate: Fraction, answers: [Finding<T>]) -> Bool {
+  (any answer in answers { answer.plan.cost == cost })
+    and every answer in answers { cost.is_at_most(answer.plan.cost, rate) }
+}
+
+pub spec fn is_cheapest_possible<T: Owned>(
+  cost: Cost,
+  rate: Fraction,
+  answers: [Finding<T>],
+) -> Bool {
+  is_possible(cost, answers) and every rival: Cost {
+    if is_possible(rival, answers) { cost.is_at_most(rival, rate) }
+  }
+}
+
+// No possible plan saves more than this amount against the cost, at the rate.
+pub spec fn loses_at_most<T: Owned>(
+  cost: Cost,
+  amount: Fraction,
+  rate: Fraction,
+  answers: [Finding<T>],
+) -> Bool {
+  opaque
+  every rival: Cost {
+    if is_possible(rival, answers) { cost.excess_value(rival, rate).is_at_most(amount.value()) }
+  }
+}
+
+// Some possible plan saves at least this amount against the cost, at the rate.
+pub spec fn may_lose<T: Owned>(
+  cost: Cost,
+  amount: Fraction,
+  rate: Fraction,
+  answers: [Finding<T>],
+) -> Bool {
+  opaque
+  any rival: Cost {
+    is_possible(rival, answers) and amount.value().is_at_most(cost.excess_value(rival, rate))
+  }
+}
+
+// It's exactly the most that a possible plan could save at the rate, against the cheapest found.
+pub spec fn is_doubt<T: Owned>(amount: Fraction, rate: Fraction, answers: [Finding<T>]) -> Bool {
+  every cost: Cost {
+    if is_cheapest_found(cost, rate, answers) {
+      loses_at_most(cost, amount, rate, answers) and may_lose(cost, amount, rate, answers)
+    }
+  }
+}
+
+pub proof fn cheapest_saves_most<T: Owned>(
+  cost: Cost,
+  best: Cost,
+  amount: Fraction,
+  rate: Fraction,
+  answers: [Finding<T>],
+) {
+  spec excess = cost.excess_value(best, rate)
+
+  require is_cheapest_possible(best, rate, answers)
+
+  claim if excess.is_at_most(amount.value()) { loses_at_most(cost, amount, rate, answers) }
+  claim if amount.value().is_at_most(excess) { may_lose(cost, amount, rate, answers) }
+
+  prove every rival: Cost {
+    if is_possible(rival, answers) and excess.is_at_most(amount.value()) {
+      cost.excess_value(rival, rate).is_at_most(amount.value())
+    }
+  } by {
+    ratio.subtracting_reverses_order(cost.value_at(rate), best.value_at(rate), rival.value_at(rate))
+    ratio.order_is_transitive(cost.excess_value(rival, rate), excess, amount.value())
+  }
+}
+
+pub proof fn excess_is_doubt<T: Owned>(
+  found: Cost,
+  best: Cost,
+  amount: Fraction,
+  rate: Fraction,
+  answers: [Finding<T>],
+) {
+  require is_cheapest_found(found, rate, answers), is_cheapest_possible(best, rate, answers)
+  require amount.value().is_same_as(found.excess_value(best, rate))
+  claim is_doubt(amount, rate, answers)
+
+  prove every cost: Cost {
+    if is_cheapest_found(cost, rate, answers) {
+      loses_at_most(cost, amount, rate, answers) and may_lose(cost, amount, rate, answers)
+    }
+  } by {
+    prove found.ties(cost, rate)
+    ratio.substitute(
+      found.value_at(rate),
+      cost.value_at(rate),
+      best.value_at(rate),
+      best.value_at(rate),
+    )
+    ratio.sameness_is_transitive(
+      amount.value(),
+      found.excess_value(best, rate),
+      cost.excess_value(best, rate),
+    )
+    cheapest_saves_most(cost, best, amount, rate, answers)
+  }
+}
