@@ -3,6 +3,7 @@ import ./cost { Cost }
 import ./floor { Finding, is_possible }
 import ./fraction { Fraction }
 import ./ratio
+import ./regret
 
 pub spec fn is_cheapest_found<T: Owned>(cost: Cost, rate: Fraction, answers: [Finding<T>]) -> Bool {
   (any answer in answers { answer.plan.cost == cost })
@@ -107,5 +108,41 @@ pub proof fn excess_is_doubt<T: Owned>(
       cost.excess_value(best, rate),
     )
     cheapest_saves_most(cost, best, amount, rate, answers)
+  }
+}
+
+pub proof fn larger_limit_holds<T: Owned>(
+  cost: Cost,
+  amount: Fraction,
+  larger: Fraction,
+  rate: Fraction,
+  answers: [Finding<T>],
+) {
+  require loses_at_most(cost, amount, rate, answers), amount.is_at_most(larger)
+  claim loses_at_most(cost, larger, rate, answers)
+
+  prove every rival: Cost {
+    if is_possible(rival, answers) { cost.excess_value(rival, rate).is_at_most(larger.value()) }
+  } by {
+    ratio.order_is_transitive(cost.excess_value(rival, rate), amount.value(), larger.value())
+  }
+}
+
+pub proof fn ends_limit_the_loss<T: Owned>(
+  cost: Cost,
+  amount: Fraction,
+  low: Fraction,
+  high: Fraction,
+  answers: [Finding<T>],
+) {
+  require loses_at_most(cost, amount, low, answers), loses_at_most(cost, amount, high, answers)
+  claim every rate: Fraction {
+    if rate.is_between(low, high) { loses_at_most(cost, amount, rate, answers) }
+  } by {
+    prove every rival: Cost {
+      if is_possible(rival, answers) { cost.excess_value(rival, rate).is_at_most(amount.value()) }
+    } by {
+      regret.ends_limit_the_excess(cost, rival, low, rate, high, amount)
+    }
   }
 }

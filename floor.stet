@@ -102,3 +102,7 @@ pub spec fn is_answered<T: Owned>(rate: Fraction, answers: [Finding<T>]) -> Bool
 pub spec fn is_among<T: Owned>(answer: Finding<T>, answers: [Finding<T>]) -> Bool {
   any other in answers { identical(other, answer) }
 }
+
+pub spec fn was_found<T: Owned>(plan: Plan<T>, answers: [Finding<T>]) -> Bool {
+  any answer in answers { identical(answer.plan, plan) }
+}

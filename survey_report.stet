@@ -1,9 +1,16 @@
 // Turns answers with floors into ranges and a safest plan, each with how much it may have missed.
+
+part proofs/survey_report
+
 import ./answer { Answer, Plan }
-import ./findings { Findings }
-import ./floor { Finding }
+import ./cost { Cost }
+import ./doubt { is_cheapest_found, is_cheapest_possible, is_doubt, loses_at_most, may_lose }
+import ./envelope { spans }
+import ./findings { Findings, surround }
+import ./floor { Finding, is_answered, was_found }
 import ./fraction { Fraction }
-import ./regret { Benchmark, Choice, safest_against }
+import ./ratio
+import ./regret { Benchmark, Choice, falls_behind, safest_against }
 
 // Of the plans that were found, this one is cheapest at every rate from `low` to `high`, including
 // both. A plan that wasn't found could save up to `doubt` against it.
@@ -23,13 +30,20 @@ pub data SurveyReport<T: Owned> {
   answers: List<Finding<T>>,
 }
 
-// Both ends of the interval have to have answers.
 pub fn report_on<T: Owned + Copy>(
   findings: Findings<T>,
   low: Fraction,
   high: Fraction,
   is_cut_short: Bool,
 ) -> SurveyReport<T> {
+  proved require is_bounded(low, high, findings.answers)
+  claim identical(result.answers, findings.answers) and result.is_cut_short == is_cut_short
+  claim cover(result.ranges, low, high)
+  claim every range in result.ranges { range.is_accurate(result.answers) }
+  claim is_greatest_doubt(result.doubt, result.ranges)
+  claim is_safest(result.safest, low, high, result.answers)
+
+  proof fraction.equality_is_by_value(low, high)
   ranges = if low.is_less_than(high) {
     ranges_of(findings, low, high)
   } else {
@@ -51,18 +65,41 @@ fn ranges_of<T: Owned + Copy>(
   low: Fraction,
   high: Fraction,
 ) -> List<SurveyRange<T>> {
+  proved require is_bounded(low, high, findings.answers) and not high.is_at_most(low)
+  claim cover(result, low, high)
+  claim every range in result { range.is_accurate(findings.answers) }
+
   pieces = findings.plans.pieces
   var ranges = List<SurveyRange<T>>()
   var at = findings.plans.position_at(low) else panic("there's an answer")
   var from = end_at(findings, low)
   loop {
+    invariant spans(pieces, at, from.rate)
+    invariant at + 1 == pieces.size or pieces[at + 1].is_ahead_of(from.rate)
+    invariant low.is_at_most(from.rate) and not high.is_at_most(from.rate)
+    invariant is_doubt(from.doubt, from.rate, findings.answers)
+    invariant are_chained(ranges) and every range in ranges { range.has_width() }
+    invariant every range in ranges { range.is_accurate(findings.answers) }
+    invariant if ranges.size == 0 {
+      from.rate == low
+    } else {
+      ranges[0].low == low and ranges[ranges.size - 1].hands_over_to(pieces[at].line, from.rate)
+    }
+
     plan = findings.answer_for(pieces[at].found_at).plan
+    prove plan.cost == pieces[at].line
+    prove at + 1 == pieces.size or pieces[at].leads_to(pieces[at + 1])
     if pieces.get(at + 1)?.start is some(corner) and corner.is_less_than(high) {
       to = end_at(findings, corner)
+      prove at + 2 == pieces.size or pieces[at + 1].leads_to(pieces[at + 2])
+      proof piece_is_cheapest(findings, at, from.rate)
+      proof piece_is_cheapest(findings, at, corner)
       ranges.push(range_of(plan, from, to))
       from = to
       at += 1
     } else {
+      proof piece_is_cheapest(findings, at, from.rate)
+      proof piece_is_cheapest(findings, at, high)
       ranges.push(range_of(plan, from, end_at(findings, high)))
       return ranges
     }
@@ -72,30 +109,63 @@ fn ranges_of<T: Owned + Copy>(
 // At a single rate, plans with different costs can be equally good, and some of those have no piece
 // in the envelope.
 fn range_at<T: Owned + Copy>(findings: Findings<T>, rate: Fraction) -> SurveyRange<T> {
-  cheapest = findings.plans.lowest_at(rate) else panic("there's an answer")
-  first = findings.answers.first_where(
-    answer => not cheapest.line.is_cheaper_than(answer.plan.cost, rate)
-  ) else panic("the cheapest plan is in an answer")
+  proved require is_answered(rate, findings.answers)
+  claim result.low == rate and result.high == rate and result.is_accurate(findings.answers)
+
+  var first = findings.answers[0].plan
+  for at, answer in findings.answers {
+    invariant was_found(first, findings.answers)
+    invariant every i in 0..at { first.cost.is_at_most(findings.answers[i].plan.cost, rate) }
+
+    if answer.plan.cost.is_cheaper_than(first.cost, rate) {
+      prove every i in 0..at {
+        answer.plan.cost.is_at_most(findings.answers[i].plan.cost, rate)
+      } by {
+        cost.order_is_transitive(answer.plan.cost, first.cost, findings.answers[i].plan.cost, rate)
+      }
+
+      first = answer.plan
+    }
+  }
+
   end = end_at(findings, rate)
-  range_of(first.plan, end, end)
+  range_of(first, end, end)
 }
 
 // Two ranges share an end, and its doubt is slow to work out when the fractions are long.
 type End { rate: Fraction, doubt: Fraction }
 
 fn end_at<T: Owned>(findings: Findings<T>, rate: Fraction) -> End {
+  proved require surround(findings.answers, rate)
+  claim result.rate == rate and is_doubt(result.doubt, rate, findings.answers)
+
   End { rate, doubt: findings.doubt_at(rate) }
 }
 
 // What any one rival saves is a straight line, so the greatest doubt is at an end of the range.
 fn range_of<T: Owned + Copy>(plan: Plan<T>, low: End, high: End) -> SurveyRange<T> {
+  claim result.low == low.rate and result.high == high.rate and identical(result.plan, plan)
+  claim every answers: List<Finding<T>> {
+    if was_found(plan, answers) and low.fits(plan.cost, answers) and high.fits(plan.cost, answers) {
+      result.is_accurate(answers)
+    }
+  } by {
+    ends_decide_the_range(result, low, high, answers)
+  }
+
   doubt = if low.doubt.is_less_than(high.doubt) { high.doubt } else { low.doubt }
   SurveyRange { low: low.rate, high: high.rate, plan, doubt }
 }
 
 fn greatest_doubt<T: Owned>(ranges: [SurveyRange<T>]) -> Fraction {
+  proved require ranges.size > 0
+  claim is_greatest_doubt(result, ranges)
+
   var greatest = ranges[0].doubt
-  for range in ranges {
+  for at, range in ranges {
+    invariant any other in ranges { other.doubt == greatest }
+    invariant every i in 0..at { ranges[i].doubt.is_at_most(greatest) }
+
     if greatest.is_less_than(range.doubt) { greatest = range.doubt }
   }
 
@@ -103,9 +173,91 @@ fn greatest_doubt<T: Owned>(ranges: [SurveyRange<T>]) -> Fraction {
 }
 
 fn safest_of<T: Owned + Copy>(findings: Findings<T>, low: Fraction, high: Fraction) -> Choice<T> {
-  safest_against(
-    findings.answers.map(answer => Answer { rate: answer.rate, plan: answer.plan }),
-    Benchmark { rate: low, cost: findings.cheapest_possible(low) },
-    Benchmark { rate: high, cost: findings.cheapest_possible(high) },
-  )
+  proved require is_bounded(low, high, findings.answers)
+  claim is_safest(result, low, high, findings.answers)
+
+  answers = findings.answers.map(answer => Answer { rate: answer.rate, plan: answer.plan })
+  at_low = Benchmark { rate: low, cost: findings.cheapest_possible(low) }
+  at_high = Benchmark { rate: high, cost: findings.cheapest_possible(high) }
+  safest = safest_against(answers, at_low, at_high)
+  prove every i in 0..answers.size { identical(answers[i].plan, findings.answers[i].plan) }
+  proof benchmarks_decide_regret(safest, at_low, at_high, findings.answers)
+  safest
+}
+
+// The claims are written in these terms, which are never compiled.
+
+// The interval isn't backward, and both of its ends have answers.
+pub spec fn is_bounded<T: Owned>(low: Fraction, high: Fraction, answers: [Finding<T>]) -> Bool {
+  low.is_at_most(high) and is_answered(low, answers) and is_answered(high, answers)
+}
+
+internal spec fn SurveyRange.has_width(self) -> Bool { not @high.is_at_most(@low) }
+
+// The next range starts where this one ends, with a flatter plan that costs the same there.
+internal spec fn SurveyRange.hands_over_to(self, next: Cost, start: Fraction) -> Bool {
+  @high == start and @plan.cost.ties(next, start) and not @plan.cost.is_no_steeper(next)
+}
+
+spec fn are_chained<T: Owned>(ranges: [SurveyRange<T>]) -> Bool {
+  every i in 1..ranges.size {
+    ranges[i - 1].hands_over_to(ranges[i].plan.cost, ranges[i].low)
+  }
+}
+
+pub spec fn cover<T: Owned>(ranges: [SurveyRange<T>], low: Fraction, high: Fraction) -> Bool {
+  ranges.size > 0
+    and ranges[0].low == low
+    and ranges[ranges.size - 1].high == high
+    and are_chained(ranges)
+    and if low == high {
+      ranges.size == 1
+    } else {
+      every range in ranges { range.has_width() }
+    }
+}
+
+// All the way across, the plan is the cheapest that was found, and no possible plan beats it by
+// more than the doubt. At one of the ends, a possible plan does beat it by that much.
+internal spec fn SurveyRange.is_accurate(self, answers: [Finding<T>]) -> Bool {
+  opaque
+  was_found(@plan, answers)
+    and (every rate: Fraction {
+      if rate.is_between(@low, @high) {
+        is_cheapest_found(@plan.cost, rate, answers)
+          and loses_at_most(@plan.cost, @doubt, rate, answers)
+      }
+    })
+    and (may_lose(@plan.cost, @doubt, @low, answers)
+      or may_lose(@plan.cost, @doubt, @high, answers))
+}
+
+spec fn End.fits<T: Owned>(self, cost: Cost, answers: [Finding<T>]) -> Bool {
+  is_cheapest_found(cost, @rate, answers) and is_doubt(@doubt, @rate, answers)
+}
+
+pub spec fn is_greatest_doubt<T: Owned>(amount: Fraction, ranges: [SurveyRange<T>]) -> Bool {
+  (any range in ranges { range.doubt == amount })
+    and every range in ranges { range.doubt.is_at_most(amount) }
+}
+
+// The regret is never exceeded, it's possible at the end that's named, and every other plan that
+// was found may lose as much.
+pub spec fn is_safest<T: Owned>(
+  choice: Choice<T>,
+  low: Fraction,
+  high: Fraction,
+  answers: [Finding<T>],
+) -> Bool {
+  worst = choice.worst_regret
+  was_found(choice.plan, answers)
+    and (every rate: Fraction {
+      if rate.is_between(low, high) { loses_at_most(choice.plan.cost, worst, rate, answers) }
+    })
+    and (choice.worst_at == low or choice.worst_at == high)
+    and may_lose(choice.plan.cost, worst, choice.worst_at, answers)
+    and every other in answers {
+      may_lose(other.plan.cost, worst, low, answers)
+        or may_lose(other.plan.cost, worst, high, answers)
+    }
 }

@@ -41,7 +41,7 @@ proof fn excess_is_at_most_regret<T: Owned>(
   )
 }
 
-proof fn ends_limit_the_excess(
+pub proof fn ends_limit_the_excess(
   cost: Cost,
   rival: Cost,
   low: Fraction,
