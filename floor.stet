@@ -99,6 +99,11 @@ pub spec fn is_answered<T: Owned>(rate: Fraction, answers: [Finding<T>]) -> Bool
   any answer in answers { answer.rate == rate }
 }
 
+// The interval isn't backward, and both of its ends have answers.
+pub spec fn is_bounded<T: Owned>(low: Fraction, high: Fraction, answers: [Finding<T>]) -> Bool {
+  low.is_at_most(high) and is_answered(low, answers) and is_answered(high, answers)
+}
+
 pub spec fn is_among<T: Owned>(answer: Finding<T>, answers: [Finding<T>]) -> Bool {
   any other in answers { identical(other, answer) }
 }

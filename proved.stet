@@ -1,11 +1,13 @@
 // This file is only here for its proofs, and the package's users can't import it.
 import ./search
-import ./switchpoints { Fraction, Plan, Report }
+import ./survey_search
+import ./switchpoints { Estimate, Finding, Fraction, Plan, Report, SurveyReport }
 
 // Nothing is known about this optimizer, so the proofs cover one that's wrong, that changes its
 // mind or that fails.
 pub port Optimizer {
   solve(rate: Fraction) -> Plan<Int> fails GaveUp
+  estimate(rate: Fraction) -> Estimate<Int> fails GaveUp
 }
 
 pub data GaveUp {}
@@ -39,4 +41,37 @@ pub fn ask_any(rate: Fraction) -> switchpoints.Answer<Int> {
   }
 
   search.ask(rate, asked => Optimizer.solve(asked))
+}
+
+pub fn survey_any(
+  low: Fraction,
+  high: Fraction,
+  tolerance: Fraction,
+  max_calls: Int,
+  earlier: [Finding<Int>],
+) -> SurveyReport<Int> {
+  claim before Optimizer.estimate(rate) { rate.is_between(low, high) }
+  claim before Optimizer.estimate(_) { Optimizer.estimate.calls.size < max_calls }
+  claim never panics except ["deep recursion"]
+
+  // The optimizer's own failure ends the search, and is passed on.
+  claim before Optimizer.estimate(_) { Optimizer.estimate never failed }
+  claim (fails GaveUp(_)) == Optimizer.estimate failed _
+
+  // However the search ends, no call has gone around `ask`.
+  claim Optimizer.estimate.calls.size == survey_search.ask.calls.size
+
+  switchpoints.survey(low, high, rate => Optimizer.estimate(rate), tolerance, max_calls, earlier)
+}
+
+// A survey's `ask` also makes one call, and keeps just the plan and the floor that came back.
+pub fn ask_any_estimate(rate: Fraction) -> Finding<Int> {
+  claim Optimizer.estimate.calls.size == 1
+  claim before Optimizer.estimate(asked) { asked == rate }
+  claim if succeeds {
+    result.rate == rate
+      and Optimizer.estimate(rate) returned Estimate { plan: result.plan, floor: result.floor }
+  }
+
+  survey_search.ask(rate, asked => Optimizer.estimate(asked))
 }

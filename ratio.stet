@@ -74,8 +74,9 @@ proof fn product_follows_sign(slope: Ratio, x: Ratio, y: Ratio) {
   claim if slope.top < 0 and not y.is_at_most(x) { not slope.times(x).is_at_most(slope.times(y)) }
 }
 
-proof fn adding_keeps_order(start: Ratio, a: Ratio, b: Ratio) {
+pub proof fn adding_keeps_order(start: Ratio, a: Ratio, b: Ratio) {
   claim start.plus(a).is_at_most(start.plus(b)) == a.is_at_most(b)
+  claim a.plus(start).is_at_most(b.plus(start)) == a.is_at_most(b)
 }
 
 pub proof fn signs_follow_order(a: Ratio, b: Ratio) {

@@ -7,7 +7,7 @@ import ./cost { Cost }
 import ./doubt { is_cheapest_found, is_cheapest_possible, is_doubt, loses_at_most, may_lose }
 import ./envelope { spans }
 import ./findings { Findings, surround }
-import ./floor { Finding, is_answered, was_found }
+import ./floor { Finding, is_answered, is_bounded, was_found }
 import ./fraction { Fraction }
 import ./ratio
 import ./regret { Benchmark, Choice, falls_behind, safest_against }
@@ -186,11 +186,6 @@ fn safest_of<T: Owned + Copy>(findings: Findings<T>, low: Fraction, high: Fracti
 }
 
 // The claims are written in these terms, which are never compiled.
-
-// The interval isn't backward, and both of its ends have answers.
-pub spec fn is_bounded<T: Owned>(low: Fraction, high: Fraction, answers: [Finding<T>]) -> Bool {
-  low.is_at_most(high) and is_answered(low, answers) and is_answered(high, answers)
-}
 
 internal spec fn SurveyRange.has_width(self) -> Bool { not @high.is_at_most(@low) }
 

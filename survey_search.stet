@@ -1,6 +1,7 @@
 // Asks an optimizer that gives floors about the ends of an interval, and then about the open rates.
+import ./cost { Cost }
 import ./findings { Findings }
-import ./floor { BrokenFloor, Estimate, Finding }
+import ./floor { BrokenFloor, Estimate, Finding, is_among, is_answered, is_bounded, is_possible }
 import ./fraction { Fraction }
 import ./questions { Questions }
 
@@ -12,12 +13,22 @@ pub fn unanswered_ends<T: Owned>(
   high: Fraction,
   earlier: [Finding<T>],
 ) -> List<Fraction> {
+  proved require low.is_at_most(high)
+  claim result.size == calls_needed(low, high, earlier)
+  claim every end in result {
+    (end == low or end == high) and not is_answered(end, earlier)
+  }
+
+  claim result.size < 2 or result[0] != result[1]
+  claim is_answered(low, earlier) or result.has(low)
+  claim is_answered(high, earlier) or result.has(high)
+
+  proof fraction.equality_is_by_value(low, high)
   var ends: List<Fraction> = if low.is_less_than(high) { [low, high] } else { [low] }
   ends.retain(end => not earlier.any(answer => answer.rate == end))
   ends
 }
 
-// The earlier answers have to be for different rates, and the limit has to allow for the ends.
 pub fn gather_findings<T: Owned + Copy, E>(
   low: Fraction,
   high: Fraction,
@@ -26,14 +37,48 @@ pub fn gather_findings<T: Owned + Copy, E>(
   max_calls: Int,
   earlier: [Finding<T>],
 ) -> Outcome<T> fails BrokenFloor | E {
+  proved require low.is_at_most(high) and have_different_rates(earlier)
+  proved require calls_needed(low, high, earlier) <= max_calls
+  claim if succeeds { is_bounded(low, high, result.findings.answers) }
+  claim if succeeds { are_all_answers(result.findings.answers, earlier) } except [optimizer]
+  claim if succeeds and result.is_cut_short { ask.calls.size == max_calls } except [optimizer]
+
+  claim before ask<T>(rate, _) { is_new_question(rate, earlier) } except [optimizer]
+  claim before ask<T>(rate, _) { rate.is_between(low, high) } except [optimizer]
+  claim before ask<T>(_, _) { ask.calls.size < max_calls } except [optimizer]
+
+  claim before ask<T>(_, _) { all_floors_hold(earlier) } except [optimizer]
+  claim (fails BrokenFloor(_)) == not all_floors_hold(earlier) except [optimizer]
+  claim if fails BrokenFloor(error) { has_evidence(error, earlier) } except [optimizer]
+
   var findings = Findings<T>.new()
-  for answer in earlier { _ = findings.add(answer) }
+  for at, answer in earlier {
+    invariant findings.answers.size == at
+    invariant every i in 0..at { is_among(earlier[i], findings.answers) }
+    invariant every kept in findings.answers {
+      any i in 0..at { identical(earlier[i], kept) }
+    }
+
+    _ = findings.add(answer)
+  }
 
   ends = unanswered_ends(low, high, earlier)
-  for end in ends { _ = findings.add(ask(end, optimizer)) }
+  for at, end in ends {
+    invariant are_all_answers(findings.answers, earlier)
+      and ask never failed
+      and ask.calls.size == at
+    invariant every i in 0..ends.size { is_answered(ends[i], findings.answers) == (i < at) }
+
+    _ = findings.add(ask(end, optimizer))
+  }
 
   var questions = Questions(findings, low, high, tolerance)
-  for _ in ends.size..max_calls {
+  for calls in ends.size..max_calls {
+    invariant are_all_answers(findings.answers, earlier)
+      and ask never failed
+      and ask.calls.size == calls
+    invariant is_bounded(low, high, findings.answers) and questions.is_about(low, high, tolerance)
+
     rate = questions.next(findings) else return Outcome { findings, is_cut_short: false }
     corners = findings.add(ask(rate, optimizer))
     questions.add(corners, findings)
@@ -50,4 +95,55 @@ pub fn ask<T: Owned, E>(
 ) -> Finding<T> fails E {
   Estimate { plan, floor } = optimizer(rate)
   Finding { rate, plan, floor }
+}
+
+// The claims are written in these terms, which are never compiled.
+
+pub spec fn calls_needed<T: Owned>(low: Fraction, high: Fraction, earlier: [Finding<T>]) -> Int {
+  Int(not is_answered(low, earlier)) + Int(high != low and not is_answered(high, earlier))
+}
+
+pub spec fn have_different_rates<T: Owned>(answers: [Finding<T>]) -> Bool {
+  every j in 0..answers.size {
+    every i in 0..j { answers[i].rate != answers[j].rate }
+  }
+}
+
+// Every question so far was answered, and no answer is for this rate.
+pub spec fn is_new_question<T: Owned>(rate: Fraction, earlier: [Finding<T>]) -> Bool {
+  ask never failed
+    and not is_answered(rate, earlier)
+    and every ask<T>(asked, _) returned _ { asked != rate }
+}
+
+// It's one of the earlier answers, or the optimizer has just given it.
+pub spec fn was_given<T: Owned>(answer: Finding<T>, earlier: [Finding<T>]) -> Bool {
+  is_among(answer, earlier) or any ask<T>(_, _) returned given { identical(answer, given) }
+}
+
+// These are exactly the earlier answers and the ones that the optimizer has given.
+pub spec fn are_all_answers<T: Owned>(answers: [Finding<T>], earlier: [Finding<T>]) -> Bool {
+  answers.size == earlier.size + ask.calls.size
+    and (every answer in earlier { is_among(answer, answers) })
+    and (every ask<T>(rate, _) returned given { given.rate == rate and is_among(given, answers) })
+    and every answer in answers { was_given(answer, earlier) }
+}
+
+// No answer so far has a plan that breaks any answer's floor.
+pub spec fn all_floors_hold<T: Owned>(earlier: [Finding<T>]) -> Bool {
+  (every answer in earlier { breaks_no_floor(answer.plan.cost, earlier) })
+    and every ask<T>(_, _) returned given { breaks_no_floor(given.plan.cost, earlier) }
+}
+
+spec fn breaks_no_floor<T: Owned>(cost: Cost, earlier: [Finding<T>]) -> Bool {
+  is_possible(cost, earlier) and every ask<T>(_, _) returned given { given.allows(cost) }
+}
+
+// The floor and the plan are both from answers, and the plan does break the floor.
+pub spec fn has_evidence<T: Owned>(error: BrokenFloor, earlier: [Finding<T>]) -> Bool {
+  any promise: Finding<T> {
+    was_given(promise, earlier) and any breaker: Finding<T> {
+      was_given(breaker, earlier) and error.blames(promise, breaker)
+    }
+  }
 }

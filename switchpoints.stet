@@ -20,8 +20,10 @@ import ./regret { can_lose, safest_of }
 import ./search {
   all_answers_agree, are_all_answers, gather_answers, has_calls_left, has_evidence, is_new_question,
 }
-import ./survey_report
-import ./survey_search { gather_findings, unanswered_ends }
+import ./survey_report { cover, is_greatest_doubt, is_safest }
+import ./survey_search {
+  all_floors_hold, calls_needed, gather_findings, have_different_rates, unanswered_ends,
+}
 
 pub type Fraction = fraction.Fraction
 pub type Cost = cost.Cost
@@ -171,26 +173,81 @@ pub fn survey<T: Owned + Copy, E>(
   earlier: [Finding<T>] = [],
 ) -> SurveyReport<T>
     fails BackwardInterval | NegativeTolerance | DuplicateAnswer | TooFewCalls | BrokenFloor | E {
+  spec is_forward = low.is_at_most(high)
+  spec is_tolerable = tolerance.numerator.value() >= 0
+  spec has_enough_calls = calls_needed(low, high, earlier) <= max_calls
+  spec is_valid = is_forward and is_tolerable and have_different_rates(earlier) and has_enough_calls
+
+  // The ranges cover the interval, and neighboring plans cost the same where they meet.
+  claim if succeeds { cover(result.ranges, low, high) }
+
+  // Each range has the cheapest plan that was found, and just the most that a possible plan could
+  // save against it.
+  claim if succeeds {
+    every range in result.ranges { range.is_accurate(result.answers) }
+  }
+
+  claim if succeeds { is_greatest_doubt(result.doubt, result.ranges) }
+
+  // The safest plan's worst regret is stated exactly, and no plan that was found has a smaller one.
+  claim if succeeds { is_safest(result.safest, low, high, result.answers) }
+
+  // The answers are the earlier ones and the optimizer's, with nothing added or left out.
+  claim if succeeds {
+    floor.are_in_order(result.answers) and floor.is_bounded(low, high, result.answers)
+  }
+
+  claim if succeeds { survey_search.are_all_answers(result.answers, earlier) } except [optimizer]
+
+  // No rate is asked about twice, outside the interval or beyond the limit, however the search
+  // ends.
+  claim before survey_search.ask<T>(rate, _) {
+    survey_search.is_new_question(rate, earlier)
+  } except [optimizer]
+
+  claim before survey_search.ask<T>(rate, _) { rate.is_between(low, high) } except [optimizer]
+  claim before survey_search.ask<T>(_, _) { survey_search.ask.calls.size < max_calls } except [
+    optimizer,
+  ]
+  claim if succeeds and result.is_cut_short { result.answers.size == earlier.size + max_calls }
+
+  // Nothing is asked after a floor is broken, and that's exactly when the optimizer is blamed.
+  claim before survey_search.ask<T>(_, _) { is_valid and all_floors_hold(earlier) } except [
+    optimizer,
+  ]
+  claim (fails BrokenFloor(_)) == (is_valid and not all_floors_hold(earlier)) except [optimizer]
+  claim if fails BrokenFloor(error) { survey_search.has_evidence(error, earlier) } except [
+    optimizer,
+  ]
+
+  // It refuses for the first of these reasons, and for no other.
+  claim (fails BackwardInterval(_)) == not is_forward
+  claim (fails NegativeTolerance(_)) == (is_forward and not is_tolerable)
+  claim (fails DuplicateAnswer(_))
+    == (is_forward and is_tolerable and not have_different_rates(earlier))
+  claim (fails TooFewCalls(_))
+    == (is_forward and is_tolerable and have_different_rates(earlier) and not has_enough_calls)
+
   if high.is_less_than(low) { fail BackwardInterval { low, high } }
   if tolerance.is_less_than(Fraction(0)) { fail NegativeTolerance { tolerance } }
-  known = in_order_of_rate(earlier)
-  needed = unanswered_ends(low, high, known).size
+  check_rates_differ(earlier)
+  needed = unanswered_ends(low, high, earlier).size
   if max_calls < needed { fail TooFewCalls { max_calls, needed } }
 
-  outcome = gather_findings(low, high, optimizer, tolerance, max_calls, known)
+  outcome = gather_findings(low, high, optimizer, tolerance, max_calls, earlier)
   survey_report.report_on(outcome.findings, low, high, outcome.is_cut_short)
 }
 
-fn in_order_of_rate<T: Owned + Copy>(answers: [Finding<T>]) -> List<Finding<T>>
-    fails DuplicateAnswer {
-  var sorted = copy answers
-  sorted.sort_with((a, b) => a.rate.is_less_than(b.rate))
-  for at in 1..sorted.size {
-    rate = sorted[at].rate
-    if not sorted[at - 1].rate.is_less_than(rate) { fail DuplicateAnswer { rate } }
-  }
+fn check_rates_differ<T: Owned>(answers: [Finding<T>]) fails DuplicateAnswer {
+  claim fails == not have_different_rates(answers)
 
-  sorted
+  var seen = Set<Fraction>()
+  for at, answer in answers {
+    invariant have_different_rates(answers[..at])
+    invariant every rate: Fraction { seen.has(rate) == floor.is_answered(rate, answers[..at]) }
+
+    if not seen.add(answer.rate) { fail DuplicateAnswer { rate: answer.rate } }
+  }
 }
 
 spec fn covers<T: Owned>(ranges: [Range<T>], low: Fraction, high: Fraction) -> Bool {

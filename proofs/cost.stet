@@ -104,4 +104,6 @@ pub proof fn parallels_keep_their_order(a: Cost, b: Cost, rate: Fraction) {
   claim a.is_at_most(b, rate) == a.fixed.is_at_most(b.fixed)
 
   fraction.equality_is_by_value(a.per_unit, b.per_unit)
+  rise = a.per_unit.value().times(rate.value())
+  ratio.adding_keeps_order(rise, a.fixed.value(), b.fixed.value())
 }
