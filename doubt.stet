@@ -1,6 +1,6 @@
 // What doubt means, in terms of every answer and every possible plan. Nothing here is compiled.
 import ./cost { Cost }
-import ./floor { Finding, is_possible }
+import ./floor { Finding, is_among, is_answered, is_possible }
 import ./fraction { Fraction }
 import ./ratio
 import ./regret
@@ -53,6 +53,43 @@ pub spec fn is_doubt<T: Owned>(amount: Fraction, rate: Fraction, answers: [Findi
       loses_at_most(cost, amount, rate, answers) and may_lose(cost, amount, rate, answers)
     }
   }
+}
+
+// Two of the cheapest plans that were found cross at the rate, so one range ends and another
+// starts.
+pub spec fn ranges_meet<T: Owned>(rate: Fraction, answers: [Finding<T>]) -> Bool {
+  opaque
+  any a: Cost {
+    is_cheapest_found(a, rate, answers) and any b: Cost {
+      is_cheapest_found(b, rate, answers) and not a.is_parallel_to(b)
+    }
+  }
+}
+
+// The doubt at the rate is above the tolerance.
+pub spec fn is_too_doubtful<T: Owned>(
+  rate: Fraction,
+  tolerance: Fraction,
+  answers: [Finding<T>],
+) -> Bool {
+  opaque
+  any cost: Cost {
+    is_cheapest_found(cost, rate, answers) and not loses_at_most(cost, tolerance, rate, answers)
+  }
+}
+
+pub spec fn is_open<T: Owned>(
+  rate: Fraction,
+  low: Fraction,
+  high: Fraction,
+  tolerance: Fraction,
+  answers: [Finding<T>],
+) -> Bool {
+  not rate.is_at_most(low)
+    and not high.is_at_most(rate)
+    and ranges_meet(rate, answers)
+    and not is_answered(rate, answers)
+    and is_too_doubtful(rate, tolerance, answers)
 }
 
 pub proof fn cheapest_saves_most<T: Owned>(
@@ -143,6 +180,67 @@ pub proof fn ends_limit_the_loss<T: Owned>(
       if is_possible(rival, answers) { cost.excess_value(rival, rate).is_at_most(amount.value()) }
     } by {
       regret.ends_limit_the_excess(cost, rival, low, rate, high, amount)
+    }
+  }
+}
+
+pub proof fn doubt_decides<T: Owned>(
+  amount: Fraction,
+  tolerance: Fraction,
+  rate: Fraction,
+  answers: [Finding<T>],
+) {
+  require ranges_meet(rate, answers), is_doubt(amount, rate, answers)
+  claim is_too_doubtful(rate, tolerance, answers) == not amount.is_at_most(tolerance)
+
+  prove every cost: Cost {
+    if is_cheapest_found(cost, rate, answers) {
+      loses_at_most(cost, tolerance, rate, answers) == amount.is_at_most(tolerance)
+    }
+  } by {
+    if amount.is_at_most(tolerance) { larger_limit_holds(cost, amount, tolerance, rate, answers) }
+    prove every rival: Cost {
+      if amount.value().is_at_most(cost.excess_value(rival, rate))
+          and cost.excess_value(rival, rate).is_at_most(tolerance.value()) {
+        amount.is_at_most(tolerance)
+      }
+    } by {
+      ratio.order_is_transitive(amount.value(), cost.excess_value(rival, rate), tolerance.value())
+    }
+  }
+}
+
+// More answers can only bring cheaper plans and rule out rivals.
+pub proof fn doubt_never_grows<T: Owned>(
+  tolerance: Fraction,
+  rate: Fraction,
+  before: [Finding<T>],
+  after: [Finding<T>],
+) {
+  require every answer in before { is_among(answer, after) }
+  require ranges_meet(rate, before), is_too_doubtful(rate, tolerance, after)
+  claim is_too_doubtful(rate, tolerance, before)
+
+  prove every found: Cost {
+    every cost: Cost {
+      if is_cheapest_found(found, rate, before)
+          and is_cheapest_found(cost, rate, after)
+          and loses_at_most(found, tolerance, rate, before) {
+        loses_at_most(cost, tolerance, rate, after)
+      }
+    }
+  } by {
+    prove cost.is_at_most(found, rate)
+    prove every rival: Cost {
+      if is_possible(rival, after) { cost.excess_value(rival, rate).is_at_most(tolerance.value()) }
+    } by {
+      prove is_possible(rival, before)
+      ratio.subtracting_keeps_order(cost.value_at(rate), found.value_at(rate), rival.value_at(rate))
+      ratio.order_is_transitive(
+        cost.excess_value(rival, rate),
+        found.excess_value(rival, rate),
+        tolerance.value(),
+      )
     }
   }
 }

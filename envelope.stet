@@ -44,6 +44,14 @@ pub fn Envelope.position_at(self, rate: Fraction) -> Int? {
   at
 }
 
+pub fn Envelope.turns_at(self, rate: Fraction) -> Bool {
+  claim result == has_corner(@pieces, rate)
+
+  at = @position_at(rate) else return false
+  proof only_one_piece_may_start(@pieces, at, rate)
+  @pieces[at].start == rate
+}
+
 pub fn Envelope.lowest_at(self, rate: Fraction) -> read Piece? {
   claim (result is none) == (@pieces.size == 0)
   claim if result is some(piece) { @pieces.has(piece) and @is_lowest(piece.line, rate) }
@@ -86,6 +94,10 @@ pub fn Envelope.add(edit self, line: Cost, found_at: Fraction) -> List<Fraction>
   claim every piece in @pieces {
     (piece.line == line and piece.found_at == found_at)
       or any kept in old @pieces { piece.line == kept.line and piece.found_at == kept.found_at }
+  }
+
+  claim every rate: Fraction {
+    if has_corner(@pieces, rate) { result.has(rate) or has_corner(old @pieces, rate) }
   }
 
   spec before = @pieces
@@ -190,6 +202,10 @@ pub spec fn Piece.leads_to(self, next: Piece) -> Bool {
 pub spec fn are_joined(pieces: [Piece]) -> Bool {
   (pieces.size == 0 or pieces[0].start is none)
     and every i in 1..pieces.size { pieces[i - 1].leads_to(pieces[i]) }
+}
+
+pub spec fn has_corner(pieces: [Piece], rate: Fraction) -> Bool {
+  any piece in pieces { piece.start == rate }
 }
 
 // The rate is within the piece at this position, or at one of its corners.

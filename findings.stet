@@ -3,8 +3,8 @@
 part proofs/findings
 
 import ./cost { Cost }
-import ./doubt { is_cheapest_possible, is_doubt }
-import ./envelope { Envelope, covers, spans }
+import ./doubt { is_cheapest_found, is_cheapest_possible, is_doubt, ranges_meet }
+import ./envelope { Envelope, covers, has_corner, spans }
 import ./floor {
   BrokenFloor, Finding, are_consistent, are_in_order, is_among, is_answered, is_possible,
 }
@@ -40,6 +40,11 @@ pub fn Findings.add(edit self, take answer: Finding<T>) -> List<Fraction> fails 
   proved require not is_answered(answer.rate, @answers)
   claim if succeeds { is_extension(@answers, old @answers, old answer) }
   claim if fails BrokenFloor(error) { shows_clash(error, old @answers, old answer) }
+  claim if succeeds {
+    every rate: Fraction {
+      if has_corner(@plans.pieces, rate) { result.has(rate) or has_corner(old @plans.pieces, rate) }
+    }
+  }
 
   @check(answer)
   at = @count_below(answer.rate)

@@ -95,3 +95,7 @@ pub proof fn terms_change_sides(f: Ratio, p: Ratio, x: Ratio, y: Ratio) {
   claim y.is_at_most(f.plus(p.times(x))) == f.negated().is_at_most(y.negated().plus(x.times(p)))
   claim f.plus(p.times(x)).is_at_most(y) == y.negated().plus(x.times(p)).is_at_most(f.negated())
 }
+
+pub proof fn subtracting_keeps_order(a: Ratio, b: Ratio, amount: Ratio) {
+  claim a.minus(amount).is_at_most(b.minus(amount)) == a.is_at_most(b)
+}

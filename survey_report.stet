@@ -6,7 +6,7 @@ import ./answer { Answer, Plan }
 import ./cost { Cost }
 import ./doubt { is_cheapest_found, is_cheapest_possible, is_doubt, loses_at_most, may_lose }
 import ./envelope { spans }
-import ./findings { Findings, surround }
+import ./findings { Findings, piece_is_cheapest, surround }
 import ./floor { Finding, is_answered, is_bounded, was_found }
 import ./fraction { Fraction }
 import ./ratio

@@ -1,9 +1,10 @@
 // Asks an optimizer that gives floors about the ends of an interval, and then about the open rates.
 import ./cost { Cost }
+import ./doubt { is_open }
 import ./findings { Findings }
 import ./floor { BrokenFloor, Estimate, Finding, is_among, is_answered, is_bounded, is_possible }
 import ./fraction { Fraction }
-import ./questions { Questions }
+import ./questions { Questions, only_new_corners_open }
 
 pub data Outcome<T: Owned> { findings: Findings<T>, is_cut_short: Bool }
 
@@ -41,10 +42,18 @@ pub fn gather_findings<T: Owned + Copy, E>(
   proved require calls_needed(low, high, earlier) <= max_calls
   claim if succeeds { is_bounded(low, high, result.findings.answers) }
   claim if succeeds { are_all_answers(result.findings.answers, earlier) } except [optimizer]
+  claim if succeeds {
+    result.is_cut_short
+      == any rate: Fraction { is_open(rate, low, high, tolerance, result.findings.answers) }
+  }
+
   claim if succeeds and result.is_cut_short { ask.calls.size == max_calls } except [optimizer]
 
   claim before ask<T>(rate, _) { is_new_question(rate, earlier) } except [optimizer]
   claim before ask<T>(rate, _) { rate.is_between(low, high) } except [optimizer]
+  claim before ask<T>(rate, _) { is_worth_asking(rate, low, high, tolerance, earlier) } except [
+    optimizer,
+  ]
   claim before ask<T>(_, _) { ask.calls.size < max_calls } except [optimizer]
 
   claim before ask<T>(_, _) { all_floors_hold(earlier) } except [optimizer]
@@ -78,9 +87,12 @@ pub fn gather_findings<T: Owned + Copy, E>(
       and ask never failed
       and ask.calls.size == calls
     invariant is_bounded(low, high, findings.answers) and questions.is_about(low, high, tolerance)
+    invariant questions.misses_only([], findings.answers)
 
     rate = questions.next(findings) else return Outcome { findings, is_cut_short: false }
+    spec before = findings
     corners = findings.add(ask(rate, optimizer))
+    proof only_new_corners_open(questions, before, findings, rate, corners)
     questions.add(corners, findings)
   }
 
@@ -114,6 +126,19 @@ pub spec fn is_new_question<T: Owned>(rate: Fraction, earlier: [Finding<T>]) -> 
   ask never failed
     and not is_answered(rate, earlier)
     and every ask<T>(asked, _) returned _ { asked != rate }
+}
+
+// It's an end of the interval, or it's open given the answers so far.
+pub spec fn is_worth_asking<T: Owned>(
+  rate: Fraction,
+  low: Fraction,
+  high: Fraction,
+  tolerance: Fraction,
+  earlier: [Finding<T>],
+) -> Bool {
+  rate == low or rate == high or any answers: List<Finding<T>> {
+    are_all_answers(answers, earlier) and is_open(rate, low, high, tolerance, answers)
+  }
 }
 
 // It's one of the earlier answers, or the optimizer has just given it.

@@ -12,6 +12,7 @@ must only panic explicitly
 
 import ./answer { are_consistent, is_best_at, was_found }
 import ./cost
+import ./doubt { is_open }
 import ./floor
 import ./fraction
 import ./ranges { ranges_of }
@@ -209,6 +210,18 @@ pub fn survey<T: Owned + Copy, E>(
   claim before survey_search.ask<T>(_, _) { survey_search.ask.calls.size < max_calls } except [
     optimizer,
   ]
+
+  // Apart from the ends, only open rates are asked about. It's cut short exactly if one is left,
+  // and then it has used all its calls.
+  claim before survey_search.ask<T>(rate, _) {
+    survey_search.is_worth_asking(rate, low, high, tolerance, earlier)
+  } except [optimizer]
+
+  claim if succeeds {
+    result.is_cut_short
+      == any rate: Fraction { is_open(rate, low, high, tolerance, result.answers) }
+  }
+
   claim if succeeds and result.is_cut_short { result.answers.size == earlier.size + max_calls }
 
   // Nothing is asked after a floor is broken, and that's exactly when the optimizer is blamed.

@@ -12,6 +12,27 @@ proof fn slopes_fall(pieces: [Piece], i: Int, j: Int) {
   }
 }
 
+proof fn corners_rise(pieces: [Piece], i: Int, j: Int) {
+  require are_joined(pieces), 0 < i < j < pieces.size
+  decreases j
+  claim pieces[i].start is some(corner) and pieces[j].is_ahead_of(corner)
+
+  prove pieces[j - 1].leads_to(pieces[j]) and pieces[i - 1].leads_to(pieces[i])
+
+  if i + 1 < j { corners_rise(pieces, i, j - 1) }
+}
+
+proof fn only_one_piece_may_start(pieces: [Piece], at: Int, rate: Fraction) {
+  require are_joined(pieces), spans(pieces, at, rate)
+  require at + 1 == pieces.size or pieces[at + 1].is_ahead_of(rate)
+  claim every i in 0..pieces.size {
+    if pieces[i].start == rate { i == at }
+  } by {
+    if 0 < i < at { corners_rise(pieces, i, at) }
+    if i > at + 1 { corners_rise(pieces, at + 1, i) }
+  }
+}
+
 proof fn neighbors_divide_all(pieces: [Piece], at: Int, slope: Fraction) {
   require are_joined(pieces), 0 <= at <= pieces.size
   require at == 0 or not pieces[at - 1].line.per_unit.is_at_most(slope)
@@ -268,4 +289,45 @@ proof fn replacement_covers_more(
   prove every rate: Fraction { after[from].line.is_at_most(line, rate) }
   prove before.size == 0 or before[0].line.is_no_steeper(after[0].line)
   prove before.size == 0 or after[after.size - 1].line.is_no_steeper(before[before.size - 1].line)
+}
+
+// Inside a piece, a line that touches it with another slope would dip below it on one side.
+pub proof fn only_corners_are_touched(envelope: Envelope, a: Cost, b: Cost, rate: Fraction) {
+  spec pieces = envelope.pieces
+
+  require covers(pieces, a), covers(pieces, b), not has_corner(pieces, rate)
+  require every piece in pieces {
+    a.is_at_most(piece.line, rate) and b.is_at_most(piece.line, rate)
+  }
+
+  claim a.is_parallel_to(b)
+
+  at = position_from(pieces, 0, rate)
+  touching_line_is_parallel(envelope, at, a, rate)
+  touching_line_is_parallel(envelope, at, b, rate)
+  cost.steepness_is_transitive(a, pieces[at].line, b)
+}
+
+proof fn touching_line_is_parallel(envelope: Envelope, at: Int, other: Cost, rate: Fraction) {
+  spec pieces = envelope.pieces
+
+  require spans(pieces, at, rate), not has_corner(pieces, rate)
+  require covers(pieces, other), other.is_at_most(pieces[at].line, rate)
+
+  claim other.is_parallel_to(pieces[at].line)
+
+  line = pieces[at].line
+  prove at == 0 or pieces[at - 1].leads_to(pieces[at])
+  prove at + 1 == pieces.size or pieces[at].leads_to(pieces[at + 1])
+  if pieces[at].start is some(start) {
+    fraction.equality_is_by_value(start, rate)
+    piece_is_lowest(envelope, at, start)
+    flatter_stays_ahead(line, other, start, rate)
+  }
+
+  if at + 1 < pieces.size and pieces[at + 1].start is some(end) {
+    fraction.equality_is_by_value(end, rate)
+    piece_is_lowest(envelope, at, end)
+    flatter_stays_ahead(other, line, rate, end)
+  }
 }

@@ -188,3 +188,38 @@ proof fn two_floors_hold_it_up<T: Owned>(
     cost.ends_decide_the_middle(best, rival, low.per_unit, rate, high.per_unit)
   }
 }
+
+pub proof fn piece_is_cheapest<T: Owned>(findings: Findings<T>, at: Int, rate: Fraction) {
+  require spans(findings.plans.pieces, at, rate)
+  claim is_cheapest_found(findings.plans.pieces[at].line, rate, findings.answers)
+
+  envelope.piece_is_lowest(findings.plans, at, rate)
+}
+
+pub proof fn ranges_meet_at_corners<T: Owned>(findings: Findings<T>, rate: Fraction) {
+  spec pieces = findings.plans.pieces
+  spec answers = findings.answers
+
+  claim ranges_meet(rate, answers) == has_corner(pieces, rate)
+
+  prove every at in 0..pieces.size {
+    if pieces[at].start == rate { ranges_meet(rate, answers) }
+  } by {
+    prove pieces[at - 1].leads_to(pieces[at])
+    prove at + 1 == pieces.size or pieces[at].leads_to(pieces[at + 1])
+    piece_is_cheapest(findings, at - 1, rate)
+    piece_is_cheapest(findings, at, rate)
+  }
+
+  prove every a: Cost {
+    every b: Cost {
+      if is_cheapest_found(a, rate, answers)
+          and is_cheapest_found(b, rate, answers)
+          and not has_corner(pieces, rate) {
+        a.is_parallel_to(b)
+      }
+    }
+  } by {
+    envelope.only_corners_are_touched(findings.plans, a, b, rate)
+  }
+}

@@ -1,13 +1,6 @@
 // Lemmas on why the ends of a range, or of the interval, decide how much a plan may lose in it.
 part of survey_report
 
-proof fn piece_is_cheapest<T: Owned>(findings: Findings<T>, at: Int, rate: Fraction) {
-  require spans(findings.plans.pieces, at, rate)
-  claim is_cheapest_found(findings.plans.pieces[at].line, rate, findings.answers)
-
-  envelope.piece_is_lowest(findings.plans, at, rate)
-}
-
 proof fn ends_decide_the_range<T: Owned>(
   range: SurveyRange<T>,
   low: End,
