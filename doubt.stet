@@ -92,6 +92,62 @@ pub spec fn is_open<T: Owned>(
     and is_too_doubtful(rate, tolerance, answers)
 }
 
+// It's the open rate with the most doubt, or the lowest of those that tie.
+pub spec fn comes_first<T: Owned>(
+  rate: Fraction,
+  low: Fraction,
+  high: Fraction,
+  tolerance: Fraction,
+  answers: [Finding<T>],
+) -> Bool {
+  is_open(rate, low, high, tolerance, answers) and any most: Fraction {
+    is_doubt(most, rate, answers) and every other: Fraction {
+      every amount: Fraction {
+        if is_open(other, low, high, tolerance, answers) and is_doubt(amount, other, answers) {
+          is_ahead(rate, most, other, amount)
+        }
+      }
+    }
+  }
+}
+
+pub spec fn is_ahead(
+  rate: Fraction,
+  doubt: Fraction,
+  other: Fraction,
+  other_doubt: Fraction,
+) -> Bool {
+  other_doubt.is_at_most(doubt) and (rate.is_at_most(other) or not doubt.is_at_most(other_doubt))
+}
+
+// The rule for what to ask about next. It doesn't matter which of the answers were earlier ones.
+pub spec fn is_next<T: Owned>(
+  rate: Fraction,
+  low: Fraction,
+  high: Fraction,
+  tolerance: Fraction,
+  answers: [Finding<T>],
+) -> Bool {
+  if not is_answered(low, answers) { return rate == low }
+  if not is_answered(high, answers) { return rate == high }
+  comes_first(rate, low, high, tolerance, answers)
+}
+
+// The rule leaves no choice, so two surveys that have the same answers ask the same question.
+pub proof fn same_answers_same_question<T: Owned>(
+  a: Fraction,
+  b: Fraction,
+  low: Fraction,
+  high: Fraction,
+  tolerance: Fraction,
+  answers: [Finding<T>],
+) {
+  require is_next(a, low, high, tolerance, answers), is_next(b, low, high, tolerance, answers)
+  claim a == b
+
+  fraction.equality_is_by_value(a, b)
+}
+
 pub proof fn cheapest_saves_most<T: Owned>(
   cost: Cost,
   best: Cost,
@@ -207,6 +263,22 @@ pub proof fn doubt_decides<T: Owned>(
     } by {
       ratio.order_is_transitive(amount.value(), cost.excess_value(rival, rate), tolerance.value())
     }
+  }
+}
+
+pub proof fn doubt_is_unique<T: Owned>(
+  a: Fraction,
+  b: Fraction,
+  rate: Fraction,
+  answers: [Finding<T>],
+) {
+  require ranges_meet(rate, answers), is_doubt(a, rate, answers)
+  claim if is_doubt(b, rate, answers) { a == b } by {
+    doubt_decides(a, b, rate, answers)
+    doubt_decides(b, b, rate, answers)
+    doubt_decides(a, a, rate, answers)
+    doubt_decides(b, a, rate, answers)
+    fraction.equality_is_by_value(a, b)
   }
 }
 

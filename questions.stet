@@ -3,7 +3,10 @@
 // A rate is *open* if two ranges meet there, it has no answer, and its doubt is above the
 // tolerance. An answer can only lower the doubt at a rate. So the doubts in the queue may be too
 // high but are never too low, and one only has to be worked out again when it comes to the front.
-import ./doubt { is_open }
+
+part proofs/questions
+
+import ./doubt { comes_first, is_doubt, is_open, is_too_doubtful }
 import ./envelope { has_corner }
 import ./findings { Findings, ranges_meet_at_corners }
 import ./floor { Finding, is_among, is_answered, is_bounded }
@@ -15,9 +18,10 @@ pub type Questions {
   pub readonly low: Fraction,
   pub readonly high: Fraction,
   pub readonly tolerance: Fraction,
-  // Every open rate is here, along with some that have closed since.
-  queue: Heap<Question>,
+  // Every open rate is here, along with some that have closed since. The front is at the end.
+  queue: List<Question>,
 }
+  claim are_ranked(@queue)
 
 pub fn Questions.new<T: Owned>(
   findings: Findings<T>,
@@ -29,7 +33,7 @@ pub fn Questions.new<T: Owned>(
   claim result.is_about(low, high, tolerance)
   claim result.misses_only([], findings.answers)
 
-  var questions = Questions { low, high, tolerance, queue: Heap() }
+  var questions = Questions { low, high, tolerance, queue: [] }
   corners = findings.plans.pieces.filter_map(piece => piece.start)
   prove every rate: Fraction {
     if questions.is_open(rate, findings.answers) { corners.has(rate) }
@@ -49,15 +53,12 @@ pub fn Questions.add<T: Owned>(edit self, corners: [Fraction], findings: Finding
 
   for at, corner in corners {
     invariant @is_about(old @low, old @high, old @tolerance)
-    invariant every rate: Fraction {
-      if (old self).holds(rate) { @holds(rate) }
-    }
-
+    invariant every question in old @queue { @queue.has(question) }
     invariant every i in 0..at {
-      if @is_open(corners[i], findings.answers) { @holds(corners[i]) }
+      if @is_open(corners[i], findings.answers) { @holds(corners[i], findings.answers) }
     }
 
-    if @if_open(corner, findings) is some(question) { @queue.push(question, comes_before) }
+    if @if_open(corner, findings) is some(question) { @enqueue(question) }
   }
 }
 
@@ -65,31 +66,57 @@ pub fn Questions.add<T: Owned>(edit self, corners: [Fraction], findings: Finding
 pub fn Questions.next<T: Owned>(edit self, findings: Findings<T>) -> Fraction? {
   proved require is_bounded(@low, @high, findings.answers)
   claim @is_about(old @low, old @high, old @tolerance)
-  claim if result is some(rate) { @is_open(rate, findings.answers) }
+  claim terminates
   claim if (old self).misses_only([], findings.answers) {
     if result is some(rate) {
-      @misses_only([rate], findings.answers)
+      comes_first(rate, @low, @high, @tolerance, findings.answers)
+        and @misses_only([rate], findings.answers)
     } else {
       every rate: Fraction { not @is_open(rate, findings.answers) }
     }
   }
 
-  while @queue.pop(comes_before) is some(queued) {
+  while @queue.pop() is some(queued) {
+    decreases @queue.size + @queue.count(question => not question.is_exact(findings.answers))
     invariant @is_about(old @low, old @high, old @tolerance)
     invariant if (old self).misses_only([], findings.answers) { @misses_only([], findings.answers) }
 
     current = @if_open(queued.rate, findings) else continue
-    if current.doubt == queued.doubt { return current.rate }
-    @queue.push(current, comes_before)
+    proof doubt.doubt_is_unique(current.doubt, queued.doubt, current.rate, findings.answers)
+    if current.doubt == queued.doubt {
+      proof front_comes_first(self, current, findings.answers)
+      return current.rate
+    }
+
+    @enqueue(current)
   }
 
   none
 }
 
+fn Questions.enqueue(edit self, take question: Question) {
+  var at = 0, most = @queue.size
+  while at < most {
+    invariant 0 <= at <= most <= @queue.size
+    invariant at == 0 or not @queue[at - 1].outranks(question)
+    invariant most == @queue.size or @queue[most].outranks(question)
+
+    middle = (at + most) / 2
+    if comes_before(@queue[middle], question) { most = middle } else { at = middle + 1 }
+  }
+
+  proof neighbors_rank_all(@queue, at, question)
+  @queue.insert(at, question)
+}
+
 fn Questions.if_open<T: Owned>(self, rate: Fraction, findings: Findings<T>) -> Question? {
   proved require is_bounded(@low, @high, findings.answers)
   claim (result is not none) == @is_open(rate, findings.answers)
-  claim if result is some(question) { question.rate == rate }
+  claim if result is some(question) {
+    question.rate == rate
+      and question.is_exact(findings.answers)
+      and question.is_high_enough(findings.answers)
+  }
 
   if not (@low.is_less_than(rate) and rate.is_less_than(@high)) { return none }
   proof ranges_meet_at_corners(findings, rate)
@@ -97,10 +124,13 @@ fn Questions.if_open<T: Owned>(self, rate: Fraction, findings: Findings<T>) -> Q
 
   amount = findings.doubt_at(rate)
   proof doubt.doubt_decides(amount, @tolerance, rate, findings.answers)
+  proof doubt.doubt_decides(amount, amount, rate, findings.answers)
   if @tolerance.is_less_than(amount) { Question { rate, doubt: amount } } else { none }
 }
 
 fn comes_before(a: Question, b: Question) -> Bool {
+  claim result == a.outranks(b)
+
   order = a.doubt.compare(b.doubt)
   order > 0 or (order == 0 and a.rate.is_less_than(b.rate))
 }
@@ -115,8 +145,28 @@ spec fn Questions.is_open<T: Owned>(self, rate: Fraction, answers: [Finding<T>])
   is_open(rate, @low, @high, @tolerance, answers)
 }
 
-spec fn Questions.holds(self, rate: Fraction) -> Bool {
-  any question in @queue.items() { question.rate == rate }
+spec fn Question.outranks(self, other: Question) -> Bool {
+  opaque
+  not @doubt.is_at_most(other.doubt)
+    or (other.doubt.is_at_most(@doubt) and not other.rate.is_at_most(@rate))
+}
+
+spec fn are_ranked(queue: [Question]) -> Bool {
+  every j in 0..queue.size {
+    every i in 0..j { not queue[i].outranks(queue[j]) }
+  }
+}
+
+spec fn Question.is_exact<T: Owned>(self, answers: [Finding<T>]) -> Bool {
+  is_doubt(@doubt, @rate, answers)
+}
+
+spec fn Question.is_high_enough<T: Owned>(self, answers: [Finding<T>]) -> Bool {
+  not is_too_doubtful(@rate, @doubt, answers)
+}
+
+spec fn Questions.holds<T: Owned>(self, rate: Fraction, answers: [Finding<T>]) -> Bool {
+  any question in @queue { question.rate == rate and question.is_high_enough(answers) }
 }
 
 // Every open rate is in the queue, apart from these.
@@ -126,35 +176,6 @@ pub spec fn Questions.misses_only<T: Owned>(
   answers: [Finding<T>],
 ) -> Bool {
   every rate: Fraction {
-    if @is_open(rate, answers) { @holds(rate) or rates.has(rate) }
-  }
-}
-
-// An answer closes its own rate, and can only open the corners that its plan makes.
-pub proof fn only_new_corners_open<T: Owned>(
-  questions: Questions,
-  before: Findings<T>,
-  after: Findings<T>,
-  asked: Fraction,
-  corners: [Fraction],
-) {
-  require questions.misses_only([asked], before.answers), is_answered(asked, after.answers)
-  require every answer in before.answers { is_among(answer, after.answers) }
-  require every rate: Fraction {
-    if has_corner(after.plans.pieces, rate) {
-      corners.has(rate) or has_corner(before.plans.pieces, rate)
-    }
-  }
-
-  claim questions.misses_only(corners, after.answers)
-
-  prove every rate: Fraction {
-    if questions.is_open(rate, after.answers) and not corners.has(rate) {
-      questions.is_open(rate, before.answers)
-    }
-  } by {
-    ranges_meet_at_corners(after, rate)
-    ranges_meet_at_corners(before, rate)
-    doubt.doubt_never_grows(questions.tolerance, rate, before.answers, after.answers)
+    if @is_open(rate, answers) { @holds(rate, answers) or rates.has(rate) }
   }
 }

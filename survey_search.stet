@@ -1,8 +1,10 @@
 // Asks an optimizer that gives floors about the ends of an interval, and then about the open rates.
 import ./cost { Cost }
-import ./doubt { is_open }
+import ./doubt { is_next, is_open }
 import ./findings { Findings }
-import ./floor { BrokenFloor, Estimate, Finding, is_among, is_answered, is_bounded, is_possible }
+import ./floor {
+  BrokenFloor, Estimate, Finding, are_in_order, is_among, is_answered, is_bounded, is_possible,
+}
 import ./fraction { Fraction }
 import ./questions { Questions, only_new_corners_open }
 
@@ -21,7 +23,7 @@ pub fn unanswered_ends<T: Owned>(
   }
 
   claim result.size < 2 or result[0] != result[1]
-  claim is_answered(low, earlier) or result.has(low)
+  claim is_answered(low, earlier) or (result.size > 0 and result[0] == low)
   claim is_answered(high, earlier) or result.has(high)
 
   proof fraction.equality_is_by_value(low, high)
@@ -51,7 +53,7 @@ pub fn gather_findings<T: Owned + Copy, E>(
 
   claim before ask<T>(rate, _) { is_new_question(rate, earlier) } except [optimizer]
   claim before ask<T>(rate, _) { rate.is_between(low, high) } except [optimizer]
-  claim before ask<T>(rate, _) { is_worth_asking(rate, low, high, tolerance, earlier) } except [
+  claim before ask<T>(rate, _) { follows_the_rule(rate, low, high, tolerance, earlier) } except [
     optimizer,
   ]
   claim before ask<T>(_, _) { ask.calls.size < max_calls } except [optimizer]
@@ -128,16 +130,18 @@ pub spec fn is_new_question<T: Owned>(rate: Fraction, earlier: [Finding<T>]) -> 
     and every ask<T>(asked, _) returned _ { asked != rate }
 }
 
-// It's an end of the interval, or it's open given the answers so far.
-pub spec fn is_worth_asking<T: Owned>(
+// The rate is the next to ask about, given all the answers so far.
+pub spec fn follows_the_rule<T: Owned>(
   rate: Fraction,
   low: Fraction,
   high: Fraction,
   tolerance: Fraction,
   earlier: [Finding<T>],
 ) -> Bool {
-  rate == low or rate == high or any answers: List<Finding<T>> {
-    are_all_answers(answers, earlier) and is_open(rate, low, high, tolerance, answers)
+  any answers: List<Finding<T>> {
+    are_all_answers(answers, earlier)
+      and are_in_order(answers)
+      and is_next(rate, low, high, tolerance, answers)
   }
 }
 

@@ -211,10 +211,10 @@ pub fn survey<T: Owned + Copy, E>(
     optimizer,
   ]
 
-  // Apart from the ends, only open rates are asked about. It's cut short exactly if one is left,
-  // and then it has used all its calls.
+  // It asks about the ends, and then always about the open rate with the most doubt. It's cut short
+  // exactly if one is left, and then it has used all its calls.
   claim before survey_search.ask<T>(rate, _) {
-    survey_search.is_worth_asking(rate, low, high, tolerance, earlier)
+    survey_search.follows_the_rule(rate, low, high, tolerance, earlier)
   } except [optimizer]
 
   claim if succeeds {
