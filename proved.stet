@@ -53,6 +53,7 @@ pub fn survey_any(
   claim before Optimizer.estimate(rate) { rate.is_between(low, high) }
   claim before Optimizer.estimate(_) { Optimizer.estimate.calls.size < max_calls }
   claim never panics except ["deep recursion"]
+  claim terminates
 
   // The optimizer's own failure ends the search, and is passed on.
   claim before Optimizer.estimate(_) { Optimizer.estimate never failed }
