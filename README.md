@@ -3,6 +3,8 @@ Finds the exact values of a price or weight at which the best plan changes, and 
 
 Each plan costs `fixed + per_unit * rate`, for a rate that nobody knows yet, such as the price of fuel. You have an optimizer that finds the cheapest plan for any one rate. `explore` asks it about the two ends of an interval, and then about the rates where known plans tie, until no better plan turns up. You get ranges of rates with their best plans, and the safest plan to commit to now. For n ranges, that takes at most 2n + 1 calls.
 
+If your optimizer is slow, or only gets near the best, use `survey`. It can stop early, and says how much it may have missed.
+
 ## Using it
 Add this folder to your project with `stet add PATH/TO/switchpoints local/switchpoints`.
 
@@ -54,7 +56,7 @@ A plan's `details` can be of any type of yours that can be copied. To maximize a
 |-|-|
 | `OptimizerError` | An answer is worse, at its own rate, than a plan that the optimizer returned earlier or later. It holds both rates and both costs. |
 | `BackwardInterval` | `low` is above `high`. |
-| Your own failure | Your optimizer fails. That's how to cancel a search, or limit its calls. |
+| Your own failure | Your optimizer fails. That's how to cancel a search. To stop and still get a report, use `survey`. |
 
 ### Fractions
 Rates and costs are fractions of any size, and are never rounded.
@@ -62,15 +64,92 @@ Rates and costs are fractions of any size, and are never rounded.
 - Work with `add`, `sub`, `mul`, `div`, `compare`, `is_less_than` and `==`. `cost.at(rate)` is a plan's whole cost.
 - Read one with `numerator` and `denominator`, which are `big.Integer`s, or round it with `to_float()` or `to_fixed(2)`.
 
-### What your optimizer has to do
+### What `explore` needs from your optimizer
 - **Be exact.** There's no tolerance, so a solver that works in floats can get an `OptimizerError` when two plans nearly tie. Give costs as exact decimals where you can, since `from_float(0.1)` isn't quite 1/10. If the solver takes whole numbers, have it minimize `fixed * denominator + per_unit * numerator`. Of plans that tie exactly, it may return any.
 - **Have finitely many best costs.** If the best plan changes smoothly with the rate, there's always another to find, and the search goes on until your optimizer fails. The rates can then double in length with each call, and take seconds each by the 18th. So to stop such a search, limit the size of `rate.denominator`, and not just the number of calls.
 
 A plan that it never returns can't be noticed, so an optimizer that's wrong but never contradicts itself gets ranges for just the plans that it gave.
 
-## What's proved
-These hold whatever the optimizer answers. The proofs are checked for details that are an Int, and for the demo's. They rely on the claims of `big` and std.
+## Stopping early
+For `survey`, your optimizer returns any plan, and a *floor*: its promise that no plan costs less than that at this rate. A solver's lower bound will do. A plan is *possible* if it breaks no floor. The *doubt* at a rate is the most that a possible plan could save there against the cheapest plan found.
 
+`survey` asks about the low end and then the high end. After that, a rate is *open* if two ranges meet there, it has no answer, and its doubt is above your tolerance. It always asks about the open rate with the most doubt, the lowest on a tie, until none is open or it reaches your limit on calls.
+
+```stet
+import local/switchpoints { Cost, Estimate, Fraction, Plan, SurveyReport }
+
+// Your optimizer. This one only promises that its plan is within 1 of the best.
+fn nearly_cheapest(fuel_price: Fraction) -> Estimate<Text> {
+  var best = plan("truck", 0, 40)
+  for other in [plan("rail", 30, 20), plan("barge", 100, 5)] {
+    if other.cost.is_cheaper_than(best.cost, fuel_price) { best = other }
+  }
+
+  Estimate { plan: best, floor: best.cost.at(fuel_price).sub(Fraction(1)) }
+}
+
+fn plan(name: Str, fee: Int, liters: Int) -> Plan<Text> {
+  Plan { details: name, cost: Cost { fixed: Fraction(fee), per_unit: Fraction(liters) } }
+}
+
+fn show(report: SurveyReport<Text>) {
+  Console.print("{report.answers.size} answers, cut short: {report.is_cut_short}")
+  for range in report.ranges {
+    Console.print("  {range.low} to {range.high}: {range.plan.details}, doubt {range.doubt}")
+  }
+
+  Console.print("  safest: {report.safest.plan.details}, regret {report.safest.worst_regret}")
+}
+
+fn main() {
+  (low, high, tolerance) = (Fraction(1), Fraction(6), Fraction(10))
+  first = switchpoints.survey(low, high, nearly_cheapest, tolerance, max_calls: 2)
+  show(first)
+
+  // Later, go on from where it stopped.
+  show(switchpoints.survey(low, high, nearly_cheapest, tolerance, 100, earlier: first.answers))
+}
+```
+That prints:
+```
+2 answers, cut short: true
+  1 to 20/7: truck, doubt 293/7
+  20/7 to 6: barge, doubt 293/7
+  safest: barge, regret 66
+4 answers, cut short: false
+  1 to 3/2: truck, doubt 108/13
+  3/2 to 14/3: rail, doubt 108/13
+  14/3 to 6: barge, doubt 1
+  safest: rail, regret 21
+```
+
+| In a survey's report | What it is |
+|-|-|
+| `ranges` | As above, but of the cheapest plans that were found. Each has the greatest `doubt` anywhere in it, ends included. |
+| `doubt` | The greatest doubt of all. Weak floors can leave it above the tolerance, since no rate is asked about twice. |
+| `is_cut_short` | Whether a rate was still open when the calls ran out. |
+| `safest` | As above, but with regret measured against the cheapest possible plan. |
+| `answers` | Each `rate` with its `plan` and `floor`, in order of rate, including the earlier ones. |
+
+`earlier` can be another report's `answers`, or your own `Finding { rate, plan, floor }` records in any order. They count as answers in every way, even outside the interval, but use up no calls.
+
+| `survey` fails with | When |
+|-|-|
+| `BrokenFloor` | Some answer's plan breaks some answer's floor, even its own. It holds the `floor` and its `rate`, and the plan's `cost` and the rate that it was `found_at`. |
+| `BackwardInterval` | `low` is above `high`. |
+| `NegativeTolerance` | The tolerance is below zero. |
+| `DuplicateAnswer` | Two earlier answers are for one rate. |
+| `TooFewCalls` | `max_calls` is below the number of different ends that have no earlier answer. |
+| Your own failure | Your optimizer fails. |
+
+Floors are compared exactly, so if your solver works in floats, lower its bound by more than its rounding error.
+
+With an optimizer that takes no time, a survey of 1,000 calls usually took a tenth of a second or less, 10,000 took half a second, and 50,000 took 14 seconds. Long fractions are slower. With a best cost that's an exact cubic in the rate, the rates grew to thousands of bits, and 1,000 calls took from 2 to 16 seconds. A tolerance, or rounding the costs up and the floors down, keeps them short.
+
+## What's proved
+These hold whatever the optimizer answers. The proofs are checked for details that are an Int, and those of `explore` for the demo's too. They rely on the claims of `big` and std.
+
+### Of `explore`
 Of every report:
 - The ranges cover the interval with no gaps or overlaps. Each has some width, unless the interval is a single rate.
 - Neighboring plans cost exactly the same where they meet, and the later one has the smaller per-unit cost.
@@ -90,14 +169,34 @@ The search can't stall between two calls. Each step either gets a new answer or 
 
 No answer can make `explore` panic, short of running out of memory or stack.
 
-Of fractions:
+### Of `survey`
+Of every report:
+- The ranges cover the interval with no gaps or overlaps, and have some width unless it's a single rate. Neighboring plans cost exactly the same where they meet.
+- Each range's plan is from an answer, and no plan that was found is cheaper anywhere in that range.
+- No possible plan beats a range's plan in that range by more than its doubt, and one does beat it by just that much. If your floors are true, every plan that exists is possible. The report's `doubt` is the greatest of the ranges'.
+- No possible plan beats the safest by more than `worst_regret` in the interval, and one does at `worst_at`. No plan that was found has a smaller worst regret.
+- `answers` holds exactly the earlier answers and what the optimizer returned, in order of rate.
+- It's cut short exactly when a rate is still open, and then it has used all its calls.
+
+Of every survey that returns or fails:
+- No rate is asked about twice, or if it has an earlier answer, or outside the interval, or beyond the limit.
+- Each question is the one that the rule above picks from all the answers so far, earlier or new, and that rule only ever picks one. So a survey that continues from another's answers asks what a larger limit would have.
+- It refuses exactly for the four reasons in the table, and then asks nothing.
+- Otherwise it fails with a `BrokenFloor` exactly when some answer's plan breaks some answer's floor, and the error names such a floor and plan. So true floors are never blamed.
+- Nothing more is asked after a floor is broken, even by an earlier answer, or after the optimizer fails. Its failure is passed on.
+
+A survey always ends if the optimizer does, and no answer can make it panic, short of running out of memory or stack.
+
+### Of fractions
 - Adding, subtracting, multiplying, dividing and comparing are exact.
 - Every fraction is in lowest terms, and two are `==` exactly when they're the same number.
 
 ## What's only tested
-- The order of the questions, and which plan is chosen when several are equally good. The tests compare whole searches with brute force, on plans that often tie and on large fractions, for optimizers that are right, wrong once or wrong often.
+- The order of `explore`'s questions, and which plan is chosen when several are equally good. The tests compare whole searches with brute force, on plans that often tie and on large fractions, for optimizers that are right, wrong once or wrong often.
+- Which plan a survey chooses when several are equally good, which end it names when the regret is the same at both, and the numbers that its refusals hold. The tests compare whole surveys with brute force, for true floors and broken ones, and stop and continue them.
+- That with floors equal to the plans' costs, no tolerance, no earlier answers and calls to spare, `survey` asks about the same rates as `explore`, and gives the same ranges and safest plan.
 - Converting fractions to and from text, decimals and floats, and the wording of errors.
-- That another project can add the package, prove it and run the example above. That's test/importer.sh, which `stet test --scripts` runs.
+- That another project can add the package, prove it and run the examples above. That's test/importer.sh, which `stet test --scripts` runs.
 - That a project which says `must not panic` can call every function, and rely on the claims. That's test/strict_importer.sh.
 
-With an optimizer that takes no time, 100,000 ranges took about half a second.
+With an optimizer that takes no time, `explore` found 100,000 ranges in about half a second.

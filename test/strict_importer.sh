@@ -15,7 +15,7 @@ stet add "$package" local/switchpoints
 cat > src/main.stet <<'END'
 must not panic
 
-import local/switchpoints { Cost, Fraction, Plan }
+import local/switchpoints { Cost, Estimate, Fraction, Plan }
 
 type Usd = Decimal(2)
 type Count = Int where it >= 0
@@ -39,10 +39,17 @@ fn use_costs(a: Cost, b: Cost, rate: Fraction) {
   Console.print("{a.at(tie)} {a.excess_over(b, rate)} {a.is_cheaper_than(b, rate)}")
 }
 
+fn use_survey(cost: Cost, floor: Fraction) {
+  estimate = Estimate { plan: Plan { details: 7, cost }, floor }
+  report = switchpoints.survey(Fraction(0), Fraction(1), _ => estimate, Fraction(0), 5)
+  Console.print("{report.ranges[0].doubt} {report.answers[0].floor}")
+}
+
 fn main() {
   cost = Cost { fixed: Fraction(1), per_unit: Fraction(2) }
   use_fractions(cost.fixed, cost.per_unit)
   use_costs(cost, cost, Fraction(3))
+  use_survey(cost, Fraction(0))
 
   report = switchpoints.explore(Fraction(0), Fraction(1), _ => Plan { details: 7, cost })
   Console.print("{report.ranges[0].plan.details} {report.answers[0].rate}")
