@@ -168,7 +168,6 @@ pub proof fn cheapest_saves_most<T: Owned>(
     }
   } by {
     ratio.subtracting_reverses_order(cost.value_at(rate), best.value_at(rate), rival.value_at(rate))
-    ratio.order_is_transitive(cost.excess_value(rival, rate), excess, amount.value())
   }
 }
 
@@ -188,17 +187,11 @@ pub proof fn excess_is_doubt<T: Owned>(
       loses_at_most(cost, amount, rate, answers) and may_lose(cost, amount, rate, answers)
     }
   } by {
-    prove found.ties(cost, rate)
     ratio.substitute(
       found.value_at(rate),
       cost.value_at(rate),
       best.value_at(rate),
       best.value_at(rate),
-    )
-    ratio.sameness_is_transitive(
-      amount.value(),
-      found.excess_value(best, rate),
-      cost.excess_value(best, rate),
     )
     cheapest_saves_most(cost, best, amount, rate, answers)
   }
@@ -213,12 +206,6 @@ pub proof fn larger_limit_holds<T: Owned>(
 ) {
   require loses_at_most(cost, amount, rate, answers), amount.is_at_most(larger)
   claim loses_at_most(cost, larger, rate, answers)
-
-  prove every rival: Cost {
-    if is_possible(rival, answers) { cost.excess_value(rival, rate).is_at_most(larger.value()) }
-  } by {
-    ratio.order_is_transitive(cost.excess_value(rival, rate), amount.value(), larger.value())
-  }
 }
 
 pub proof fn ends_limit_the_loss<T: Owned>(
@@ -260,8 +247,6 @@ pub proof fn doubt_decides<T: Owned>(
           and cost.excess_value(rival, rate).is_at_most(tolerance.value()) {
         amount.is_at_most(tolerance)
       }
-    } by {
-      ratio.order_is_transitive(amount.value(), cost.excess_value(rival, rate), tolerance.value())
     }
   }
 }
@@ -275,8 +260,6 @@ pub proof fn doubt_is_unique<T: Owned>(
   require ranges_meet(rate, answers), is_doubt(a, rate, answers)
   claim if is_doubt(b, rate, answers) { a == b } by {
     doubt_decides(a, b, rate, answers)
-    doubt_decides(b, b, rate, answers)
-    doubt_decides(a, a, rate, answers)
     doubt_decides(b, a, rate, answers)
     fraction.equality_is_by_value(a, b)
   }
@@ -302,7 +285,6 @@ pub proof fn doubt_never_grows<T: Owned>(
       }
     }
   } by {
-    prove cost.is_at_most(found, rate)
     prove every rival: Cost {
       if is_possible(rival, after) { cost.excess_value(rival, rate).is_at_most(tolerance.value()) }
     } by {

@@ -67,6 +67,7 @@ pub fn Envelope.count_steeper(self, slope: Fraction) -> Int {
 
   var count = 0, most = @pieces.size
   while count < most {
+    // The pieces before `count` are steeper, and those from `most` on aren't.
     invariant 0 <= count <= most <= @pieces.size
     invariant count == 0 or not @pieces[count - 1].line.per_unit.is_at_most(slope)
     invariant most == @pieces.size or @pieces[most].line.per_unit.is_at_most(slope)
@@ -105,7 +106,6 @@ pub fn Envelope.add(edit self, line: Cost, found_at: Fraction) -> List<Fraction>
   if edit @pieces.get(at) is some(rival) and rival.hides(line) {
     if rival.line == line and found_at.is_less_than(rival.found_at) { rival.found_at = found_at }
     proof hidden_line_is_covered(before, at, line)
-    proof same_lines_cover_the_same(before, @pieces)
     return []
   }
 
@@ -127,11 +127,7 @@ fn Envelope.first_replaced(self, line: Cost, at: Int) -> Int {
   claim replaces_from(@pieces, line, result, at)
 
   var from = at
-  while from > 0 and @pieces[from - 1].is_matched_at_start(line) {
-    invariant 0 <= from <= at and every i in from..at { @pieces[i].is_met_by(line) }
-
-    from -= 1
-  }
+  while from > 0 and @pieces[from - 1].is_matched_at_start(line) { from -= 1 }
 
   from
 }

@@ -97,6 +97,7 @@ pub fn Questions.next<T: Owned>(edit self, findings: Findings<T>) -> Fraction? {
 fn Questions.enqueue(edit self, take question: Question) {
   var at = 0, most = @queue.size
   while at < most {
+    // The question belongs between these two positions.
     invariant 0 <= at <= most <= @queue.size
     invariant at == 0 or not @queue[at - 1].outranks(question)
     invariant most == @queue.size or @queue[most].outranks(question)

@@ -65,8 +65,6 @@ proof fn beats_later_pieces(pieces: [Piece], at: Int, later: Int, rate: Fraction
   claim pieces[at].line.is_at_most(pieces[later].line, rate)
 
   if at < later and pieces[at + 1].start is some(corner) {
-    prove pieces[at].leads_to(pieces[at + 1])
-    prove at + 2 == pieces.size or pieces[at + 1].leads_to(pieces[at + 2])
     flatter_stays_ahead(pieces[at + 1].line, pieces[at].line, rate, corner)
     beats_later_pieces(pieces, at + 1, later, rate)
     cost.order_is_transitive(pieces[at].line, pieces[at + 1].line, pieces[later].line, rate)
@@ -113,7 +111,6 @@ proof fn hidden_line_is_covered(pieces: [Piece], at: Int, line: Cost) {
   claim covers(pieces, line)
 
   rival = pieces[at].line
-  prove at == 0 or pieces[at - 1].leads_to(pieces[at])
   prove every rate: Fraction { reaches(pieces, line, rate) } by {
     if pieces[at].start is some(corner) {
       if corner.is_at_most(rate) {
@@ -125,13 +122,6 @@ proof fn hidden_line_is_covered(pieces: [Piece], at: Int, line: Cost) {
     } else {
       cost.parallels_keep_their_order(rival, line, rate)
     }
-  }
-}
-
-proof fn same_lines_cover_the_same(before: [Piece], after: [Piece]) {
-  require before.size == after.size, every i in 0..before.size { before[i].line == after[i].line }
-  claim every other: Cost {
-    if covers(before, other) { covers(after, other) }
   }
 }
 
@@ -170,15 +160,12 @@ proof fn new_corners_are_in_order(
   }
 
   if end is some(y) and to + 1 < pieces.size and pieces[to + 1].start is some(later) {
-    prove pieces[to].leads_to(pieces[to + 1])
     cost.order_is_transitive(line, pieces[to].line, pieces[to + 1].line, later)
     cost.tie_divides_rates(line, pieces[to].line, y, later)
   }
 
   if start is some(x) and end is some(y) {
-    prove pieces[at - 1].leads_to(pieces[at])
     if pieces[at].start is some(inside) {
-      prove at + 1 == pieces.size or pieces[at].leads_to(pieces[at + 1])
       beats_all_pieces(pieces, at, inside)
       cost.order_is_transitive(pieces[at].line, pieces[from - 1].line, line, inside)
       cost.order_is_transitive(pieces[at].line, pieces[to].line, line, inside)
@@ -207,7 +194,6 @@ proof fn line_beats_replaced_piece(
     if piece.start is some(corner) { cost.parallels_keep_their_order(piece.line, line, corner) }
     cost.parallels_keep_their_order(line, piece.line, rate)
   } else if pieces[i + 1].start is some(corner) {
-    prove piece.leads_to(pieces[i + 1])
     cost.order_is_transitive(line, pieces[i + 1].line, piece.line, corner)
     flatter_stays_ahead(piece.line, line, rate, corner)
   }
@@ -255,13 +241,9 @@ proof fn replacement_reaches_more(
 
   i = position_from(before, 0, rate)
   beats_what_is_reached(before, i, other, rate)
-  if i >= to {
-    prove after[i - to + from + 1].line.is_at_most(other, rate)
-  } else if i >= from {
+  if from <= i < to {
     line_beats_replaced_piece(before, line, from, at, to, i, rate)
     cost.order_is_transitive(line, before[i].line, other, rate)
-  } else {
-    prove after[i].line.is_at_most(other, rate)
   }
 }
 
@@ -280,14 +262,11 @@ proof fn replacement_covers_more(
     if covers(before, other) { covers(after, other) }
   } by {
     cost.steepness_is_transitive(other, before[0].line, after[0].line)
-    cost.steepness_is_transitive(after[after.size - 1].line, before[before.size - 1].line, other)
     prove every rate: Fraction { reaches(after, other, rate) } by {
       replacement_reaches_more(before, after, line, from, at, to, other, rate)
     }
   }
 
-  prove every rate: Fraction { after[from].line.is_at_most(line, rate) }
-  prove before.size == 0 or before[0].line.is_no_steeper(after[0].line)
   prove before.size == 0 or after[after.size - 1].line.is_no_steeper(before[before.size - 1].line)
 }
 
@@ -305,7 +284,6 @@ pub proof fn only_corners_are_touched(envelope: Envelope, a: Cost, b: Cost, rate
   at = position_from(pieces, 0, rate)
   touching_line_is_parallel(envelope, at, a, rate)
   touching_line_is_parallel(envelope, at, b, rate)
-  cost.steepness_is_transitive(a, pieces[at].line, b)
 }
 
 proof fn touching_line_is_parallel(envelope: Envelope, at: Int, other: Cost, rate: Fraction) {
@@ -317,8 +295,6 @@ proof fn touching_line_is_parallel(envelope: Envelope, at: Int, other: Cost, rat
   claim other.is_parallel_to(pieces[at].line)
 
   line = pieces[at].line
-  prove at == 0 or pieces[at - 1].leads_to(pieces[at])
-  prove at + 1 == pieces.size or pieces[at].leads_to(pieces[at + 1])
   if pieces[at].start is some(start) {
     fraction.equality_is_by_value(start, rate)
     piece_is_lowest(envelope, at, start)

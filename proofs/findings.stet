@@ -25,8 +25,6 @@ proof fn insertion_is_in_order<T: Owned>(
   require every i in at..before.size { identical(after[i + 1], before[i]) }
   claim are_in_order(after)
   claim is_extension(after, before, added)
-
-  prove every i in at + 1..after.size { identical(after[i], before[i - 1]) }
 }
 
 proof fn extension_is_consistent<T: Owned>(
@@ -140,12 +138,6 @@ proof fn one_floor_holds_it_up<T: Owned>(findings: Findings<T>, best: Cost, at: 
     tightest_floor_decides(findings, answer, line, best)
     prove every rival: Cost {
       if answer.allows(rival) { best.is_at_most(rival, answer.rate) }
-    } by {
-      ratio.order_is_transitive(
-        best.value_at(answer.rate),
-        answer.floor.value(),
-        rival.value_at(answer.rate),
-      )
     }
   }
 }
@@ -170,16 +162,6 @@ proof fn two_floors_hold_it_up<T: Owned>(
   claim is_cheapest_possible(best, rate, findings.answers)
 
   (low, high) = (pieces[below].line, pieces[above].line)
-  ratio.sameness_is_transitive(
-    low.value_at(best.per_unit),
-    height.value(),
-    best.fixed.value().negated(),
-  )
-  ratio.sameness_is_transitive(
-    high.value_at(best.per_unit),
-    low.value_at(best.per_unit),
-    best.fixed.value().negated(),
-  )
   one_floor_holds_it_up(findings, best, below)
   one_floor_holds_it_up(findings, best, above)
   prove every rival: Cost {
@@ -205,8 +187,6 @@ pub proof fn ranges_meet_at_corners<T: Owned>(findings: Findings<T>, rate: Fract
   prove every at in 0..pieces.size {
     if pieces[at].start == rate { ranges_meet(rate, answers) }
   } by {
-    prove pieces[at - 1].leads_to(pieces[at])
-    prove at + 1 == pieces.size or pieces[at].leads_to(pieces[at + 1])
     piece_is_cheapest(findings, at - 1, rate)
     piece_is_cheapest(findings, at, rate)
   }

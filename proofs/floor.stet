@@ -47,10 +47,4 @@ pub proof fn lower_line_is_tighter<T: Owned>(
 pub proof fn dearer_plan_is_allowed<T: Owned>(answer: Finding<T>, cheap: Cost, dear: Cost) {
   require answer.allows(cheap), cheap.is_at_most(dear, answer.rate)
   claim answer.allows(dear)
-
-  ratio.order_is_transitive(
-    answer.floor.value(),
-    cheap.value_at(answer.rate),
-    dear.value_at(answer.rate),
-  )
 }

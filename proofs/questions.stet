@@ -16,7 +16,6 @@ proof fn neighbors_rank_all(queue: [Question], at: Int, question: Question) {
 
   claim every i in at..queue.size { not question.outranks(queue[i]) } by {
     rank_is_transitive(question, queue[at], queue[i])
-    rank_is_transitive(question, question, queue[at])
   }
 }
 
@@ -69,6 +68,7 @@ pub proof fn only_new_corners_open<T: Owned>(
       questions.holds(rate, after.answers)
     }
   } by {
+    // It was a corner before too, and had at least as much doubt, so it's already in the queue.
     ranges_meet_at_corners(after, rate)
     ranges_meet_at_corners(before, rate)
     doubt.doubt_never_grows(questions.tolerance, rate, before.answers, after.answers)

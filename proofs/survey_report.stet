@@ -16,6 +16,7 @@ proof fn ends_decide_the_range<T: Owned>(
 
   claim range.is_accurate(answers)
 
+  // The greater doubt is a limit at both ends, and so between them.
   doubt.larger_limit_holds(line, low.doubt, range.doubt, low.rate, answers)
   doubt.larger_limit_holds(line, high.doubt, range.doubt, high.rate, answers)
   doubt.ends_limit_the_loss(line, range.doubt, low.rate, high.rate, answers)
@@ -46,6 +47,8 @@ proof fn benchmarks_decide_regret<T: Owned>(
   doubt.cheapest_saves_most(choice.plan.cost, low.cost, worst, low.rate, answers)
   doubt.cheapest_saves_most(choice.plan.cost, high.cost, worst, high.rate, answers)
   doubt.ends_limit_the_loss(choice.plan.cost, worst, low.rate, high.rate, answers)
+
+  // Each benchmark is a possible plan, so any other plan may lose what it falls behind by.
   prove every other in answers {
     may_lose(other.plan.cost, worst, low.rate, answers)
       or may_lose(other.plan.cost, worst, high.rate, answers)
