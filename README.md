@@ -196,7 +196,7 @@ A survey always ends if the optimizer does, and no answer can make it panic, sho
 - Which plan a survey chooses when several are equally good, which end it names when the regret is the same at both, and the numbers that its refusals hold. The tests compare whole surveys with brute force, for true floors and broken ones, and stop and continue them.
 - That with floors equal to the plans' costs, no tolerance, no earlier answers and calls to spare, `survey` asks about the same rates as `explore`, and gives the same ranges and safest plan.
 - Converting fractions to and from text, decimals and floats, and the wording of errors.
-- That another project can add the package, prove it and run the examples above. That's test/importer.sh, which `stet test --scripts` runs.
+- That another project can add the package, prove it and run the examples above. That's test/importer.sh and test/survey_importer.sh, which `stet test --scripts` runs.
 - That a project which says `must not panic` can call every function, and rely on the claims. That's test/strict_importer.sh.
 
 With an optimizer that takes no time, `explore` found 100,000 ranges in about half a second.

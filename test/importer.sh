@@ -1,7 +1,9 @@
 #!/bin/sh
-# Adds the package to a new project, as a user would, and proves and runs the README's examples
+# Adds the package to a new project, as a user would, and proves and runs the README's example
 # there. An importer gets neither the demo nor the saved proofs, and proves the guards in its own
 # way, so it can refuse code that passes here.
+#
+# For another example than the first, pass the README's lines before its program and its output.
 set -eu
 
 package=$PWD
@@ -20,16 +22,11 @@ block_after() {
 stet new "$work/app" tool empty
 cd "$work/app"
 stet add "$package" local/switchpoints
+block_after "${1:-## Using it}" > src/main.stet
+block_after "${2:-It prints:}" > "$work/expected"
 
-# Checks the program after the first line that's given against the output after the second.
-check_example() {
-  block_after "$1" > src/main.stet
-  block_after "$2" > "$work/expected"
-  stet prove
-  stet prove deps
-  stet run src/main.stet > "$work/printed"
-  diff "$work/expected" "$work/printed"
-}
-
-check_example '## Using it' 'It prints:'
-check_example '## Stopping early' 'That prints:'
+stet prove
+# The package's own claims are the same for every example.
+if [ $# -eq 0 ]; then stet prove deps; fi
+stet run src/main.stet > "$work/printed"
+diff "$work/expected" "$work/printed"
