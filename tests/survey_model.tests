@@ -1,5 +1,4 @@
 // Compares surveys with brute force, for solvers that stop short of the best or break their floors.
-import arrays
 import switchpoints { Estimate, Finding, Fraction, Range, SurveyReport, explore, survey }
 import ./brute_force { Line, best_lines, least_cost }
 import ./number { Number }
@@ -151,12 +150,9 @@ test "continuing from a report's answers asks just what a larger limit would hav
 }
 
 fn expect_same_as_explore(world: World, picks: [u8; 5]) {
-  setup = Setup {
-    tolerance: 0,
-    max_calls: 2,
-    earlier: [],
-    habits: arrays.map(picks, pick => Habit { is_best: true, pick, slack: 0 }),
-  }
+  var habits = [Habit { is_best: true, pick: 0, slack: 0 }; 5]
+  for at, pick in picks { habits[at].pick = pick }
+  setup = Setup { tolerance: 0, max_calls: 2, earlier: [], habits }
 
   (asked, surveyed) = run(world, setup, Int.max_value(), [])
   explored = explore(world.low.to_fraction(), world.high.to_fraction(), rate => {
