@@ -144,7 +144,7 @@ That prints:
 
 Floors are compared exactly, so if your solver works in floats, lower its bound by more than its rounding error.
 
-With an optimizer that takes no time, a survey of 1,000 calls usually took a tenth of a second or less, 10,000 took half a second, and 50,000 took 14 seconds. Long fractions are slower. With a best cost that's an exact cubic in the rate, the rates grew to thousands of bits, and 1,000 calls took from 2 to 16 seconds. A tolerance, or rounding the costs up and the floors down, keeps them short.
+With an optimizer that takes no time, a survey of 1,000 calls usually took a tenth of a second or less, 10,000 took half a second, and 50,000 took 14 seconds. Long fractions are slower. With a best cost that's an exact cubic in the rate, the rates grew to thousands of bits, and 1,000 calls took from 2 to 15 seconds. A tolerance stops such a search sooner.
 
 ## What's proved
 These hold whatever the optimizer answers. The proofs are checked for details that are an Int, and those of `explore` for the demo's too. They rely on the claims of `big` and std.
