@@ -1,7 +1,7 @@
 # Notes
 
 ## Open questions
-None.
+**With a step, what if the nearest multiple already has an answer, or is outside the interval?** The ticket says to ask about it, and rule 12 forbids that. For now that rate isn't open: `survey` passes over it and goes on to the next, and it doesn't make the search cut short. Its doubt is still reported, and may be above the tolerance. So the three ways to ship, with a step of 1/100 and no tolerance, end after five calls with a doubt of 271/5430 at 14/3, since 4.67 has an answer. Should it try the multiple on the other side, here 4.66? That could leave less doubt, but takes more calls.
 
 ## Rules that must always hold
 Of `explore`, which is exact and has no partial report:
@@ -23,9 +23,10 @@ Of `survey`, which can stop early:
 9. It's an optimizer error exactly when some answer's plan breaks some answer's floor, so if my floors are true I'm never blamed. Nothing is asked after that, or after my optimizer fails.
 10. If my floors are true, no plan beats a range's plan in that range by more than its doubt, and the safest plan's regret never exceeds what's stated.
 11. The ranges cover the interval, and neighboring plans cost exactly the same where they meet.
-12. I'm never asked twice about a rate, about one that has an earlier answer, about one outside the interval, or beyond the limit.
-13. Continuing from a cut-short report's answers asks just what a larger limit would have.
-14. With floors equal to the plans' costs, no tolerance, no earlier answers and calls to spare, it asks about the same rates as `explore`, and gives the same ranges and safest plan.
+12. I'm never asked twice about a rate, about one that has an earlier answer, about one outside the interval, or beyond the limit. That holds with a step too.
+13. Continuing from a cut-short report's answers, with the same step, asks just what a larger limit would have.
+14. With floors equal to the plans' costs, no tolerance, no step, no earlier answers and calls to spare, it asks about the same rates as `explore`, and gives the same ranges and safest plan.
+15. With a step, every rate that I'm asked about, other than the two ends, is a whole multiple of it.
 
 ## Other rules that a user would notice
 - Regret, doubt and tolerance are amounts, and not percentages.
@@ -33,7 +34,7 @@ Of `survey`, which can stop early:
 - Plans with the same fixed and per-unit costs share one range, which has the one that was returned for the lowest rate.
 - Of plans that are equally safe, the one that was returned for the lowest rate is chosen. If its regret is the same at both ends, `worst_at` is the low end.
 - `explore` asks about the low end, then the high end, and then always about the lowest gap that's still open. So the same answers always lead to the same questions.
-- If `survey` has several reasons to refuse, it gives the first of these: a backward interval, a negative tolerance, two earlier answers for one rate, too low a limit. A negative limit is always too low.
+- If `survey` has several reasons to refuse, it gives the first of these: a backward interval, a negative tolerance, two earlier answers for one rate, too low a limit, a step of zero or less. A refusal comes before an error in the earlier answers. A negative limit is always too low.
 - If several floors are broken at once, the error names one of them. A plan is checked against its own floor first.
 - A search that fails returns none of its answers.
 - `Fraction.parse` refuses a number of more than 5,000 digits, unless it's given a larger `max_digits`.
