@@ -1,8 +1,11 @@
 // Chooses the next rate for a survey to ask about, once both ends have answers.
 //
 // A rate is *open* if two ranges meet there, it has no answer, and its doubt is above the
-// tolerance. An answer can only lower the doubt at a rate. So the doubts in the queue may be too
-// high but are never too low, and one only has to be worked out again when it comes to the front.
+// tolerance. With a step, the nearest multiple is asked about in its place, so that has to be
+// inside the interval and have no answer too.
+//
+// An answer can only lower the doubt at a rate. So the doubts in the queue may be too high but are
+// never too low, and one only has to be worked out again when it comes to the front.
 
 part proofs/questions
 
@@ -11,6 +14,7 @@ import ./envelope { has_corner }
 import ./findings { Findings, ranges_meet_at_corners }
 import ./floor { Finding, is_among, is_answered, is_bounded }
 import ./fraction { Fraction }
+import ./multiple { is_valid_step, stand_in }
 
 type Question { rate: Fraction, doubt: Fraction }
 
@@ -18,9 +22,11 @@ pub type Questions {
   pub readonly low: Fraction,
   pub readonly high: Fraction,
   pub readonly tolerance: Fraction,
+  pub readonly step: Fraction?,
   // Every open rate is here, along with some that have closed since. The front is at the end.
   queue: List<Question>,
 }
+  claim is_valid_step(@step)
   claim are_ranked(@queue)
 
 pub fn Questions.new<T: Owned>(
@@ -28,12 +34,13 @@ pub fn Questions.new<T: Owned>(
   low: Fraction,
   high: Fraction,
   tolerance: Fraction,
+  step: Fraction?,
 ) -> Questions {
-  proved require is_bounded(low, high, findings.answers)
+  proved require is_bounded(low, high, findings.answers) and is_valid_step(step)
   claim result.is_about(low, high, tolerance)
   claim result.misses_only([], findings.answers)
 
-  var questions = Questions { low, high, tolerance, queue: [] }
+  var questions = Questions { low, high, tolerance, step, queue: [] }
   corners = findings.plans.pieces.filter_map(piece => piece.start)
   prove every rate: Fraction {
     if questions.is_open(rate, findings.answers) { corners.has(rate) }
@@ -119,14 +126,18 @@ fn Questions.if_open<T: Owned>(self, rate: Fraction, findings: Findings<T>) -> Q
       and question.is_high_enough(findings.answers)
   }
 
-  if not (@low.is_less_than(rate) and rate.is_less_than(@high)) { return none }
   proof ranges_meet_at_corners(findings, rate)
-  if not findings.plans.turns_at(rate) or findings.has_answer(rate) { return none }
+  if not (findings.plans.turns_at(rate) and @may_ask(rate, findings)) { return none }
+  if @step is not none and not @may_ask(stand_in(rate, @step), findings) { return none }
 
   amount = findings.doubt_at(rate)
   proof doubt.doubt_decides(amount, @tolerance, rate, findings.answers)
   proof doubt.doubt_decides(amount, amount, rate, findings.answers)
   if @tolerance.is_less_than(amount) { Question { rate, doubt: amount } } else { none }
+}
+
+fn Questions.may_ask<T: Owned>(self, rate: Fraction, findings: Findings<T>) -> Bool {
+  @low.is_less_than(rate) and rate.is_less_than(@high) and not findings.has_answer(rate)
 }
 
 fn comes_before(a: Question, b: Question) -> Bool {

@@ -14,7 +14,7 @@ fn drain(edit questions: Questions, findings: Findings<Int>) -> Text {
 
 fn open_rates(answers: [Finding<Int>], low: Int, high: Int, tolerance: Int) -> Text {
   findings = findings_of(answers)
-  var questions = Questions(findings, Fraction(low), Fraction(high), Fraction(tolerance))
+  var questions = Questions(findings, Fraction(low), Fraction(high), Fraction(tolerance), none)
   drain(edit questions, findings)
 }
 
@@ -36,7 +36,7 @@ test "a rate that has an answer isn't open, whatever its doubt" {
 
 test "a better floor elsewhere moves a waiting rate back" {
   var findings = findings_of([finding(0, (0, 4), 0), finding(4, (4, 2), 0), finding(9, (16, 0), 0)])
-  var questions = Questions(findings, Fraction(0), Fraction(9), Fraction(0))
+  var questions = Questions(findings, Fraction(0), Fraction(9), Fraction(0), none)
 
   // The doubts at 2 and 6 were 8 and 16, and become 24/7 and 16/7.
   questions.add(findings.add(finding(7, (16, 0), 16)), findings)
@@ -45,7 +45,7 @@ test "a better floor elsewhere moves a waiting rate back" {
 
 test "a waiting rate closes when ranges no longer meet there" {
   var findings = findings_of([finding(0, (0, 4), 0), finding(10, (12, 0), 0)])
-  var questions = Questions(findings, Fraction(0), Fraction(10), Fraction(0))
+  var questions = Questions(findings, Fraction(0), Fraction(10), Fraction(0), none)
   questions.add(findings.add(finding(1, (3, 2), 0)), findings)
   expect drain(edit questions, findings) == "9/2 3/2"
 }

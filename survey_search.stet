@@ -6,6 +6,7 @@ import ./floor {
   BrokenFloor, Estimate, Finding, are_in_order, is_among, is_answered, is_bounded, is_possible,
 }
 import ./fraction { Fraction }
+import ./multiple { is_valid_step, stand_in }
 import ./questions { Questions, only_new_corners_open }
 
 pub data Outcome<T: Owned> { findings: Findings<T>, is_cut_short: Bool }
@@ -39,9 +40,10 @@ pub fn gather_findings<T: Owned + Copy, E>(
   tolerance: Fraction,
   max_calls: Int,
   earlier: [Finding<T>],
+  step: Fraction?,
 ) -> Outcome<T> fails BrokenFloor | E {
   proved require low.is_at_most(high) and have_different_rates(earlier)
-  proved require calls_needed(low, high, earlier) <= max_calls
+  proved require calls_needed(low, high, earlier) <= max_calls and is_valid_step(step)
   claim if succeeds { is_bounded(low, high, result.findings.answers) }
   claim if succeeds { are_all_answers(result.findings.answers, earlier) } except [optimizer]
   claim if succeeds {
@@ -83,7 +85,7 @@ pub fn gather_findings<T: Owned + Copy, E>(
     _ = findings.add(ask(end, optimizer))
   }
 
-  var questions = Questions(findings, low, high, tolerance)
+  var questions = Questions(findings, low, high, tolerance, step)
   for calls in ends.size..max_calls {
     invariant are_all_answers(findings.answers, earlier)
       and ask never failed
@@ -93,7 +95,7 @@ pub fn gather_findings<T: Owned + Copy, E>(
 
     rate = questions.next(findings) else return Outcome { findings, is_cut_short: false }
     spec before = findings
-    corners = findings.add(ask(rate, optimizer))
+    corners = findings.add(ask(stand_in(rate, step), optimizer))
     proof only_new_corners_open(questions, before, findings, rate, corners)
     questions.add(corners, findings)
   }

@@ -80,6 +80,12 @@ pub TooFewCalls is Shown {
   }
 }
 
+pub data NonPositiveStep { step: Fraction }
+
+pub NonPositiveStep is Shown {
+  fn text(self) -> Text { "the step, {@step}, is zero or less" }
+}
+
 // Finds the best plans for all the rates from `low` to `high`, including both.
 //
 // The optimizer has to return a plan that's cheapest at the rate that it's given. If it fails, the
@@ -165,6 +171,9 @@ pub fn explore<T: Owned + Copy, E>(
 // greatest until none that it can ask about is above `tolerance`, or it has made `max_calls` calls.
 // `earlier` may be another report's answers, or your own in any order. They use up no calls. If the
 // optimizer fails, the search stops, and fails in the same way.
+//
+// With a `step`, it asks about the nearest whole multiple of that in place of any rate but the two
+// ends. It passes over a rate whose multiple already has an answer or is outside the interval.
 pub fn survey<T: Owned + Copy, E>(
   low: Fraction,
   high: Fraction,
@@ -172,8 +181,9 @@ pub fn survey<T: Owned + Copy, E>(
   tolerance: Fraction,
   max_calls: Int,
   earlier: [Finding<T>] = [],
+  step: Fraction? = none,
 ) -> SurveyReport<T>
-    fails BackwardInterval | NegativeTolerance | DuplicateAnswer | TooFewCalls | BrokenFloor | E {
+    fails BackwardInterval | NegativeTolerance | DuplicateAnswer | TooFewCalls | NonPositiveStep | BrokenFloor | E {
   spec is_forward = low.is_at_most(high)
   spec is_tolerable = tolerance.numerator.value() >= 0
   spec has_enough_calls = calls_needed(low, high, earlier) <= max_calls
@@ -246,8 +256,11 @@ pub fn survey<T: Owned + Copy, E>(
   check_rates_differ(earlier)
   needed = unanswered_ends(low, high, earlier).size
   if max_calls < needed { fail TooFewCalls { max_calls, needed } }
+  if step is some(size) and not Fraction(0).is_less_than(size) {
+    fail NonPositiveStep { step: size }
+  }
 
-  outcome = gather_findings(low, high, optimizer, tolerance, max_calls, earlier)
+  outcome = gather_findings(low, high, optimizer, tolerance, max_calls, earlier, step)
   survey_report.report_on(outcome.findings, low, high, outcome.is_cut_short)
 }
 

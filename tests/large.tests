@@ -66,3 +66,21 @@ test "a survey makes a thousand calls of an optimizer whose floors keep improvin
 
   expect report.ranges.size == 1_000 and report.is_cut_short
 }
+
+// Without a step, this optimizer's rates grow to thousands of bits.
+test "a step keeps the rates short through a thousand calls" {
+  var asked = List<Fraction>()
+  step = Fraction(1, 1_000_000)
+  report = survey(Fraction(1), Fraction(8), rate => {
+    asked.push(rate)
+    square = rate.mul(rate)
+    cost = Cost { fixed: square.mul(rate).mul(Fraction(2)), per_unit: square.mul(Fraction(-3)) }
+    Estimate { plan: Plan { details: 0, cost }, floor: cost.at(rate) }
+  }, Fraction(0), 1_000, step: step)
+
+  expect asked[..5] == [1_000_000, 8_000_000, 5_407_407, 3_708_984, 6_787_259].map(
+    count => step.mul(Fraction(count))
+  )
+  expect asked.all(rate => rate.div(step)?.denominator == Integer.from_int(1))
+  expect report.answers.size == 1_000 and report.is_cut_short
+}

@@ -1,7 +1,7 @@
 // Surveys of three ways to ship, with each question and each number written out.
 import switchpoints {
   BackwardInterval, BrokenFloor, Cost, DuplicateAnswer, Estimate, Finding, Fraction,
-  NegativeTolerance, Plan, SurveyReport, TooFewCalls, survey,
+  NegativeTolerance, NonPositiveStep, Plan, SurveyReport, TooFewCalls, survey,
 }
 
 fn plan(name: Str, fixed: Int, per_unit: Int) -> Plan<Text> {
@@ -22,11 +22,12 @@ fn exact(rate: Fraction) -> Estimate<Text> {
 }
 
 data Setup {
-  low: Int = 1,
-  high: Int = 6,
+  low: Fraction = Fraction(1),
+  high: Fraction = Fraction(6),
   tolerance: Fraction = Fraction(0),
   max_calls: Int = 100,
   earlier: List<Finding<Text>> = [],
+  step: Fraction? = none,
 }
 
 // It has the report, or else the failure's message.
@@ -34,10 +35,18 @@ data Run { asked: Text, report: SurveyReport<Text>?, failure: Text = "" }
 
 fn Setup.run(self, optimizer: fn(Fraction) -> Estimate<Text>) -> Run {
   var asked = List<Text>()
-  report = survey(Fraction(@low), Fraction(@high), rate => {
-    asked.push("{rate}")
-    optimizer(rate)
-  }, @tolerance, @max_calls, @earlier) catch failure {
+  report = survey(
+    @low,
+    @high,
+    rate => {
+      asked.push("{rate}")
+      optimizer(rate)
+    },
+    @tolerance,
+    @max_calls,
+    @earlier,
+    @step,
+  ) catch failure {
     return Run { asked: asked.join(" "), report: none, failure: "{failure}" }
   }
 
@@ -169,7 +178,7 @@ test "earlier answers are checked against each other before any call" {
 }
 
 test "earlier answers count even outside the interval" {
-  run = Setup { low: 2, high: 3, earlier: three_answers() }.run(rate => {
+  run = Setup { low: Fraction(2), high: Fraction(3), earlier: three_answers() }.run(rate => {
     best = exact(rate)
     Estimate { plan: best.plan, floor: best.floor.sub(Fraction(30)) }
   })
@@ -178,12 +187,14 @@ test "earlier answers count even outside the interval" {
   expect run.safest() == "rail loses 60/13 at 2" and run.answered() == "1 2 20/7 3 6"
 }
 
-test "a tolerance ends a search that always has a new plan" {
-  run = Setup { low: 0, high: 8, tolerance: Fraction(1) }.run(rate => {
-    cost = Cost { fixed: rate.mul(rate), per_unit: rate.mul(Fraction(-2)) }
-    Estimate { plan: Plan { details: "{rate}", cost }, floor: cost.at(rate) }
-  })
+// There's a new plan for every rate.
+fn tangent(rate: Fraction) -> Estimate<Text> {
+  cost = Cost { fixed: rate.mul(rate), per_unit: rate.mul(Fraction(-2)) }
+  Estimate { plan: Plan { details: "{rate}", cost }, floor: cost.at(rate) }
+}
 
+test "a tolerance ends a search that always has a new plan" {
+  run = Setup { low: Fraction(0), high: Fraction(8), tolerance: Fraction(1) }.run(tangent)
   expect run.asked == "0 8 4 2 6 1 3 5 7" and not run.result().is_cut_short
   expect run.result().ranges.map(range => "{range.low}").join(" ")
     == "0 1/2 3/2 5/2 7/2 9/2 11/2 13/2 15/2"
@@ -192,7 +203,7 @@ test "a tolerance ends a search that always has a new plan" {
 }
 
 test "a single rate takes one call" {
-  run = Setup { low: 2, high: 2, max_calls: 1 }.run(exact)
+  run = Setup { low: Fraction(2), high: Fraction(2), max_calls: 1 }.run(exact)
   expect run.asked == "2" and run.ranges() == "rail 2 to 2" and run.doubts() == "0"
 }
 
@@ -204,7 +215,8 @@ fn refusal(setup: Setup) -> Text {
 
 test "a survey that makes no sense is refused with no call" {
   at_two = Finding { rate: Fraction(2), plan: rail(), floor: Fraction(70) }
-  expect refusal(Setup { low: 6, high: 1 }) == "the interval's low end, 6, is above its high end, 1"
+  expect refusal(Setup { low: Fraction(6), high: Fraction(1) })
+    == "the interval's low end, 6, is above its high end, 1"
   expect refusal(Setup { tolerance: Fraction(-1) }) == "the tolerance, -1, is negative"
   expect refusal(Setup { earlier: [at_two] + three_answers() + [at_two] })
     == "two earlier answers are for rate 2"
@@ -236,4 +248,97 @@ test "the optimizer's own failure is passed on, and nothing more is asked" {
   }, Fraction(0), 100) fails GaveUp {}
 
   expect calls == last_call
+}
+
+const cent = Fraction(1, 100)
+
+test "with a step, the nearest multiple is asked about" {
+  run = Setup { step: Fraction(1, 6) }.run(exact)
+  expect run.asked == "1 6 17/6 14/3 3/2" and run.ranges() == usual_ranges
+  expect run.doubts() == "0 0 0" and not run.result().is_cut_short
+  expect run.safest() == "rail loses 20 at 6"
+}
+
+test "an answer is recorded for the rate that was really asked" {
+  run = Setup { step: cent, max_calls: 3 }.run(exact)
+  expect run.asked == "1 6 143/50" and run.ranges() == usual_ranges
+  expect run.doubts() == "680/93 5420/471 5420/471" and run.result().is_cut_short
+  expect run.result().answers[1]
+    == Finding { rate: Fraction(286, 100), plan: rail(), floor: Fraction(872, 10) }
+}
+
+test "nothing in the report is rounded to the step" {
+  run = Setup { step: cent, tolerance: Fraction(1) }.run(exact)
+  expect run.asked == "1 6 143/50 467/100 3/2" and run.ranges() == usual_ranges
+  expect run.doubts() == "0 271/5430 271/5430" and not run.result().is_cut_short
+}
+
+test "halfway between two multiples, the lower is asked about" {
+  run = Setup { high: Fraction(2), step: Fraction(1, 5), tolerance: Fraction(2) }.run(exact)
+  expect run.asked == "1 2 7/5" and run.ranges() == "truck 1 to 3/2, rail 3/2 to 2"
+  expect run.doubts() == "5/3 5/3" and not run.result().is_cut_short
+}
+
+test "so it is for negative rates" {
+  setup = Setup { low: Fraction(-5), high: Fraction(0), step: Fraction(1), tolerance: Fraction(3) }
+  run = setup.run(tangent)
+  expect run.asked == "-5 0 -3 -2"
+  expect run.ranges() == "-5 -5 to -4, -3 -4 to -5/2, -2 -5/2 to -1, 0 -1 to 0"
+  expect run.doubts() == "2 2 2 2" and not run.result().is_cut_short
+}
+
+test "the ends and the earlier answers needn't be multiples of the step" {
+  run = Setup {
+    low: Fraction(4, 3),
+    high: Fraction(16, 3),
+    step: Fraction(1, 4),
+    tolerance: Fraction(3),
+    earlier: [Finding { rate: Fraction(20, 7), plan: rail(), floor: Fraction(610, 7) }],
+  }.run(exact)
+
+  expect run.asked == "4/3 16/3 19/4"
+  expect run.ranges() == "truck 4/3 to 3/2, rail 3/2 to 14/3, barge 14/3 to 16/3"
+  expect run.doubts() == "95/32 95/32 190/159" and not run.result().is_cut_short
+}
+
+test "a rate whose multiple has an answer is passed over, and doesn't cut the search short" {
+  run = Setup { step: cent, max_calls: each(5, 100) }.run(exact)
+  expect run.asked == "1 6 143/50 467/100 3/2" and run.ranges() == usual_ranges
+  expect run.doubts() == "0 271/5430 271/5430" and not run.result().is_cut_short
+}
+
+test "the search goes on past such a rate, to one with less doubt" {
+  // The doubt at 14/3 is the greater, but its multiple has a weak earlier answer.
+  weak = Finding { rate: Fraction(9, 2), plan: rail(), floor: Fraction(0) }
+  setup = Setup { step: Fraction(1, 2), earlier: three_answers() + [weak] }
+  expect Setup { ..setup, step: none }.run(exact).asked == "14/3 3/2"
+  expect setup.run(exact).asked == "3/2"
+}
+
+test "a rate whose multiple is outside the interval is passed over" {
+  // Truck and barge meet at 20/7, which is nearest to 0 for one step and to 5 for the other.
+  run = Setup { high: Fraction(49, 10), step: Fraction(each(10, 5)) }.run(exact)
+  expect run.asked == "1 49/10" and run.ranges() == "truck 1 to 20/7, barge 20/7 to 49/10"
+  expect Fraction(0).is_less_than(run.result().doubt) and not run.result().is_cut_short
+}
+
+test "a rate that has an earlier answer isn't open, even if its multiple has none" {
+  weak = Finding { rate: Fraction(20, 7), plan: barge(), floor: Fraction(0) }
+  expect Setup { step: cent, earlier: [weak] }.run(exact).asked == "1 6"
+}
+
+test "a step of zero or less is refused with no call" {
+  expect refusal(Setup { step: Fraction(0) }) == "the step, 0, is zero or less"
+  expect refusal(Setup { step: Fraction(-1, 100) }) == "the step, -1/100, is zero or less"
+  expect refusal(Setup { step: Fraction(0), max_calls: 1 })
+    == "the limit on calls, 1, is below the 2 that the interval's ends need"
+}
+
+test "that comes after the other refusals, and before an error in the earlier answers" {
+  wrong = Finding { rate: Fraction(1), plan: rail(), floor: Fraction(999) }
+  (one, six, zero, step) = (Fraction(1), Fraction(6), Fraction(0), Fraction(-1, 100))
+  expect survey(six, one, exact, zero, 9, [], step) fails BackwardInterval { .. }
+  expect survey(one, six, exact, Fraction(-1), 9, [], step) fails NegativeTolerance { .. }
+  expect survey(one, six, exact, zero, 9, [wrong, wrong], step) fails DuplicateAnswer { .. }
+  expect survey(one, six, exact, zero, 9, [wrong], step) fails NonPositiveStep { step }
 }
