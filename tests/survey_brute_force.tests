@@ -21,6 +21,7 @@ pub data Request {
   tolerance: Number,
   max_calls: Int,
   earlier: List<Said>,
+  step: Number? = none,
 }
 
 fn greatest(numbers: [Number]) -> Number { in_order(numbers)[numbers.size - 1] }
@@ -51,6 +52,16 @@ fn Request.boundaries(self, answers: [Said]) -> List<Number> {
   corners_of(answers.map(said => said.line), @low, @high).map(corner => corner.rate)
 }
 
+// Tries the multiples around the rate from the lowest up, and keeps the first that's nearest.
+fn nearest_multiple(rate: Number, step: Number) -> Number {
+  steps = rate.over(step)
+  about = steps.top.div_rounded(steps.bottom, :down) else panic("the bottom isn't zero")
+  multiples = [-1, 0, 1].map(more => step.times(Number { ..Number(1), top: about.add_int(more) }))
+  distances = multiples.map(multiple => greatest([multiple.minus(rate), rate.minus(multiple)]))
+  least = in_order(distances)[0]
+  multiples[distances.find_where(distance => distance.equals(least)) else panic("it's listed")]
+}
+
 fn Request.next_rate(self, answers: [Said]) -> Number? {
   for end in [@low, @high] {
     if not answers.any(said => said.rate.equals(end)) { return end }
@@ -59,8 +70,11 @@ fn Request.next_rate(self, answers: [Said]) -> Number? {
   var most = @tolerance, next: Number? = none
   for rate in @boundaries(answers) {
     if answers.any(said => said.rate.equals(rate)) { continue }
+    asked = if @step is some(step) { nearest_multiple(rate, step) } else { rate }
+    if answers.any(said => said.rate.equals(asked)) { continue }
+    if asked.is_below(@low) or @high.is_below(asked) { continue }
     doubt = doubt_at(answers, rate)
-    if most.is_below(doubt) { (most, next) = (doubt, rate) }
+    if most.is_below(doubt) { (most, next) = (doubt, asked) }
   }
 
   next
@@ -81,6 +95,9 @@ fn Request.expect_good_questions(self, calls: [Said]) {
     expect not known.any(said => said.rate.equals(call.rate))
     expect not call.rate.is_below(@low) and not @high.is_below(call.rate)
     expect @next_rate(known) is some(rate) and rate.equals(call.rate)
+    if @step is some(step) and not call.rate.equals(@low) and not call.rate.equals(@high) {
+      expect call.rate.over(step).to_fraction().denominator.to_int() == 1
+    }
   }
 }
 
@@ -139,6 +156,7 @@ pub fn Request.check(self, answer: fn(Number, Int) -> Said) -> SurveyReport<Text
     @tolerance.to_fraction(),
     @max_calls,
     earlier,
+    @step?.to_fraction(),
   ) catch BrokenFloor(error) {
     @expect_good_questions(calls)
     expect_right_error(error, @earlier + calls)

@@ -39,8 +39,8 @@ pub fn Setup.request(self, world: World) -> Request {
 }
 
 // The floors are true, so it isn't blamed, and no plan in the world saves more than is stated.
-fn try_true_floors(world: World, setup: Setup) {
-  outcome = setup.request(world).check((rate, count) => {
+fn try_true_floors(world: World, setup: Setup, step: Number? = none) {
+  outcome = Request { ..setup.request(world), step }.check((rate, count) => {
     setup.habits[count % setup.habits.size].answer(world.lines, rate)
   })
 
@@ -86,6 +86,32 @@ test "so they do in a crowded world" (crowd: Crowd, setup: Setup) {
   try_true_floors(crowd.world(), setup)
 }
 
+type Share = Int where 1 <= it <= 12
+
+// So many of the crowd's units, which runs from much finer than its ranges to much wider.
+fn step_for(crowd: Crowd, units: (Share, Share)) -> Number {
+  Number(crowd.rate_unit.0, crowd.rate_unit.1).times(Number(units.0, units.1))
+}
+
+test "with a step, true floors get the brute-force answer" (
+  costs: SmallLines,
+  ends: (Small, Small),
+  setup: Setup,
+  step: (Share, Share),
+) {
+  set_time_limit(120s)
+  try_true_floors(small_world(costs, ends), setup, Number(step.0, step.1))
+}
+
+test "so they do with a step in a crowded world" (
+  crowd: Crowd,
+  setup: Setup,
+  units: (Share, Share),
+) {
+  set_time_limit(120s)
+  try_true_floors(crowd.world(), setup, step_for(crowd, units))
+}
+
 // One answer's floor and fixed cost are off by these many halves, which may or may not be noticed.
 type Position = Int where 0 <= it <= 9
 data Slip { position: Position, floor: Small, fixed: Small }
@@ -97,18 +123,26 @@ fn Slip.apply(self, said: Said, position: Int) -> Said {
   Said { rate: said.rate, line, floor: said.floor.plus(Number(@floor, 2)) }
 }
 
+fn try_slips(world: World, setup: Setup, slips: [Slip; 2], step: Number? = none) {
+  var request = Request { ..setup.request(world), step }
+  for at, edit said in request.earlier { said = slips[0].apply(said, at) }
+  _ = request.check((rate, count) => {
+    slips[1].apply(setup.habits[count % setup.habits.size].answer(world.lines, rate), count)
+  })
+}
+
 test "a broken floor is reported as soon as it shows, and only then" (
   crowd: Crowd,
   setup: Setup,
   slips: [Slip; 2],
 ) {
   set_time_limit(120s)
-  world = crowd.world()
-  var request = setup.request(world)
-  for at, edit said in request.earlier { said = slips[0].apply(said, at) }
-  _ = request.check((rate, count) => {
-    slips[1].apply(setup.habits[count % setup.habits.size].answer(world.lines, rate), count)
-  })
+  try_slips(crowd.world(), setup, slips)
+}
+
+test "so it is with a step" (crowd: Crowd, setup: Setup, slips: [Slip; 2], units: (Share, Share)) {
+  set_time_limit(120s)
+  try_slips(crowd.world(), setup, slips, step_for(crowd, units))
 }
 
 // Returns the rates that were asked, and the report. The solver's answer depends only on the rate.
@@ -117,6 +151,7 @@ fn run(
   setup: Setup,
   max_calls: Int,
   earlier: [Finding<Text>],
+  step: Fraction? = none,
 ) -> (List<Fraction>, SurveyReport<Text>) {
   var asked = List<Fraction>()
   tolerance = Fraction(setup.tolerance, 2)
@@ -125,7 +160,7 @@ fn run(
     said =
       habit_for(rate, setup.habits).answer(world.lines, Number.from_fraction(rate)).to_finding()
     Estimate { plan: said.plan, floor: said.floor }
-  }, tolerance, max_calls, earlier)
+  }, tolerance, max_calls, earlier, step)
 
   (asked, report)
 }
@@ -134,19 +169,32 @@ fn habit_for(rate: Fraction, habits: [Habit]) -> Habit {
   habits["{rate}".bytes.sum(byte => Int(byte)) % habits.size]
 }
 
+fn try_continuing(world: World, setup: Setup, more_calls: Int, step: Fraction? = none) {
+  earlier = setup.request(world).earlier.map(said => said.to_finding())
+  (first_asked, first) = run(world, setup, setup.max_calls, earlier, step)
+  (then_asked, continued) = run(world, setup, more_calls, first.answers, step)
+  (all_asked, whole) = run(world, setup, setup.max_calls + more_calls, earlier, step)
+  expect first_asked + then_asked == all_asked and continued == whole
+  expect then_asked.is_empty() == not first.is_cut_short
+}
+
 test "continuing from a report's answers asks just what a larger limit would have" (
   crowd: Crowd,
   setup: Setup,
   more_calls: CallCount,
 ) {
   set_time_limit(120s)
-  world = crowd.world()
-  earlier = setup.request(world).earlier.map(said => said.to_finding())
-  (first_asked, first) = run(world, setup, setup.max_calls, earlier)
-  (then_asked, continued) = run(world, setup, more_calls, first.answers)
-  (all_asked, whole) = run(world, setup, setup.max_calls + more_calls, earlier)
-  expect first_asked + then_asked == all_asked and continued == whole
-  expect then_asked.is_empty() == not first.is_cut_short
+  try_continuing(crowd.world(), setup, more_calls)
+}
+
+test "so it does with a step" (
+  crowd: Crowd,
+  setup: Setup,
+  more_calls: CallCount,
+  units: (Share, Share),
+) {
+  set_time_limit(120s)
+  try_continuing(crowd.world(), setup, more_calls, step_for(crowd, units).to_fraction())
 }
 
 fn expect_same_as_explore(world: World, picks: [u8; 5]) {
