@@ -5,6 +5,7 @@ part proofs/doubt
 import ./cost { Cost }
 import ./floor { Finding, is_among, is_answered, is_possible }
 import ./fraction { Fraction }
+import ./multiple { is_valid_step, stands_in_for }
 import ./ratio
 import ./regret
 
@@ -81,18 +82,42 @@ pub spec fn is_too_doubtful<T: Owned>(
   }
 }
 
+// It's strictly inside the interval, and has no answer.
+pub spec fn is_new_inside<T: Owned>(
+  rate: Fraction,
+  low: Fraction,
+  high: Fraction,
+  answers: [Finding<T>],
+) -> Bool {
+  not rate.is_at_most(low) and not high.is_at_most(rate) and not is_answered(rate, answers)
+}
+
 pub spec fn is_open<T: Owned>(
   rate: Fraction,
   low: Fraction,
   high: Fraction,
   tolerance: Fraction,
+  step: Fraction?,
   answers: [Finding<T>],
 ) -> Bool {
-  not rate.is_at_most(low)
-    and not high.is_at_most(rate)
+  is_new_inside(rate, low, high, answers)
     and ranges_meet(rate, answers)
-    and not is_answered(rate, answers)
     and is_too_doubtful(rate, tolerance, answers)
+    and has_new_stand_in(rate, low, high, step, answers)
+}
+
+// The rate that would be asked about in this one's place is also inside, and has no answer.
+pub spec fn has_new_stand_in<T: Owned>(
+  rate: Fraction,
+  low: Fraction,
+  high: Fraction,
+  step: Fraction?,
+  answers: [Finding<T>],
+) -> Bool {
+  opaque
+  any asked: Fraction {
+    stands_in_for(asked, rate, step) and is_new_inside(asked, low, high, answers)
+  }
 }
 
 // It's the open rate with the most doubt, or the lowest of those that tie.
@@ -101,12 +126,14 @@ pub spec fn comes_first<T: Owned>(
   low: Fraction,
   high: Fraction,
   tolerance: Fraction,
+  step: Fraction?,
   answers: [Finding<T>],
 ) -> Bool {
-  is_open(rate, low, high, tolerance, answers) and any most: Fraction {
+  is_open(rate, low, high, tolerance, step, answers) and any most: Fraction {
     is_doubt(most, rate, answers) and every other: Fraction {
       every amount: Fraction {
-        if is_open(other, low, high, tolerance, answers) and is_doubt(amount, other, answers) {
+        if is_open(other, low, high, tolerance, step, answers)
+            and is_doubt(amount, other, answers) {
           is_ahead(rate, most, other, amount)
         }
       }
@@ -123,17 +150,33 @@ pub spec fn is_ahead(
   other_doubt.is_at_most(doubt) and (rate.is_at_most(other) or not doubt.is_at_most(other_doubt))
 }
 
+// It's the rate that comes first, or with a step that rate's nearest multiple.
+pub spec fn stands_in_for_first<T: Owned>(
+  rate: Fraction,
+  low: Fraction,
+  high: Fraction,
+  tolerance: Fraction,
+  step: Fraction?,
+  answers: [Finding<T>],
+) -> Bool {
+  opaque
+  any first: Fraction {
+    comes_first(first, low, high, tolerance, step, answers) and stands_in_for(rate, first, step)
+  }
+}
+
 // The rule for what to ask about next. It doesn't matter which of the answers were earlier ones.
 pub spec fn is_next<T: Owned>(
   rate: Fraction,
   low: Fraction,
   high: Fraction,
   tolerance: Fraction,
+  step: Fraction?,
   answers: [Finding<T>],
 ) -> Bool {
   if not is_answered(low, answers) { return rate == low }
   if not is_answered(high, answers) { return rate == high }
-  comes_first(rate, low, high, tolerance, answers)
+  stands_in_for_first(rate, low, high, tolerance, step, answers)
 }
 
 // The rule leaves no choice, so two surveys that have the same answers ask the same question.
@@ -143,10 +186,26 @@ pub proof fn same_answers_same_question<T: Owned>(
   low: Fraction,
   high: Fraction,
   tolerance: Fraction,
+  step: Fraction?,
   answers: [Finding<T>],
 ) {
-  require is_next(a, low, high, tolerance, answers), is_next(b, low, high, tolerance, answers)
+  require is_valid_step(step)
+  require is_next(a, low, high, tolerance, step, answers),
+    is_next(b, low, high, tolerance, step, answers)
   claim a == b
 
-  fraction.equality_is_by_value(a, b)
+  prove every first: Fraction {
+    every other: Fraction {
+      if comes_first(first, low, high, tolerance, step, answers)
+          and comes_first(other, low, high, tolerance, step, answers)
+          and stands_in_for(a, first, step)
+          and stands_in_for(b, other, step) {
+        a == b
+      }
+    }
+  } by {
+    fraction.equality_is_by_value(first, other)
+    prove first == other
+    multiple.stand_in_is_unique(a, first, step)
+  }
 }

@@ -1,4 +1,5 @@
 // This file is only here for its proofs, and the package's users can't import it.
+import ./multiple { fits_step }
 import ./search
 import ./survey_search
 import ./switchpoints { Estimate, Finding, Fraction, Plan, Report, SurveyReport }
@@ -49,8 +50,10 @@ pub fn survey_any(
   tolerance: Fraction,
   max_calls: Int,
   earlier: [Finding<Int>],
+  step: Fraction?,
 ) -> SurveyReport<Int> {
   claim before Optimizer.estimate(rate) { rate.is_between(low, high) }
+  claim before Optimizer.estimate(rate) { rate == low or rate == high or fits_step(rate, step) }
   claim before Optimizer.estimate(_) { Optimizer.estimate.calls.size < max_calls }
   claim never panics except ["deep recursion"]
   claim terminates
@@ -62,7 +65,15 @@ pub fn survey_any(
   // However the search ends, no call has gone around `ask`.
   claim Optimizer.estimate.calls.size == survey_search.ask.calls.size
 
-  switchpoints.survey(low, high, rate => Optimizer.estimate(rate), tolerance, max_calls, earlier)
+  switchpoints.survey(
+    low,
+    high,
+    rate => Optimizer.estimate(rate),
+    tolerance,
+    max_calls,
+    earlier,
+    step,
+  )
 }
 
 // A survey's `ask` also makes one call, and keeps just the plan and the floor that came back.

@@ -9,12 +9,15 @@
 
 part proofs/questions
 
-import ./doubt { comes_first, is_doubt, is_open, is_too_doubtful }
+import ./doubt {
+  comes_first, is_doubt, is_new_inside, is_open, is_too_doubtful, stands_in_for_first,
+}
 import ./envelope { has_corner }
 import ./findings { Findings, ranges_meet_at_corners }
 import ./floor { Finding, is_among, is_answered, is_bounded }
 import ./fraction { Fraction }
-import ./multiple { is_valid_step, stand_in }
+import ./multiple { fits_step, is_valid_step, stand_in, stands_in_for }
+import ./ratio
 
 type Question { rate: Fraction, doubt: Fraction }
 
@@ -37,7 +40,7 @@ pub fn Questions.new<T: Owned>(
   step: Fraction?,
 ) -> Questions {
   proved require is_bounded(low, high, findings.answers) and is_valid_step(step)
-  claim result.is_about(low, high, tolerance)
+  claim result.is_about(low, high, tolerance, step)
   claim result.misses_only([], findings.answers)
 
   var questions = Questions { low, high, tolerance, step, queue: [] }
@@ -55,11 +58,11 @@ pub fn Questions.new<T: Owned>(
 // This has to be given the corners that each new answer makes.
 pub fn Questions.add<T: Owned>(edit self, corners: [Fraction], findings: Findings<T>) {
   proved require is_bounded(@low, @high, findings.answers)
-  claim @is_about(old @low, old @high, old @tolerance)
+  claim @is_about(old @low, old @high, old @tolerance, old @step)
   claim if (old self).misses_only(corners, findings.answers) { @misses_only([], findings.answers) }
 
   for at, corner in corners {
-    invariant @is_about(old @low, old @high, old @tolerance)
+    invariant @is_about(old @low, old @high, old @tolerance, old @step)
     invariant every question in old @queue { @queue.has(question) }
     invariant every i in 0..at {
       if @is_open(corners[i], findings.answers) { @holds(corners[i], findings.answers) }
@@ -69,15 +72,20 @@ pub fn Questions.add<T: Owned>(edit self, corners: [Fraction], findings: Finding
   }
 }
 
-// Removes and returns the open rate with the most doubt, or the lowest of those that tie.
+// Removes the open rate with the most doubt, or the lowest of those that tie, and returns the rate
+// to ask about in its place.
 pub fn Questions.next<T: Owned>(edit self, findings: Findings<T>) -> Fraction? {
   proved require is_bounded(@low, @high, findings.answers)
-  claim @is_about(old @low, old @high, old @tolerance)
+  claim @is_about(old @low, old @high, old @tolerance, old @step)
   claim terminates
+  claim if result is some(rate) {
+    is_new_inside(rate, @low, @high, findings.answers) and fits_step(rate, @step)
+  }
+
   claim if (old self).misses_only([], findings.answers) {
     if result is some(rate) {
-      comes_first(rate, @low, @high, @tolerance, findings.answers)
-        and @misses_only([rate], findings.answers)
+      stands_in_for_first(rate, @low, @high, @tolerance, @step, findings.answers)
+        and @awaits(rate, findings.answers)
     } else {
       every rate: Fraction { not @is_open(rate, findings.answers) }
     }
@@ -85,14 +93,16 @@ pub fn Questions.next<T: Owned>(edit self, findings: Findings<T>) -> Fraction? {
 
   while @queue.pop() is some(queued) {
     decreases @queue.size + @queue.count(question => not question.is_exact(findings.answers))
-    invariant @is_about(old @low, old @high, old @tolerance)
+    invariant @is_about(old @low, old @high, old @tolerance, old @step)
     invariant if (old self).misses_only([], findings.answers) { @misses_only([], findings.answers) }
 
     current = @if_open(queued.rate, findings) else continue
     proof doubt.doubt_is_unique(current.doubt, queued.doubt, current.rate, findings.answers)
     if current.doubt == queued.doubt {
       proof front_comes_first(self, current, findings.answers)
-      return current.rate
+      asked = stand_in(current.rate, @step)
+      proof multiple.stand_in_is_unique(asked, current.rate, @step)
+      return asked
     }
 
     @enqueue(current)
@@ -128,7 +138,9 @@ fn Questions.if_open<T: Owned>(self, rate: Fraction, findings: Findings<T>) -> Q
 
   proof ranges_meet_at_corners(findings, rate)
   if not (findings.plans.turns_at(rate) and @may_ask(rate, findings)) { return none }
-  if @step is not none and not @may_ask(stand_in(rate, @step), findings) { return none }
+  asked = stand_in(rate, @step)
+  proof multiple.stand_in_is_unique(asked, rate, @step)
+  if asked != rate and not @may_ask(asked, findings) { return none }
 
   amount = findings.doubt_at(rate)
   proof doubt.doubt_decides(amount, @tolerance, rate, findings.answers)
@@ -137,6 +149,8 @@ fn Questions.if_open<T: Owned>(self, rate: Fraction, findings: Findings<T>) -> Q
 }
 
 fn Questions.may_ask<T: Owned>(self, rate: Fraction, findings: Findings<T>) -> Bool {
+  claim result == is_new_inside(rate, @low, @high, findings.answers)
+
   @low.is_less_than(rate) and rate.is_less_than(@high) and not findings.has_answer(rate)
 }
 
@@ -149,12 +163,18 @@ fn comes_before(a: Question, b: Question) -> Bool {
 
 // The claims are written in these terms, which are never compiled.
 
-pub spec fn Questions.is_about(self, low: Fraction, high: Fraction, tolerance: Fraction) -> Bool {
-  @low == low and @high == high and @tolerance == tolerance
+pub spec fn Questions.is_about(
+  self,
+  low: Fraction,
+  high: Fraction,
+  tolerance: Fraction,
+  step: Fraction?,
+) -> Bool {
+  @low == low and @high == high and @tolerance == tolerance and @step == step
 }
 
 spec fn Questions.is_open<T: Owned>(self, rate: Fraction, answers: [Finding<T>]) -> Bool {
-  is_open(rate, @low, @high, @tolerance, answers)
+  is_open(rate, @low, @high, @tolerance, @step, answers)
 }
 
 spec fn Question.outranks(self, other: Question) -> Bool {
@@ -189,5 +209,13 @@ pub spec fn Questions.misses_only<T: Owned>(
 ) -> Bool {
   every rate: Fraction {
     if @is_open(rate, answers) { @holds(rate, answers) or rates.has(rate) }
+  }
+}
+
+// Every open rate is in the queue, apart from the one that's being asked about.
+pub spec fn Questions.awaits<T: Owned>(self, asked: Fraction, answers: [Finding<T>]) -> Bool {
+  opaque
+  any chosen: Fraction {
+    stands_in_for(asked, chosen, @step) and @misses_only([chosen], answers)
   }
 }

@@ -6,7 +6,7 @@ import ./floor {
   BrokenFloor, Estimate, Finding, are_in_order, is_among, is_answered, is_bounded, is_possible,
 }
 import ./fraction { Fraction }
-import ./multiple { is_valid_step, stand_in }
+import ./multiple { fits_step, is_valid_step }
 import ./questions { Questions, only_new_corners_open }
 
 pub data Outcome<T: Owned> { findings: Findings<T>, is_cut_short: Bool }
@@ -47,17 +47,22 @@ pub fn gather_findings<T: Owned + Copy, E>(
   claim if succeeds { is_bounded(low, high, result.findings.answers) }
   claim if succeeds { are_all_answers(result.findings.answers, earlier) } except [optimizer]
   claim if succeeds {
-    result.is_cut_short
-      == any rate: Fraction { is_open(rate, low, high, tolerance, result.findings.answers) }
+    result.is_cut_short == any rate: Fraction {
+      is_open(rate, low, high, tolerance, step, result.findings.answers)
+    }
   }
 
   claim if succeeds and result.is_cut_short { ask.calls.size == max_calls } except [optimizer]
 
   claim before ask<T>(rate, _) { is_new_question(rate, earlier) } except [optimizer]
   claim before ask<T>(rate, _) { rate.is_between(low, high) } except [optimizer]
-  claim before ask<T>(rate, _) { follows_the_rule(rate, low, high, tolerance, earlier) } except [
+  claim before ask<T>(rate, _) { rate == low or rate == high or fits_step(rate, step) } except [
     optimizer,
   ]
+  claim before ask<T>(rate, _) {
+    follows_the_rule(rate, low, high, tolerance, step, earlier)
+  } except [optimizer]
+
   claim before ask<T>(_, _) { ask.calls.size < max_calls } except [optimizer]
 
   claim before ask<T>(_, _) { all_floors_hold(earlier) } except [optimizer]
@@ -90,12 +95,13 @@ pub fn gather_findings<T: Owned + Copy, E>(
     invariant are_all_answers(findings.answers, earlier)
       and ask never failed
       and ask.calls.size == calls
-    invariant is_bounded(low, high, findings.answers) and questions.is_about(low, high, tolerance)
+    invariant is_bounded(low, high, findings.answers)
+      and questions.is_about(low, high, tolerance, step)
     invariant questions.misses_only([], findings.answers)
 
     rate = questions.next(findings) else return Outcome { findings, is_cut_short: false }
     spec before = findings
-    corners = findings.add(ask(stand_in(rate, step), optimizer))
+    corners = findings.add(ask(rate, optimizer))
     proof only_new_corners_open(questions, before, findings, rate, corners)
     questions.add(corners, findings)
   }
@@ -138,12 +144,13 @@ pub spec fn follows_the_rule<T: Owned>(
   low: Fraction,
   high: Fraction,
   tolerance: Fraction,
+  step: Fraction?,
   earlier: [Finding<T>],
 ) -> Bool {
   any answers: List<Finding<T>> {
     are_all_answers(answers, earlier)
       and are_in_order(answers)
-      and is_next(rate, low, high, tolerance, answers)
+      and is_next(rate, low, high, tolerance, step, answers)
   }
 }
 

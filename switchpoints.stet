@@ -15,6 +15,7 @@ import ./cost
 import ./doubt { is_open }
 import ./floor
 import ./fraction
+import ./multiple { fits_step, is_valid_step }
 import ./ranges { ranges_of }
 import ./ratio
 import ./regret { can_lose, safest_of }
@@ -187,7 +188,9 @@ pub fn survey<T: Owned + Copy, E>(
   spec is_forward = low.is_at_most(high)
   spec is_tolerable = tolerance.numerator.value() >= 0
   spec has_enough_calls = calls_needed(low, high, earlier) <= max_calls
-  spec is_valid = is_forward and is_tolerable and have_different_rates(earlier) and has_enough_calls
+  spec is_valid_but_for_step =
+    is_forward and is_tolerable and have_different_rates(earlier) and has_enough_calls
+  spec is_valid = is_valid_but_for_step and is_valid_step(step)
 
   // The ranges cover the interval, and neighboring plans cost the same where they meet.
   claim if succeeds { cover(result.ranges, low, high) }
@@ -221,15 +224,21 @@ pub fn survey<T: Owned + Copy, E>(
     optimizer,
   ]
 
-  // It asks about the ends, and then always about the open rate with the most doubt. It's cut short
-  // exactly if one is left, and then it has used all its calls.
+  // With a step, every rate but the two ends is a whole multiple of it.
   claim before survey_search.ask<T>(rate, _) {
-    survey_search.follows_the_rule(rate, low, high, tolerance, earlier)
+    rate == low or rate == high or fits_step(rate, step)
+  } except [optimizer]
+
+  // It asks about the ends, and then always about the open rate with the most doubt, or with a step
+  // its nearest multiple. It's cut short exactly if one is left, and then it has used all its
+  // calls.
+  claim before survey_search.ask<T>(rate, _) {
+    survey_search.follows_the_rule(rate, low, high, tolerance, step, earlier)
   } except [optimizer]
 
   claim if succeeds {
     result.is_cut_short
-      == any rate: Fraction { is_open(rate, low, high, tolerance, result.answers) }
+      == any rate: Fraction { is_open(rate, low, high, tolerance, step, result.answers) }
   }
 
   claim if succeeds and result.is_cut_short { result.answers.size == earlier.size + max_calls }
@@ -250,15 +259,15 @@ pub fn survey<T: Owned + Copy, E>(
     == (is_forward and is_tolerable and not have_different_rates(earlier))
   claim (fails TooFewCalls(_))
     == (is_forward and is_tolerable and have_different_rates(earlier) and not has_enough_calls)
+  claim (fails NonPositiveStep(_)) == (is_valid_but_for_step and not is_valid_step(step))
+  claim if fails NonPositiveStep(refusal) { step == refusal.step }
 
   if high.is_less_than(low) { fail BackwardInterval { low, high } }
   if tolerance.is_less_than(Fraction(0)) { fail NegativeTolerance { tolerance } }
   check_rates_differ(earlier)
   needed = unanswered_ends(low, high, earlier).size
   if max_calls < needed { fail TooFewCalls { max_calls, needed } }
-  if step is some(size) and not Fraction(0).is_less_than(size) {
-    fail NonPositiveStep { step: size }
-  }
+  check_step(step)
 
   outcome = gather_findings(low, high, optimizer, tolerance, max_calls, earlier, step)
   survey_report.report_on(outcome.findings, low, high, outcome.is_cut_short)
@@ -274,6 +283,12 @@ fn check_rates_differ<T: Owned>(answers: [Finding<T>]) fails DuplicateAnswer {
 
     if not seen.add(answer.rate) { fail DuplicateAnswer { rate: answer.rate } }
   }
+}
+
+fn check_step(step: Fraction?) fails NonPositiveStep {
+  claim fails == not is_valid_step(step)
+
+  if step is some(size) and size.numerator.sign() <= 0 { fail NonPositiveStep { step: size } }
 }
 
 spec fn covers<T: Owned>(ranges: [Range<T>], low: Fraction, high: Fraction) -> Bool {

@@ -19,12 +19,20 @@ proof fn neighbors_rank_all(queue: [Question], at: Int, question: Question) {
   }
 }
 
+proof fn less_doubt_stays_behind(front: Question, queued: Question, amount: Fraction) {
+  require not queued.outranks(front), amount.is_at_most(queued.doubt)
+  claim doubt.is_ahead(front.rate, front.doubt, queued.rate, amount)
+
+  ratio.order_is_transitive(amount.value(), queued.doubt.value(), front.doubt.value())
+  ratio.order_is_transitive(front.doubt.value(), amount.value(), queued.doubt.value())
+}
+
 // Every other doubt is at most what's queued for it, which is at most the one at the front.
 proof fn front_comes_first<T: Owned>(rest: Questions, front: Question, answers: [Finding<T>]) {
   require rest.is_open(front.rate, answers), front.is_exact(answers)
   require every question in rest.queue { not question.outranks(front) }
   claim if rest.misses_only([front.rate], answers) {
-    comes_first(front.rate, rest.low, rest.high, rest.tolerance, answers)
+    comes_first(front.rate, rest.low, rest.high, rest.tolerance, rest.step, answers)
   } by {
     prove every other: Fraction {
       every amount: Fraction {
@@ -40,12 +48,14 @@ proof fn front_comes_first<T: Owned>(rest: Questions, front: Question, answers: 
         }
       } by {
         doubt.doubt_decides(amount, question.doubt, other, answers)
+        less_doubt_stays_behind(front, question, amount)
       }
     }
   }
 }
 
-// An answer closes its own rate, and can only open the corners that its plan makes.
+// An answer closes the rate that it stands in for, and can only open the corners that its plan
+// makes.
 pub proof fn only_new_corners_open<T: Owned>(
   questions: Questions,
   before: Findings<T>,
@@ -53,7 +63,7 @@ pub proof fn only_new_corners_open<T: Owned>(
   asked: Fraction,
   corners: [Fraction],
 ) {
-  require questions.misses_only([asked], before.answers), is_answered(asked, after.answers)
+  require questions.awaits(asked, before.answers), is_answered(asked, after.answers)
   require every answer in before.answers { is_among(answer, after.answers) }
   require every rate: Fraction {
     if has_corner(after.plans.pieces, rate) {
@@ -73,6 +83,11 @@ pub proof fn only_new_corners_open<T: Owned>(
     ranges_meet_at_corners(before, rate)
     doubt.doubt_never_grows(questions.tolerance, rate, before.answers, after.answers)
     prove questions.is_open(rate, before.answers)
+    if stands_in_for(asked, rate, questions.step) {
+      multiple.stand_in_is_unique(asked, rate, questions.step)
+    }
+
+    prove questions.holds(rate, before.answers)
     prove every question in questions.queue {
       if question.rate == rate and question.is_high_enough(before.answers) {
         question.is_high_enough(after.answers)
