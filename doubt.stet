@@ -205,7 +205,6 @@ pub proof fn same_answers_same_question<T: Owned>(
     }
   } by {
     fraction.equality_is_by_value(first, other)
-    prove first == other
     multiple.stand_in_is_unique(a, first, step)
   }
 }

@@ -19,8 +19,6 @@ proof fn count_decides(steps: Steps, multiple: Fraction, rate: Fraction, step: F
   ratio.substitute(limit, limit, multiple.value(), exact)
   scaling_keeps_order(2 * top - bottom, 2 * steps.count * bottom, step.denominator.value())
   scaling_keeps_order(2 * top + bottom, 2 * steps.count * bottom, step.denominator.value())
-  prove least.top == 2 * top - bottom and limit.top == 2 * top + bottom
-  prove exact.bottom == step.denominator.value() and least.bottom == limit.bottom
   prove exact.top * least.bottom == 2 * steps.count * bottom * step.denominator.value()
 }
 

@@ -22,9 +22,6 @@ proof fn neighbors_rank_all(queue: [Question], at: Int, question: Question) {
 proof fn less_doubt_stays_behind(front: Question, queued: Question, amount: Fraction) {
   require not queued.outranks(front), amount.is_at_most(queued.doubt)
   claim doubt.is_ahead(front.rate, front.doubt, queued.rate, amount)
-
-  ratio.order_is_transitive(amount.value(), queued.doubt.value(), front.doubt.value())
-  ratio.order_is_transitive(front.doubt.value(), amount.value(), queued.doubt.value())
 }
 
 // Every other doubt is at most what's queued for it, which is at most the one at the front.
