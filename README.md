@@ -3,7 +3,7 @@ Finds the exact values of a price or weight at which the best plan changes, and 
 
 Each plan costs `fixed + per_unit * rate`, for a rate that nobody knows yet, such as the price of fuel. You have an optimizer that finds the cheapest plan for any one rate. `explore` asks it about the two ends of an interval, and then about the rates where known plans tie, until no better plan turns up. You get ranges of rates with their best plans, and the safest plan to commit to now. For n ranges, that takes at most 2n + 1 calls.
 
-If your optimizer is slow, or only gets near the best, use `survey`. It can stop early, and says how much it may have missed.
+If your optimizer is slow, or only gets near the best, use `survey`. It can stop early, and says how much it may have missed. It can also keep to rates that your solver takes, such as whole cents.
 
 ## Using it
 Add this folder to your project with `stet add PATH/TO/switchpoints local/switchpoints`.
@@ -108,6 +108,10 @@ fn main() {
 
   // Later, go on from where it stopped.
   show(switchpoints.survey(low, high, nearly_cheapest, tolerance, 100, earlier: first.answers))
+
+  // If your optimizer only takes whole cents, give it a step.
+  cents = switchpoints.survey(low, high, nearly_cheapest, tolerance, 100, step: Fraction(1, 100))
+  Console.print("asked about {cents.answers.map(answer => answer.rate.to_fixed(2)).join(", ")}")
 }
 ```
 That prints:
@@ -121,12 +125,13 @@ That prints:
   3/2 to 14/3: rail, doubt 108/13
   14/3 to 6: barge, doubt 1
   safest: rail, regret 21
+asked about 1.00, 2.86, 4.67, 6.00
 ```
 
 | In a survey's report | What it is |
 |-|-|
 | `ranges` | As above, but of the cheapest plans that were found. Each has the greatest `doubt` anywhere in it, ends included. |
-| `doubt` | The greatest doubt of all. Weak floors can leave it above the tolerance, since no rate is asked about twice. |
+| `doubt` | The greatest doubt of all. Weak floors can leave it above the tolerance, since no rate is asked about twice. So can a step. |
 | `is_cut_short` | Whether a rate was still open when the calls ran out. |
 | `safest` | As above, but with regret measured against the cheapest possible plan. |
 | `answers` | Each `rate` with its `plan` and `floor`, in order of rate, including the earlier ones. |
@@ -140,11 +145,20 @@ That prints:
 | `NegativeTolerance` | The tolerance is below zero. |
 | `DuplicateAnswer` | Two earlier answers are for one rate. |
 | `TooFewCalls` | `max_calls` is below the number of different ends that have no earlier answer. |
+| `NonPositiveStep` | The `step` is zero or less, and none of the four refusals above applies. It holds the step. |
 | Your own failure | Your optimizer fails. |
 
 Floors are compared exactly, so if your solver works in floats, lower its bound by more than its rounding error.
 
-With an optimizer that takes no time, a survey of 1,000 calls usually took a tenth of a second or less, 10,000 took half a second, and 50,000 took 14 seconds. Long fractions are slower. With a best cost that's an exact cubic in the rate, the rates grew to thousands of bits, and 1,000 calls took from 2 to 15 seconds. A tolerance stops such a search sooner.
+With an optimizer that takes no time, a survey of 1,000 calls usually took a tenth of a second or less, 10,000 took half a second, and 50,000 took 14 seconds. Long fractions are slower. With a best cost that's an exact cubic in the rate, the rates grew to thousands of bits, and 1,000 calls took from 2 to 15 seconds. A tolerance stops such a search sooner, and a step keeps its rates short. With a step of 1/1,000,000, the same 1,000 calls took under a tenth of a second, 10,000 took 1.5 seconds and 50,000 took half a minute.
+
+### Asking only about whole cents
+Don't round a rate yourself, since your floor would then be for another rate than the one that you were asked about. Give `survey` a `step`, which may be any fraction above zero. `explore` takes none.
+
+- It picks an open rate as above, and then asks about the nearest whole multiple of the step. Halfway between two, it takes the lower, also for negative rates. Multiples are counted from zero, and not from `low`.
+- The answer is recorded for the rate that was really asked. Nothing in the report is rounded, so ranges may still meet at 14/3.
+- The two ends are asked just as you give them. Neither they nor the rates of `earlier` have to be multiples.
+- A rate isn't open if its nearest multiple already has an answer or is outside the interval. The search goes on to the next, and doesn't try another multiple. So a search that isn't cut short can leave a doubt above your tolerance, even with exact floors. Look at the report's `doubt`, and continue with a finer step if it's too large.
 
 ## What's proved
 These hold whatever the optimizer answers. The proofs are checked for details that are an Int, and those of `explore` for the demo's too. They rely on the claims of `big` and std.
@@ -180,8 +194,9 @@ Of every report:
 
 Of every survey that returns or fails:
 - No rate is asked about twice, or if it has an earlier answer, or outside the interval, or beyond the limit.
-- Each question is the one that the rule above picks from all the answers so far, earlier or new, and that rule only ever picks one. So a survey that continues from another's answers asks what a larger limit would have.
-- It refuses exactly for the four reasons in the table, and then asks nothing.
+- With a step, every rate that's asked about, other than the two ends, is a whole multiple of it.
+- Each question is the one that the rule above picks from all the answers so far, earlier or new. With a step, that's the multiple that's at most half a step below the open rate, or less than half a step above it. The rule only ever picks one. So a survey that continues from another's answers, with the same step, asks what a larger limit would have.
+- It refuses exactly for the five reasons in the table, and then asks nothing. A refusal for the step holds that step.
 - Otherwise it fails with a `BrokenFloor` exactly when some answer's plan breaks some answer's floor, and the error names such a floor and plan. So true floors are never blamed.
 - Nothing more is asked after a floor is broken, even by an earlier answer, or after the optimizer fails. Its failure is passed on.
 
@@ -193,8 +208,8 @@ A survey always ends if the optimizer does, and no answer can make it panic, sho
 
 ## What's only tested
 - The order of `explore`'s questions, and which plan is chosen when several are equally good. The tests compare whole searches with brute force, on plans that often tie and on large fractions, for optimizers that are right, wrong once or wrong often.
-- Which plan a survey chooses when several are equally good, which end it names when the regret is the same at both, and the numbers that its refusals hold. The tests compare whole surveys with brute force, for true floors and broken ones, and stop and continue them.
-- That with floors equal to the plans' costs, no tolerance, no earlier answers and calls to spare, `survey` asks about the same rates as `explore`, and gives the same ranges and safest plan.
+- Which plan a survey chooses when several are equally good, which end it names when the regret is the same at both, and the numbers that its refusals hold, other than the step. The tests compare whole surveys with brute force, with and without a step, for true floors and broken ones, and stop and continue them.
+- That with floors equal to the plans' costs, no tolerance, no step, no earlier answers and calls to spare, `survey` asks about the same rates as `explore`, and gives the same ranges and safest plan.
 - Converting fractions to and from text, decimals and floats, and the wording of errors.
 - That another project can add the package, prove it and run the examples above. That's test/importer.sh and test/survey_importer.sh, which `stet test --scripts` runs.
 - That a project which says `must not panic` can call every function, and rely on the claims. That's test/strict_importer.sh.

@@ -19,7 +19,7 @@ pub data SurveyRange<T: Owned> { low: Fraction, high: Fraction, plan: Plan<T>, d
 pub data SurveyReport<T: Owned> {
   // In order of rate. Each starts where the one before it ends.
   ranges: List<SurveyRange<T>>,
-  // The greatest doubt of any range. Weak floors can leave it above the tolerance.
+  // The greatest doubt of any range. Weak floors or a step can leave it above the tolerance.
   doubt: Fraction,
   // The limit on calls was reached while a rate was still open.
   is_cut_short: Bool,

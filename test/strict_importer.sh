@@ -39,9 +39,9 @@ fn use_costs(a: Cost, b: Cost, rate: Fraction) {
   Console.print("{a.at(tie)} {a.excess_over(b, rate)} {a.is_cheaper_than(b, rate)}")
 }
 
-fn use_survey(cost: Cost, floor: Fraction) {
+fn use_survey(cost: Cost, floor: Fraction, step: Fraction?) {
   estimate = Estimate { plan: Plan { details: 7, cost }, floor }
-  report = switchpoints.survey(Fraction(0), Fraction(1), _ => estimate, Fraction(0), 5)
+  report = switchpoints.survey(Fraction(0), Fraction(1), _ => estimate, Fraction(0), 5, [], step)
   Console.print("{report.ranges[0].doubt} {report.answers[0].floor}")
 }
 
@@ -49,7 +49,8 @@ fn main() {
   cost = Cost { fixed: Fraction(1), per_unit: Fraction(2) }
   use_fractions(cost.fixed, cost.per_unit)
   use_costs(cost, cost, Fraction(3))
-  use_survey(cost, Fraction(0))
+  use_survey(cost, Fraction(0), none)
+  use_survey(cost, Fraction(0), Fraction(1, 100))
 
   report = switchpoints.explore(Fraction(0), Fraction(1), _ => Plan { details: 7, cost })
   Console.print("{report.ranges[0].plan.details} {report.answers[0].rate}")
