@@ -161,14 +161,17 @@ Don't round a rate yourself, since your floor would then be for another rate tha
 - A rate isn't open if its nearest multiple already has an answer or is outside the interval. The search goes on to the next, and doesn't try another multiple. So a search that isn't cut short can leave a doubt above your tolerance, even with exact floors. Look at the report's `doubt`, and continue with a finer step if it's too large.
 
 ## What's proved
-These hold whatever the optimizer answers. The proofs are checked for details that are an Int, and those of `explore` for the demo's too. They rely on the claims of `big` and std.
+These hold whatever your optimizer answers, except where they say that it has to be right. They have three limits:
+- None is about speed. If the best plan changes smoothly with the rate, the rates can get very long. One survey with no step, and floors 0.1% below the costs, took a minute and a half for 59 calls.
+- The rules on failures are about those that the search raises itself. If your optimizer runs another search and that fails, its failure is passed on, and looks the same.
+- The proofs are checked for plans whose `details` are an Int, and those of `explore` for the demo's routes too. They rely on the claims of `big` and std.
 
 ### Of `explore`
 Of every report:
 - The ranges cover the interval with no gaps or overlaps. Each has some width, unless the interval is a single rate.
 - Neighboring plans cost exactly the same where they meet, and the later one has the smaller per-unit cost.
 - Each range's plan came from the optimizer, and no plan that was found is cheaper anywhere in that range. If the optimizer is right, nor is any plan that wasn't found.
-- The safest plan's regret reaches `worst_regret` at `worst_at`, and never exceeds it in the interval. No plan that was found has a smaller worst regret.
+- If the optimizer is right, the safest plan's regret reaches `worst_regret` at `worst_at` and never exceeds it in the interval, and no plan that was found has a smaller worst regret. If it's wrong, the real regret can be larger.
 - `answers` holds exactly what the optimizer returned, and n ranges took at most 2n + 1 calls.
 
 Of every search that returns or fails:
@@ -177,9 +180,7 @@ Of every search that returns or fails:
 - It fails with an `OptimizerError` exactly when one answer is worse than another answer's plan, and the error names two such answers. Only a backward interval is refused.
 - Nothing more is asked after the first contradiction, or after the optimizer fails. Its failure is passed on.
 
-The limits on calls are proved at each call of `ask`, the helper that calls the optimizer, so they also hold partway through a search. That no call goes around `ask` is proved for the searches that end.
-
-The search can't stall between two calls. Each step either gets a new answer or moves past a gap between two answers, and the arithmetic always finishes. With the limit on calls, that means it ends if the optimizer has finitely many costs and always answers.
+The search can't stall between two calls. So it ends if the optimizer has finitely many costs and always answers. That follows from the limit of 2k + 1 calls, and has no proof of its own.
 
 No answer can make `explore` panic, short of running out of memory or stack.
 
@@ -190,13 +191,14 @@ Of every report:
 - No possible plan beats a range's plan in that range by more than its doubt, and one does beat it by just that much. If your floors are true, every plan that exists is possible. The report's `doubt` is the greatest of the ranges'.
 - No possible plan beats the safest by more than `worst_regret` in the interval, and one does at `worst_at`. No plan that was found has a smaller worst regret.
 - `answers` holds exactly the earlier answers and what the optimizer returned, in order of rate.
-- It's cut short exactly when a rate is still open, and then it has used all its calls.
+- It's cut short exactly when a rate is still open, and then it has used all its calls. A survey that isn't cut short may still have missed a much better plan, because of weak floors or a step, so look at its `doubt`.
 
 Of every survey that returns or fails:
-- No rate is asked about twice, or if it has an earlier answer, or outside the interval, or beyond the limit.
+- Every rate that's asked about is in the interval and has no answer yet, earlier or new. There are at most `max_calls` calls.
 - With a step, every rate that's asked about, other than the two ends, is a whole multiple of it.
-- Each question is the one that the rule above picks from all the answers so far, earlier or new. With a step, that's the multiple that's at most half a step below the open rate, or less than half a step above it. The rule only ever picks one. So a survey that continues from another's answers, with the same step, asks what a larger limit would have.
-- It refuses exactly for the five reasons in the table, and then asks nothing. A refusal for the step holds that step.
+- It asks about the ends that have no answer, low first, and then always about the open rate with the most doubt, the lowest on a tie. With a step, it asks about that open rate's nearest multiple, the lower of two that are equally near.
+- The same answers always lead to the same next question, given the same interval, tolerance and step. So a survey that continues from another's answers asks what a larger limit would have, as long as your optimizer answers as it would have then.
+- It refuses exactly when there's a backward interval, a negative tolerance, two earlier answers for one rate, too few calls for the ends, or a step of zero or less. It then asks nothing. A refusal for the step holds that step.
 - Otherwise it fails with a `BrokenFloor` exactly when some answer's plan breaks some answer's floor, and the error names such a floor and plan. So true floors are never blamed.
 - Nothing more is asked after a floor is broken, even by an earlier answer, or after the optimizer fails. Its failure is passed on.
 
