@@ -12,13 +12,17 @@ fn rail() -> Plan<Text> { plan("rail", 30, 20) }
 fn barge() -> Plan<Text> { plan("barge", 100, 5) }
 
 // Returns the cheapest plan, with its cost as the floor.
-fn exact(rate: Fraction) -> Estimate<Text> {
-  var best = plan("truck", 0, 40)
-  for other in [rail(), barge()] {
+fn cheapest_of(plans: [Plan<Text>], rate: Fraction) -> Estimate<Text> {
+  var best = plans[0]
+  for other in plans[1..] {
     if other.cost.is_cheaper_than(best.cost, rate) { best = other }
   }
 
   Estimate { plan: best, floor: best.cost.at(rate) }
+}
+
+fn exact(rate: Fraction) -> Estimate<Text> {
+  cheapest_of([plan("truck", 0, 40), rail(), barge()], rate)
 }
 
 data Setup {
@@ -299,6 +303,20 @@ test "the ends and the earlier answers needn't be multiples of the step" {
   expect run.asked == "4/3 16/3 19/4"
   expect run.ranges() == "truck 4/3 to 3/2, rail 3/2 to 14/3, barge 14/3 to 16/3"
   expect run.doubts() == "95/32 95/32 190/159" and not run.result().is_cut_short
+}
+
+test "a step doesn't hide a plan when the ends' plans meet close to an end" {
+  plans = [plan("taxi", 0, 1_000), plan("rent", 10, 40), plan("buy", 400, 0)]
+  setup = Setup { low: Fraction(0), high: Fraction(10), step: Fraction(1) }
+  run = setup.run(rate => cheapest_of(plans, rate))
+  expect run.asked == "0 10 1 9"
+  expect run.ranges() == "taxi 0 to 1/96, rent 1/96 to 39/4, buy 39/4 to 10"
+  expect run.doubts() == "475/48 475/48 15/2" and not run.result().is_cut_short
+  expect run.safest() == "rent loses 10 at 0"
+
+  ends = Setup { ..setup, max_calls: 2 }.run(rate => cheapest_of(plans, rate))
+  expect ends.asked == "0 10" and ends.result().doubt == Fraction(384)
+  expect ends.result().is_cut_short
 }
 
 test "a rate whose multiple has an answer is passed over, and doesn't cut the search short" {
