@@ -27,6 +27,7 @@ Of `survey`, which can stop early:
 13. Continuing from a cut-short report's answers, with the same step, asks just what a larger limit would have.
 14. With floors equal to the plans' costs, no tolerance, no step, no earlier answers and calls to spare, it asks about the same rates as `explore`, and gives the same ranges and safest plan.
 15. With a step, every rate that I'm asked about, other than the two ends, is a whole multiple of it.
+16. With a step, and floors equal to the plans' costs, a search that isn't cut short has missed no plan that saves more than the tolerance at any multiple in the interval.
 
 ## Other rules that a user would notice
 - Regret, doubt and tolerance are amounts, and not percentages.

@@ -89,6 +89,14 @@ pub spec fn are_consistent<T: Owned>(answers: [Finding<T>]) -> Bool {
   every answer in answers { is_possible(answer.plan.cost, answers) }
 }
 
+// Each floor is just what its own plan costs.
+pub spec fn are_exact<T: Owned>(answers: [Finding<T>]) -> Bool {
+  opaque
+  every answer in answers {
+    answer.floor.value().is_same_as(answer.plan.cost.value_at(answer.rate))
+  }
+}
+
 pub spec fn are_in_order<T: Owned>(answers: [Finding<T>]) -> Bool {
   every j in 0..answers.size {
     every i in 0..j { not answers[j].rate.is_at_most(answers[i].rate) }

@@ -43,7 +43,7 @@ spec fn Steps.lead_to(self, rate: Fraction, step: Fraction) -> Bool {
   rate.value().is_same_as(step.value().times(Ratio { top: @count, bottom: 1 }))
 }
 
-spec fn is_multiple(rate: Fraction, step: Fraction) -> Bool {
+pub spec fn is_multiple(rate: Fraction, step: Fraction) -> Bool {
   any steps: Steps { steps.lead_to(rate, step) }
 }
 

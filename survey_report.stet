@@ -9,6 +9,7 @@ import ./envelope { spans }
 import ./findings { Findings, piece_is_cheapest, surround }
 import ./floor { Finding, is_answered, is_bounded, was_found }
 import ./fraction { Fraction }
+import ./multiple { is_multiple }
 import ./ratio
 import ./regret { Benchmark, Choice, falls_behind, safest_against }
 
@@ -225,6 +226,23 @@ internal spec fn SurveyRange.is_accurate(self, answers: [Finding<T>]) -> Bool {
     })
     and (may_lose(@plan.cost, @doubt, @low, answers)
       or may_lose(@plan.cost, @doubt, @high, answers))
+}
+
+// At no multiple of the step does a possible plan beat this one by more than the tolerance.
+internal spec fn SurveyRange.misses_nothing(
+  self,
+  low: Fraction,
+  high: Fraction,
+  tolerance: Fraction,
+  step: Fraction,
+  answers: [Finding<T>],
+) -> Bool {
+  opaque
+  every rate: Fraction {
+    if is_multiple(rate, step) and rate.is_between(low, high) and rate.is_between(@low, @high) {
+      loses_at_most(@plan.cost, tolerance, rate, answers)
+    }
+  }
 }
 
 spec fn End.fits<T: Owned>(self, cost: Cost, answers: [Finding<T>]) -> Bool {

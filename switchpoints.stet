@@ -243,6 +243,16 @@ pub fn survey<T: Owned + Copy, E>(
 
   claim if succeeds and result.is_cut_short { result.answers.size == earlier.size + max_calls }
 
+  // A step hides no plan. With exact floors, a search that isn't cut short has missed none that
+  // saves more than the tolerance at any multiple in the interval.
+  claim if succeeds and not result.is_cut_short and step is some(size) {
+    if floor.are_exact(result.answers) {
+      every range in result.ranges {
+        range.misses_nothing(low, high, tolerance, size, result.answers)
+      }
+    }
+  }
+
   // Nothing is asked after a floor is broken, and that's exactly when the optimizer is blamed.
   claim before survey_search.ask<T>(_, _) { is_valid and all_floors_hold(earlier) } except [
     optimizer,

@@ -112,6 +112,47 @@ test "so they do with a step in a crowded world" (
   try_true_floors(crowd.world(), setup, step_for(crowd, units))
 }
 
+// At so many halves, the best plan's per-unit cost falls by a power of ten. Where a sharp bend is
+// beside a gentle one, two plans meet far from the middle of the rates that they were found at.
+type Bends = [(Small, Few); 4]
+
+fn lopsided_lines(bends: Bends) -> List<Line> {
+  var line = Line { fixed: Number(0), per_unit: Number(0) }
+  var lines: List<Line> = [line]
+  for (halves, power) in bends.sorted() {
+    fall = Number(10.pow(power))
+    line.fixed = line.fixed.plus(fall.times(Number(halves, 2)))
+    line.per_unit = line.per_unit.minus(fall)
+    lines.push(line)
+  }
+
+  lines
+}
+
+// This tries every multiple, and knows nothing of how a survey picks its questions.
+test "with exact floors, a step hides no plan that saves more than the tolerance at a multiple" (
+  bends: Bends,
+  thirds: (Share, Share),
+  setup: Setup,
+  size: (Share, Share),
+) {
+  world = World(lopsided_lines(bends), Number(-thirds.0, 3), Number(thirds.1, 3))
+  var exact = copy setup
+  for edit habit in exact.habits { habit = Habit { ..habit, is_best: true, slack: 0 } }
+
+  step = Fraction(size.0, size.1)
+  (_, report) = run(world, exact, Int.max_value(), [], step)
+  expect not report.is_cut_short
+  for count in -48..=48 {
+    rate = step.mul(Fraction(count))
+    for range in report.ranges {
+      if rate.is_less_than(range.low) or range.high.is_less_than(rate) { continue }
+      least = least_cost(world.lines, Number.from_fraction(rate)).to_fraction()
+      expect not Fraction(setup.tolerance, 2).is_less_than(range.plan.cost.at(rate).sub(least))
+    }
+  }
+}
+
 // One answer's floor and fixed cost are off by these many halves, which may or may not be noticed.
 type Position = Int where 0 <= it <= 9
 data Slip { position: Position, floor: Small, fixed: Small }
