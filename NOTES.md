@@ -1,7 +1,7 @@
 # Notes
 
 ## Open questions
-**With a step, what if the nearest multiple already has an answer, or is outside the interval?** The ticket says to ask about it, and rule 12 forbids that. For now that rate isn't open: `survey` passes over it and goes on to the next, and it doesn't make the search cut short. Its doubt is still reported, and may be above the tolerance. So the three ways to ship, with a step of 1/100 and no tolerance, end after five calls with a doubt of 271/5430 at 14/3, since 4.67 has an answer. Should it try the multiple on the other side, here 4.66? That could leave less doubt, but takes more calls.
+None.
 
 ## Rules that must always hold
 Of `explore`, which is exact and has no partial report:

@@ -5,7 +5,7 @@ part proofs/doubt
 import ./cost { Cost }
 import ./floor { Finding, is_among, is_answered, is_possible }
 import ./fraction { Fraction }
-import ./multiple { is_valid_step, stands_in_for }
+import ./multiple { StandIns, is_valid_step }
 import ./ratio
 import ./regret
 
@@ -103,11 +103,11 @@ pub spec fn is_open<T: Owned>(
   is_new_inside(rate, low, high, answers)
     and ranges_meet(rate, answers)
     and is_too_doubtful(rate, tolerance, answers)
-    and has_new_stand_in(rate, low, high, step, answers)
+    and not is_passed_over(rate, low, high, step, answers)
 }
 
-// The rate that would be asked about in this one's place is also inside, and has no answer.
-pub spec fn has_new_stand_in<T: Owned>(
+// Neither of the rates that could stand in for this one can be asked about.
+pub spec fn is_passed_over<T: Owned>(
   rate: Fraction,
   low: Fraction,
   high: Fraction,
@@ -115,8 +115,30 @@ pub spec fn has_new_stand_in<T: Owned>(
   answers: [Finding<T>],
 ) -> Bool {
   opaque
-  any asked: Fraction {
-    stands_in_for(asked, rate, step) and is_new_inside(asked, low, high, answers)
+  any stand_ins: StandIns {
+    stand_ins.are_for(rate, step)
+      and not is_new_inside(stand_ins.nearest, low, high, answers)
+      and not is_new_inside(stand_ins.other_side, low, high, answers)
+  }
+}
+
+// It's the nearest stand-in if that can be asked about, and otherwise the one on the other side.
+pub spec fn stands_in_for<T: Owned>(
+  asked: Fraction,
+  rate: Fraction,
+  low: Fraction,
+  high: Fraction,
+  step: Fraction?,
+  answers: [Finding<T>],
+) -> Bool {
+  opaque
+  any stand_ins: StandIns {
+    stand_ins.are_for(rate, step)
+      and if is_new_inside(stand_ins.nearest, low, high, answers) {
+        asked == stand_ins.nearest
+      } else {
+        asked == stand_ins.other_side
+      }
   }
 }
 
@@ -150,7 +172,7 @@ pub spec fn is_ahead(
   other_doubt.is_at_most(doubt) and (rate.is_at_most(other) or not doubt.is_at_most(other_doubt))
 }
 
-// It's the rate that comes first, or with a step that rate's nearest multiple.
+// It's the rate that comes first, or the multiple that's asked about in its place.
 pub spec fn stands_in_for_first<T: Owned>(
   rate: Fraction,
   low: Fraction,
@@ -161,7 +183,8 @@ pub spec fn stands_in_for_first<T: Owned>(
 ) -> Bool {
   opaque
   any first: Fraction {
-    comes_first(first, low, high, tolerance, step, answers) and stands_in_for(rate, first, step)
+    comes_first(first, low, high, tolerance, step, answers)
+      and stands_in_for(rate, first, low, high, step, answers)
   }
 }
 
@@ -198,13 +221,18 @@ pub proof fn same_answers_same_question<T: Owned>(
     every other: Fraction {
       if comes_first(first, low, high, tolerance, step, answers)
           and comes_first(other, low, high, tolerance, step, answers)
-          and stands_in_for(a, first, step)
-          and stands_in_for(b, other, step) {
+          and stands_in_for(a, first, low, high, step, answers)
+          and stands_in_for(b, other, low, high, step, answers) {
         a == b
       }
     }
   } by {
     fraction.equality_is_by_value(first, other)
-    multiple.stand_in_is_unique(a, first, step)
+    prove first == other
+    prove every stand_ins: StandIns {
+      if stand_ins.are_for(first, step) { a == b }
+    } by {
+      multiple.stand_ins_are_unique(stand_ins, first, step)
+    }
   }
 }

@@ -5,13 +5,28 @@ part proofs/multiple
 import ./fraction { Fraction }
 import ./ratio { Ratio }
 
-// Returns the rate that the optimizer is asked about in place of this one.
-pub fn stand_in(rate: Fraction, step: Fraction?) -> Fraction {
-  proved require is_valid_step(step)
-  claim stands_in_for(result, rate, step)
-  claim fits_step(result, step)
+// The rates that may be asked about in place of another, in order of preference.
+pub data StandIns { nearest: Fraction, other_side: Fraction }
 
-  if step is some(size) { nearest_multiple(rate, size) } else { rate }
+pub fn stand_ins_for(rate: Fraction, step: Fraction?) -> StandIns {
+  proved require is_valid_step(step)
+  claim result.are_for(rate, step)
+  claim fits_step(result.nearest, step) and fits_step(result.other_side, step)
+
+  if step is some(size) { return multiples_around(rate, size) }
+
+  StandIns { nearest: rate, other_side: rate }
+}
+
+fn multiples_around(rate: Fraction, step: Fraction) -> StandIns {
+  proved require step.numerator.value() > 0
+  claim result.are_around(rate, step)
+  claim is_multiple(result.nearest, step) and is_multiple(result.other_side, step)
+
+  nearest = nearest_multiple(rate, step)
+  other_side = if nearest.is_less_than(rate) { nearest.add(step) } else { nearest.sub(step) }
+  proof neighbor_is_multiple(nearest, other_side, step)
+  StandIns { nearest, other_side }
 }
 
 // Multiples are counted from zero. Halfway between two, it returns the lower, whatever their sign.
@@ -62,7 +77,20 @@ pub spec fn fits_step(rate: Fraction, step: Fraction?) -> Bool {
   if step is some(size) { is_multiple(rate, size) } else { true }
 }
 
-pub spec fn stands_in_for(asked: Fraction, rate: Fraction, step: Fraction?) -> Bool {
+// They're the nearest multiple, and the next one on the rate's other side.
+pub spec fn StandIns.are_around(self, rate: Fraction, step: Fraction) -> Bool {
   opaque
-  if step is some(size) { is_nearest_multiple(asked, rate, size) } else { asked == rate }
+  is_nearest_multiple(@nearest, rate, step)
+    and if rate.is_at_most(@nearest) {
+      @other_side.value().is_same_as(@nearest.value().minus(step.value()))
+    } else {
+      @other_side.value().is_same_as(@nearest.value().plus(step.value()))
+    }
+}
+
+pub spec fn StandIns.are_for(self, rate: Fraction, step: Fraction?) -> Bool {
+  opaque
+  if step is some(size) { return @are_around(rate, size) }
+
+  @nearest == rate and @other_side == rate
 }

@@ -1,8 +1,8 @@
 // Chooses the next rate for a survey to ask about, once both ends have answers.
 //
 // A rate is *open* if two ranges meet there, it has no answer, and its doubt is above the
-// tolerance. With a step, the nearest multiple is asked about in its place, so that has to be
-// inside the interval and have no answer too.
+// tolerance. With a step, one of the two multiples around it is asked about in its place, so one of
+// those has to be inside the interval and have no answer too.
 //
 // An answer can only lower the doubt at a rate. So the doubts in the queue may be too high but are
 // never too low, and one only has to be worked out again when it comes to the front.
@@ -10,13 +10,14 @@
 part proofs/questions
 
 import ./doubt {
-  comes_first, is_doubt, is_new_inside, is_open, is_too_doubtful, stands_in_for_first,
+  comes_first, is_doubt, is_new_inside, is_open, is_passed_over, is_too_doubtful, stands_in_for,
+  stands_in_for_first,
 }
 import ./envelope { has_corner }
 import ./findings { Findings, ranges_meet_at_corners }
 import ./floor { Finding, is_among, is_answered, is_bounded }
 import ./fraction { Fraction }
-import ./multiple { fits_step, is_valid_step, stand_in, stands_in_for }
+import ./multiple { fits_step, is_valid_step, stand_ins_for }
 import ./ratio
 
 type Question { rate: Fraction, doubt: Fraction }
@@ -72,8 +73,8 @@ pub fn Questions.add<T: Owned>(edit self, corners: [Fraction], findings: Finding
   }
 }
 
-// Removes the open rate with the most doubt, or the lowest of those that tie, and returns the rate
-// to ask about in its place.
+// Finds the open rate with the most doubt, or the lowest of those that tie, and returns the rate to
+// ask about in its place. It stays in the queue, since an answer on one side may leave it open.
 pub fn Questions.next<T: Owned>(edit self, findings: Findings<T>) -> Fraction? {
   proved require is_bounded(@low, @high, findings.answers)
   claim @is_about(old @low, old @high, old @tolerance, old @step)
@@ -85,7 +86,7 @@ pub fn Questions.next<T: Owned>(edit self, findings: Findings<T>) -> Fraction? {
   claim if (old self).misses_only([], findings.answers) {
     if result is some(rate) {
       stands_in_for_first(rate, @low, @high, @tolerance, @step, findings.answers)
-        and @awaits(rate, findings.answers)
+        and @misses_only([], findings.answers)
     } else {
       every rate: Fraction { not @is_open(rate, findings.answers) }
     }
@@ -100,9 +101,8 @@ pub fn Questions.next<T: Owned>(edit self, findings: Findings<T>) -> Fraction? {
     proof doubt.doubt_is_unique(current.doubt, queued.doubt, current.rate, findings.answers)
     if current.doubt == queued.doubt {
       proof front_comes_first(self, current, findings.answers)
-      asked = stand_in(current.rate, @step)
-      proof multiple.stand_in_is_unique(asked, current.rate, @step)
-      return asked
+      @queue.push(queued)
+      return @stand_in(current.rate, findings)
     }
 
     @enqueue(current)
@@ -138,14 +138,28 @@ fn Questions.if_open<T: Owned>(self, rate: Fraction, findings: Findings<T>) -> Q
 
   proof ranges_meet_at_corners(findings, rate)
   if not (findings.plans.turns_at(rate) and @may_ask(rate, findings)) { return none }
-  asked = stand_in(rate, @step)
-  proof multiple.stand_in_is_unique(asked, rate, @step)
-  if asked != rate and not @may_ask(asked, findings) { return none }
+  if @stand_in(rate, findings) is none { return none }
 
   amount = findings.doubt_at(rate)
   proof doubt.doubt_decides(amount, @tolerance, rate, findings.answers)
   proof doubt.doubt_decides(amount, amount, rate, findings.answers)
   if @tolerance.is_less_than(amount) { Question { rate, doubt: amount } } else { none }
+}
+
+// Returns the rate to ask about in place of this one, or none if it has to be passed over.
+fn Questions.stand_in<T: Owned>(self, rate: Fraction, findings: Findings<T>) -> Fraction? {
+  proved require is_new_inside(rate, @low, @high, findings.answers)
+  claim (result is none) == is_passed_over(rate, @low, @high, @step, findings.answers)
+  claim if result is some(asked) {
+    stands_in_for(asked, rate, @low, @high, @step, findings.answers)
+      and is_new_inside(asked, @low, @high, findings.answers)
+      and fits_step(asked, @step)
+  }
+
+  stand_ins = stand_ins_for(rate, @step)
+  proof multiple.stand_ins_are_unique(stand_ins, rate, @step)
+  if stand_ins.nearest == rate or @may_ask(stand_ins.nearest, findings) { return stand_ins.nearest }
+  if @may_ask(stand_ins.other_side, findings) { stand_ins.other_side } else { none }
 }
 
 fn Questions.may_ask<T: Owned>(self, rate: Fraction, findings: Findings<T>) -> Bool {
@@ -209,13 +223,5 @@ pub spec fn Questions.misses_only<T: Owned>(
 ) -> Bool {
   every rate: Fraction {
     if @is_open(rate, answers) { @holds(rate, answers) or rates.has(rate) }
-  }
-}
-
-// Every open rate is in the queue, apart from the one that's being asked about.
-pub spec fn Questions.awaits<T: Owned>(self, asked: Fraction, answers: [Finding<T>]) -> Bool {
-  opaque
-  any chosen: Fraction {
-    stands_in_for(asked, chosen, @step) and @misses_only([chosen], answers)
   }
 }

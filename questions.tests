@@ -8,7 +8,11 @@ fn even_answers() -> List<Finding<Int>> {
 
 fn drain(edit questions: Questions, findings: Findings<Int>) -> Text {
   var rates = List<Text>()
-  while questions.next(findings) is some(rate) { rates.push("{rate}") }
+  while questions.next(findings) is some(rate) {
+    rates.push("{rate}")
+    _ = questions.queue.pop()
+  }
+
   rates.join(" ")
 }
 

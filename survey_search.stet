@@ -102,7 +102,7 @@ pub fn gather_findings<T: Owned + Copy, E>(
     rate = questions.next(findings) else return Outcome { findings, is_cut_short: false }
     spec before = findings
     corners = findings.add(ask(rate, optimizer))
-    proof only_new_corners_open(questions, before, findings, rate, corners)
+    proof only_new_corners_open(questions, before, findings, corners)
     questions.add(corners, findings)
   }
 

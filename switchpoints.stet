@@ -174,7 +174,8 @@ pub fn explore<T: Owned + Copy, E>(
 // optimizer fails, the search stops, and fails in the same way.
 //
 // With a `step`, it asks about the nearest whole multiple of that in place of any rate but the two
-// ends. It passes over a rate whose multiple already has an answer or is outside the interval.
+// ends. If that multiple already has an answer or is outside the interval, it tries the next one on
+// the rate's other side, and passes over the rate only if neither can be asked.
 pub fn survey<T: Owned + Copy, E>(
   low: Fraction,
   high: Fraction,
@@ -230,7 +231,7 @@ pub fn survey<T: Owned + Copy, E>(
   } except [optimizer]
 
   // It asks about the ends, and then always about the open rate with the most doubt, or with a step
-  // its nearest multiple. It's cut short exactly if one is left, and then it has used all its
+  // a multiple beside it. It's cut short exactly if one is left, and then it has used all its
   // calls.
   claim before survey_search.ask<T>(rate, _) {
     survey_search.follows_the_rule(rate, low, high, tolerance, step, earlier)

@@ -51,16 +51,14 @@ proof fn front_comes_first<T: Owned>(rest: Questions, front: Question, answers: 
   }
 }
 
-// An answer closes the rate that it stands in for, and can only open the corners that its plan
-// makes.
+// An answer can only open the corners that its plan makes.
 pub proof fn only_new_corners_open<T: Owned>(
   questions: Questions,
   before: Findings<T>,
   after: Findings<T>,
-  asked: Fraction,
   corners: [Fraction],
 ) {
-  require questions.awaits(asked, before.answers), is_answered(asked, after.answers)
+  require questions.misses_only([], before.answers)
   require every answer in before.answers { is_among(answer, after.answers) }
   require every rate: Fraction {
     if has_corner(after.plans.pieces, rate) {
@@ -80,10 +78,6 @@ pub proof fn only_new_corners_open<T: Owned>(
     ranges_meet_at_corners(before, rate)
     doubt.doubt_never_grows(questions.tolerance, rate, before.answers, after.answers)
     prove questions.is_open(rate, before.answers)
-    if stands_in_for(asked, rate, questions.step) {
-      multiple.stand_in_is_unique(asked, rate, questions.step)
-    }
-
     prove questions.holds(rate, before.answers)
     prove every question in questions.queue {
       if question.rate == rate and question.is_high_enough(before.answers) {

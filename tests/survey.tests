@@ -319,25 +319,46 @@ test "a step doesn't hide a plan when the ends' plans meet close to an end" {
   expect ends.result().is_cut_short
 }
 
-test "a rate whose multiple has an answer is passed over, and doesn't cut the search short" {
-  run = Setup { step: cent, max_calls: each(5, 100) }.run(exact)
-  expect run.asked == "1 6 143/50 467/100 3/2" and run.ranges() == usual_ranges
-  expect run.doubts() == "0 271/5430 271/5430" and not run.result().is_cut_short
+test "if the nearest multiple has an answer, the one on the other side is asked about" {
+  run = Setup { step: cent, max_calls: each(6, 100) }.run(exact)
+  expect run.asked == "1 6 143/50 467/100 3/2 233/50" and run.ranges() == usual_ranges
+  expect run.doubts() == "0 1/30 1/30" and not run.result().is_cut_short
 }
 
-test "the search goes on past such a rate, to one with less doubt" {
-  // The doubt at 14/3 is the greater, but its multiple has a weak earlier answer.
-  weak = Finding { rate: Fraction(9, 2), plan: rail(), floor: Fraction(0) }
-  setup = Setup { step: Fraction(1, 2), earlier: three_answers() + [weak] }
-  expect Setup { ..setup, step: none }.run(exact).asked == "14/3 3/2"
-  expect setup.run(exact).asked == "3/2"
+test "a survey is cut short until then, and can be continued" {
+  first = Setup { step: cent, max_calls: 5 }.run(exact)
+  expect first.asked == "1 6 143/50 467/100 3/2" and first.ranges() == usual_ranges
+  expect first.doubts() == "0 271/5430 271/5430" and first.result().is_cut_short
+  expect Setup { step: cent, earlier: first.result().answers }.run(exact).asked == "233/50"
 }
 
-test "a rate whose multiple is outside the interval is passed over" {
+test "if the nearest multiple is outside the interval, the one on the other side is asked about" {
+  run = Setup { low: Fraction(6, 5), high: Fraction(5, 2), step: Fraction(1) }.run(exact)
+  expect run.asked == "6/5 5/2 2" and run.ranges() == "truck 6/5 to 3/2, rail 3/2 to 5/2"
+  expect run.doubts() == "15/4 15/4" and not run.result().is_cut_short
+}
+
+test "if neither can be asked, the rate is passed over, and doesn't cut the search short" {
+  setup = Setup { low: Fraction(6, 5), high: Fraction(9, 5), step: Fraction(1) }
+  run = Setup { ..setup, max_calls: each(2, 100) }.run(exact)
+  expect run.asked == "6/5 9/5" and run.doubts() == "3 3" and not run.result().is_cut_short
+}
+
+test "so it is whichever of them is the nearer" {
   // Truck and barge meet at 20/7, which is nearest to 0 for one step and to 5 for the other.
   run = Setup { high: Fraction(49, 10), step: Fraction(each(10, 5)) }.run(exact)
   expect run.asked == "1 49/10" and run.ranges() == "truck 1 to 20/7, barge 20/7 to 49/10"
   expect Fraction(0).is_less_than(run.result().doubt) and not run.result().is_cut_short
+}
+
+test "the search goes on past such a rate, to one with less doubt" {
+  // The doubt at 14/3 is the greater, but both of its multiples have weak earlier answers.
+  weak =
+    [9, 10].map(halves => Finding { rate: Fraction(halves, 2), plan: rail(), floor: Fraction(0) })
+  setup = Setup { step: Fraction(1, 2), earlier: three_answers() + weak }
+  expect Setup { ..setup, step: none }.run(exact).asked == "14/3 3/2"
+  expect Setup { ..setup, earlier: three_answers() + weak[..1] }.run(exact).asked == "5 3/2"
+  expect setup.run(exact).asked == "3/2"
 }
 
 test "a rate that has an earlier answer isn't open, even if its multiple has none" {

@@ -52,14 +52,20 @@ fn Request.boundaries(self, answers: [Said]) -> List<Number> {
   corners_of(answers.map(said => said.line), @low, @high).map(corner => corner.rate)
 }
 
-// Tries the multiples around the rate from the lowest up, and keeps the first that's nearest.
-fn nearest_multiple(rate: Number, step: Number) -> Number {
+// The multiples that are less than a step from the rate, nearest first, and the lower on a tie.
+fn multiples_beside(rate: Number, step: Number) -> List<Number> {
   steps = rate.over(step)
   about = steps.top.div_rounded(steps.bottom, :down) else panic("the bottom isn't zero")
-  multiples = [-1, 0, 1].map(more => step.times(Number { ..Number(1), top: about.add_int(more) }))
-  distances = multiples.map(multiple => greatest([multiple.minus(rate), rate.minus(multiple)]))
-  least = in_order(distances)[0]
-  multiples[distances.find_where(distance => distance.equals(least)) else panic("it's listed")]
+  var multiples =
+    [-1, 0, 1].map(more => step.times(Number { ..Number(1), top: about.add_int(more) }))
+  multiples.sort_with((a, b) => distance(a, rate).is_below(distance(b, rate)))
+  multiples.filter(multiple => distance(multiple, rate).is_below(step))
+}
+
+fn distance(a: Number, b: Number) -> Number { greatest([a.minus(b), b.minus(a)]) }
+
+fn Request.can_ask(self, rate: Number, answers: [Said]) -> Bool {
+  not (rate.is_below(@low) or @high.is_below(rate) or answers.any(said => said.rate.equals(rate)))
 }
 
 fn Request.next_rate(self, answers: [Said]) -> Number? {
@@ -69,10 +75,9 @@ fn Request.next_rate(self, answers: [Said]) -> Number? {
 
   var most = @tolerance, next: Number? = none
   for rate in @boundaries(answers) {
-    if answers.any(said => said.rate.equals(rate)) { continue }
-    asked = if @step is some(step) { nearest_multiple(rate, step) } else { rate }
-    if answers.any(said => said.rate.equals(asked)) { continue }
-    if asked.is_below(@low) or @high.is_below(asked) { continue }
+    if not @can_ask(rate, answers) { continue }
+    choices: List<Number> = if @step is some(step) { multiples_beside(rate, step) } else { [rate] }
+    asked = choices.first_where(choice => @can_ask(choice, answers)) else continue
     doubt = doubt_at(answers, rate)
     if most.is_below(doubt) { (most, next) = (doubt, asked) }
   }
