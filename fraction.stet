@@ -35,6 +35,10 @@ pub spec fn Fraction.is_between(self, low: Fraction, high: Fraction) -> Bool {
   low.is_at_most(self) and @is_at_most(high)
 }
 
+internal spec fn Fraction.is_on_the_way(self, from: Fraction, to: Fraction) -> Bool {
+  @is_between(from, to) or @is_between(to, from)
+}
+
 // Two fractions are == exactly when they're the same number.
 pub proof fn equality_is_by_value(a: Fraction, b: Fraction) {
   claim (a == b) == a.is_same_as(b)

@@ -16,6 +16,7 @@ import ./doubt { is_open }
 import ./floor
 import ./fraction
 import ./multiple { fits_step, is_valid_step }
+import ./nothing_hidden
 import ./ranges { ranges_of }
 import ./ratio
 import ./regret { can_lose, safest_of }
@@ -281,7 +282,12 @@ pub fn survey<T: Owned + Copy, E>(
   check_step(step)
 
   outcome = gather_findings(low, high, optimizer, tolerance, max_calls, earlier, step)
-  survey_report.report_on(outcome.findings, low, high, outcome.is_cut_short)
+  report = survey_report.report_on(outcome.findings, low, high, outcome.is_cut_short)
+  proof if not report.is_cut_short and step is some(size) and floor.are_exact(report.answers) {
+    nothing_hidden.step_hides_no_plan(report.ranges, low, high, tolerance, size, report.answers)
+  }
+
+  report
 }
 
 fn check_rates_differ<T: Owned>(answers: [Finding<T>]) fails DuplicateAnswer {

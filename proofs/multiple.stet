@@ -112,3 +112,62 @@ proof fn nearest_is_unique(a: Fraction, b: Fraction, rate: Fraction, step: Fract
     fraction.equality_is_by_value(a, b)
   }
 }
+
+// On the way from a rate to any multiple, one of its stand-ins comes first.
+pub proof fn no_multiple_is_skipped(
+  stand_ins: StandIns,
+  rate: Fraction,
+  step: Fraction,
+  multiple: Fraction,
+) {
+  spec nearest = stand_ins.nearest
+  spec other = stand_ins.other_side
+
+  require step.numerator.value() > 0, stand_ins.are_around(rate, step), is_multiple(multiple, step)
+
+  claim nearest.is_on_the_way(multiple, rate) or other.is_on_the_way(multiple, rate)
+
+  neighbor_is_multiple(nearest, other, step)
+  near_is_within_a_step(nearest.value(), rate.value(), step.value())
+  if rate.is_at_most(nearest) {
+    ratio.order_is_transitive(other.value(), nearest.value().minus(step.value()), rate.value())
+    multiples_are_a_step_apart(multiple, nearest, step)
+    ratio.order_is_transitive(multiple.value(), nearest.value().minus(step.value()), other.value())
+    multiples_are_a_step_apart(nearest, multiple, step)
+    ratio.order_is_transitive(rate.value(), multiple.value(), nearest.value().minus(step.value()))
+  } else {
+    ratio.order_is_transitive(rate.value(), nearest.value().plus(step.value()), other.value())
+    multiples_are_a_step_apart(nearest, multiple, step)
+    ratio.order_is_transitive(other.value(), nearest.value().plus(step.value()), multiple.value())
+  }
+}
+
+proof fn near_is_within_a_step(multiple: Ratio, rate: Ratio, step: Ratio) {
+  require step.top > 0, is_near(multiple, rate, step)
+  claim not rate.is_at_most(multiple.minus(step))
+  claim not multiple.plus(step).is_at_most(rate)
+}
+
+proof fn multiples_are_a_step_apart(a: Fraction, b: Fraction, step: Fraction) {
+  spec size = step.value()
+  spec are_apart =
+    a.value().plus(size).is_at_most(b.value()) and a.value().is_at_most(b.value().minus(size))
+
+  require size.top > 0, is_multiple(a, step), is_multiple(b, step)
+
+  claim b.is_at_most(a) or are_apart
+
+  prove every to_a: Steps {
+    every to_b: Steps {
+      if to_a.lead_to(a, step) and to_b.lead_to(b, step) and not b.is_at_most(a) { are_apart }
+    }
+  } by {
+    lower = size.times(Ratio { top: to_a.count, bottom: 1 })
+    upper = size.times(Ratio { top: to_b.count, bottom: 1 })
+    ratio.substitute(b.value(), upper, a.value(), lower)
+    prove to_a.count < to_b.count
+    prove lower.plus(size).is_at_most(upper)
+    ratio.substitute(a.value(), lower, size, size)
+    ratio.substitute(a.value().plus(size), lower.plus(size), b.value(), upper)
+  }
+}
