@@ -381,3 +381,30 @@ test "that comes after the other refusals, and before an error in the earlier an
   expect survey(one, six, exact, zero, 9, [wrong, wrong], step) fails DuplicateAnswer { .. }
   expect survey(one, six, exact, zero, 9, [wrong], step) fails NonPositiveStep { step }
 }
+
+// A ridge regression with five weights, whose penalty is the rate. Its costs have many times as
+// many digits as the rate, and so does the next tie.
+fn ridge(rate: Fraction) -> Estimate<Text> {
+  var cost = Cost { fixed: Fraction(0), per_unit: Fraction(0) }
+  for k in 1..=5 {
+    weight = Fraction(k).div(Fraction(k).add(rate)) else panic("the rate is positive")
+    miss = weight.sub(Fraction(1))
+    cost.fixed = cost.fixed.add(Fraction(k).mul(miss).mul(miss))
+    cost.per_unit = cost.per_unit.add(weight.mul(weight))
+  }
+
+  Estimate { plan: Plan { details: "ridge", cost }, floor: cost.at(rate) }
+}
+
+test "with a tolerance and no step, a smooth optimizer's rates stay short" {
+  setup = Setup { high: Fraction(8), tolerance: cent }
+  expect Setup { ..setup, max_calls: 4 }.run(ridge).asked
+    == "1 8 86125213/29823065 4705604694594853961/1000000000000000000"
+
+  short = Setup { ..setup, max_calls: 20 }.run(ridge).result()
+  expect short.answers.size == 20 and short.doubt.to_fixed(6) == "0.016099" and short.is_cut_short
+
+  whole = setup.run(ridge).result()
+  expect whole.answers.size == 28 and whole.doubt.to_fixed(6) == "0.009897"
+  expect not whole.is_cut_short
+}
