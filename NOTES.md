@@ -28,6 +28,7 @@ Of `survey`, which can stop early:
 14. With floors equal to the plans' costs, no tolerance, no step, no earlier answers and calls to spare, it asks about the same rates as `explore`, and gives the same ranges and safest plan.
 15. With a step, every rate that I'm asked about, other than the two ends, is a whole multiple of it.
 16. With a step, and floors equal to the plans' costs, a search that isn't cut short has missed no plan that saves more than the tolerance at any multiple in the interval.
+17. With a tolerance above zero and no step, every rate that I'm asked about, other than the two ends, has a denominator of at most 10^18 or is a multiple of the fine step. That's 1/10^18, times the interval's width if that's less than 1.
 
 ## Other rules that a user would notice
 - Regret, doubt and tolerance are amounts, and not percentages.

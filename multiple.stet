@@ -77,6 +77,23 @@ pub spec fn fits_step(rate: Fraction, step: Fraction?) -> Bool {
   if step is some(size) { is_multiple(rate, size) } else { true }
 }
 
+spec fn is_long(rate: Fraction) -> Bool { rate.denominator.value() > 1_000_000_000_000_000_000 }
+
+// It's 1/10^18, times the interval's width if that's less than 1.
+spec fn is_fine_step(step: Fraction, low: Fraction, high: Fraction) -> Bool {
+  opaque
+  width = high.value().minus(low.value())
+  usual = Ratio { top: 1, bottom: 1_000_000_000_000_000_000 }
+  step.value().is_same_as(if width.top < width.bottom { usual.times(width) } else { usual })
+}
+
+// Its denominator is at most 10^18, or it's a multiple of the interval's fine step.
+pub spec fn is_kept_short(rate: Fraction, low: Fraction, high: Fraction) -> Bool {
+  opaque
+  not is_long(rate)
+    or any step: Fraction { is_fine_step(step, low, high) and is_multiple(rate, step) }
+}
+
 // They're the nearest multiple, and the next one on the rate's other side.
 pub spec fn StandIns.are_around(self, rate: Fraction, step: Fraction) -> Bool {
   opaque

@@ -1,5 +1,5 @@
 // This file is only here for its proofs, and the package's users can't import it.
-import ./multiple { fits_step }
+import ./multiple { fits_step, is_kept_short }
 import ./search
 import ./survey_search
 import ./switchpoints { Estimate, Finding, Fraction, Plan, Report, SurveyReport }
@@ -54,6 +54,12 @@ pub fn survey_any(
 ) -> SurveyReport<Int> {
   claim before Optimizer.estimate(rate) { rate.is_between(low, high) }
   claim before Optimizer.estimate(rate) { rate == low or rate == high or fits_step(rate, step) }
+  claim before Optimizer.estimate(rate) {
+    if step is none and tolerance.numerator.value() > 0 {
+      rate == low or rate == high or is_kept_short(rate, low, high)
+    }
+  }
+
   claim before Optimizer.estimate(_) { Optimizer.estimate.calls.size < max_calls }
   claim never panics except ["deep recursion"]
   claim terminates

@@ -15,7 +15,7 @@ import ./cost
 import ./doubt { is_open }
 import ./floor
 import ./fraction
-import ./multiple { fits_step, is_valid_step }
+import ./multiple { fits_step, is_kept_short, is_valid_step }
 import ./nothing_hidden
 import ./ranges { ranges_of }
 import ./ratio
@@ -229,6 +229,13 @@ pub fn survey<T: Owned + Copy, E>(
   // With a step, every rate but the two ends is a whole multiple of it.
   claim before survey_search.ask<T>(rate, _) {
     rate == low or rate == high or fits_step(rate, step)
+  } except [optimizer]
+
+  // With a tolerance and no step, no answer can make the rates grow without limit.
+  claim before survey_search.ask<T>(rate, _) {
+    if step is none and tolerance.numerator.value() > 0 {
+      rate == low or rate == high or is_kept_short(rate, low, high)
+    }
   } except [optimizer]
 
   // It asks about the ends, and then always about the open rate with the most doubt, or with a step
