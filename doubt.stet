@@ -5,7 +5,7 @@ part proofs/doubt
 import ./cost { Cost }
 import ./floor { Finding, is_among, is_answered, is_possible }
 import ./fraction { Fraction }
-import ./multiple { StandIns, is_valid_step }
+import ./multiple { StandIns }
 import ./ratio
 import ./regret
 
@@ -103,7 +103,7 @@ pub spec fn is_open<T: Owned>(
   is_new_inside(rate, low, high, answers)
     and ranges_meet(rate, answers)
     and is_too_doubtful(rate, tolerance, answers)
-    and not is_passed_over(rate, low, high, step, answers)
+    and not is_passed_over(rate, low, high, tolerance, step, answers)
 }
 
 // Neither of the rates that could stand in for this one can be asked about.
@@ -111,12 +111,13 @@ pub spec fn is_passed_over<T: Owned>(
   rate: Fraction,
   low: Fraction,
   high: Fraction,
+  tolerance: Fraction,
   step: Fraction?,
   answers: [Finding<T>],
 ) -> Bool {
   opaque
   any stand_ins: StandIns {
-    stand_ins.are_for(rate, step)
+    stand_ins.are_for(rate, low, high, tolerance, step)
       and not is_new_inside(stand_ins.nearest, low, high, answers)
       and not is_new_inside(stand_ins.other_side, low, high, answers)
   }
@@ -128,12 +129,13 @@ pub spec fn stands_in_for<T: Owned>(
   rate: Fraction,
   low: Fraction,
   high: Fraction,
+  tolerance: Fraction,
   step: Fraction?,
   answers: [Finding<T>],
 ) -> Bool {
   opaque
   any stand_ins: StandIns {
-    stand_ins.are_for(rate, step)
+    stand_ins.are_for(rate, low, high, tolerance, step)
       and if is_new_inside(stand_ins.nearest, low, high, answers) {
         asked == stand_ins.nearest
       } else {
@@ -184,7 +186,7 @@ pub spec fn stands_in_for_first<T: Owned>(
   opaque
   any first: Fraction {
     comes_first(first, low, high, tolerance, step, answers)
-      and stands_in_for(rate, first, low, high, step, answers)
+      and stands_in_for(rate, first, low, high, tolerance, step, answers)
   }
 }
 
@@ -212,7 +214,6 @@ pub proof fn same_answers_same_question<T: Owned>(
   step: Fraction?,
   answers: [Finding<T>],
 ) {
-  require is_valid_step(step)
   require is_next(a, low, high, tolerance, step, answers),
     is_next(b, low, high, tolerance, step, answers)
   claim a == b
@@ -221,8 +222,8 @@ pub proof fn same_answers_same_question<T: Owned>(
     every other: Fraction {
       if comes_first(first, low, high, tolerance, step, answers)
           and comes_first(other, low, high, tolerance, step, answers)
-          and stands_in_for(a, first, low, high, step, answers)
-          and stands_in_for(b, other, low, high, step, answers) {
+          and stands_in_for(a, first, low, high, tolerance, step, answers)
+          and stands_in_for(b, other, low, high, tolerance, step, answers) {
         a == b
       }
     }
@@ -230,9 +231,9 @@ pub proof fn same_answers_same_question<T: Owned>(
     fraction.equality_is_by_value(first, other)
     prove first == other
     prove every stand_ins: StandIns {
-      if stand_ins.are_for(first, step) { a == b }
+      if stand_ins.are_for(first, low, high, tolerance, step) { a == b }
     } by {
-      multiple.stand_ins_are_unique(stand_ins, first, step)
+      multiple.stand_ins_are_unique(stand_ins, first, low, high, tolerance, step)
     }
   }
 }

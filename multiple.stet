@@ -1,21 +1,59 @@
-// Rounds a rate to a whole multiple of a step, for an optimizer that only takes such rates.
+// Rounds a rate to a whole multiple of a step, for an optimizer that only takes such rates, or to
+// keep the rates from growing ever longer.
 
 part proofs/multiple
 
+import big { Integer }
 import ./fraction { Fraction }
 import ./ratio { Ratio }
+
+// A rate is *long* if its denominator is above this.
+const max_denominator = 10.pow(18)
 
 // The rates that may be asked about in place of another, in order of preference.
 pub data StandIns { nearest: Fraction, other_side: Fraction }
 
-pub fn stand_ins_for(rate: Fraction, step: Fraction?) -> StandIns {
-  proved require is_valid_step(step)
-  claim result.are_for(rate, step)
-  claim fits_step(result.nearest, step) and fits_step(result.other_side, step)
+pub fn stand_ins_for(
+  rate: Fraction,
+  low: Fraction,
+  high: Fraction,
+  tolerance: Fraction,
+  step: Fraction?,
+) -> StandIns {
+  proved require is_valid_step(step) and not high.is_at_most(low)
+  claim result.are_for(rate, low, high, tolerance, step)
+  claim is_rounded(result.nearest, low, high, tolerance, step)
+  claim is_rounded(result.other_side, low, high, tolerance, step)
 
   if step is some(size) { return multiples_around(rate, size) }
 
+  // A plan that's found at a long rate can tie with the others at a far longer one, and so on.
+  if tolerance.numerator.sign() > 0
+      and rate.denominator.compare(Integer.from_int(max_denominator)) > 0 {
+    return multiples_around(rate, fine_step(low, high))
+  }
+
   StandIns { nearest: rate, other_side: rate }
+}
+
+fn fine_step(low: Fraction, high: Fraction) -> Fraction {
+  proved require not high.is_at_most(low)
+  claim is_fine_step(result, low, high) and result.numerator.value() > 0
+
+  usual = Fraction(1, max_denominator)
+  width = high.sub(low)
+  one = Fraction(1)
+  proof ratio.substitute(
+    one.value(),
+    Ratio { top: 1, bottom: 1 },
+    width.value(),
+    high.value().minus(low.value()),
+  )
+  if not width.is_less_than(one) { return usual }
+
+  narrowed = usual.mul(width)
+  proof narrowed_step_is_fine(narrowed, usual, width, low, high)
+  narrowed
 }
 
 fn multiples_around(rate: Fraction, step: Fraction) -> StandIns {
@@ -80,11 +118,15 @@ pub spec fn fits_step(rate: Fraction, step: Fraction?) -> Bool {
 spec fn is_long(rate: Fraction) -> Bool { rate.denominator.value() > 1_000_000_000_000_000_000 }
 
 // It's 1/10^18, times the interval's width if that's less than 1.
-spec fn is_fine_step(step: Fraction, low: Fraction, high: Fraction) -> Bool {
-  opaque
+spec fn fine_step_value(low: Fraction, high: Fraction) -> Ratio {
   width = high.value().minus(low.value())
   usual = Ratio { top: 1, bottom: 1_000_000_000_000_000_000 }
-  step.value().is_same_as(if width.top < width.bottom { usual.times(width) } else { usual })
+  if width.top < width.bottom { usual.times(width) } else { usual }
+}
+
+spec fn is_fine_step(step: Fraction, low: Fraction, high: Fraction) -> Bool {
+  opaque
+  step.value().is_same_as(fine_step_value(low, high))
 }
 
 // Its denominator is at most 10^18, or it's a multiple of the interval's fine step.
@@ -94,10 +136,22 @@ pub spec fn is_kept_short(rate: Fraction, low: Fraction, high: Fraction) -> Bool
     or any step: Fraction { is_fine_step(step, low, high) and is_multiple(rate, step) }
 }
 
+pub spec fn is_rounded(
+  rate: Fraction,
+  low: Fraction,
+  high: Fraction,
+  tolerance: Fraction,
+  step: Fraction?,
+) -> Bool {
+  fits_step(rate, step)
+    and if step is none and tolerance.numerator.value() > 0 { is_kept_short(rate, low, high) }
+}
+
 // They're the nearest multiple, and the next one on the rate's other side.
 pub spec fn StandIns.are_around(self, rate: Fraction, step: Fraction) -> Bool {
   opaque
-  is_nearest_multiple(@nearest, rate, step)
+  step.numerator.value() > 0
+    and is_nearest_multiple(@nearest, rate, step)
     and if rate.is_at_most(@nearest) {
       @other_side.value().is_same_as(@nearest.value().minus(step.value()))
     } else {
@@ -105,9 +159,19 @@ pub spec fn StandIns.are_around(self, rate: Fraction, step: Fraction) -> Bool {
     }
 }
 
-pub spec fn StandIns.are_for(self, rate: Fraction, step: Fraction?) -> Bool {
+pub spec fn StandIns.are_for(
+  self,
+  rate: Fraction,
+  low: Fraction,
+  high: Fraction,
+  tolerance: Fraction,
+  step: Fraction?,
+) -> Bool {
   opaque
   if step is some(size) { return @are_around(rate, size) }
+  if tolerance.numerator.value() > 0 and is_long(rate) {
+    return any fine: Fraction { is_fine_step(fine, low, high) and @are_around(rate, fine) }
+  }
 
   @nearest == rate and @other_side == rate
 }

@@ -21,7 +21,7 @@ pub proof fn step_hides_no_plan<T: Owned>(
   step: Fraction,
   answers: [Finding<T>],
 ) {
-  require tolerance.numerator.value() >= 0, step.numerator.value() > 0
+  require tolerance.numerator.value() >= 0
   require is_bounded(low, high, answers), are_exact(answers)
   require cover(ranges, low, high), every range in ranges { range.is_accurate(answers) }
   require every rate: Fraction { not is_open(rate, low, high, tolerance, step, answers) }
@@ -128,7 +128,7 @@ proof fn closed_end_limits_the_loss<T: Owned>(
 ) {
   spec is_safe = is_safe_on_the_way(cost, rate, end, tolerance, answers)
 
-  require tolerance.numerator.value() >= 0, step.numerator.value() > 0
+  require tolerance.numerator.value() >= 0
   require is_bounded(low, high, answers), are_exact(answers)
   require is_multiple(rate, step), rate.is_between(low, high)
   require is_cheapest_all_the_way(cost, rate, end, answers)
@@ -157,7 +157,7 @@ proof fn closed_end_limits_the_loss<T: Owned>(
 
   // If the end was passed over, one of its stand-ins is such a rate.
   prove every stand_ins: StandIns {
-    if stand_ins.are_for(end, step) {
+    if stand_ins.are_for(end, low, high, tolerance, step) {
       stand_ins.nearest.is_on_the_way(rate, end) or stand_ins.other_side.is_on_the_way(rate, end)
     }
   } by {

@@ -1,8 +1,8 @@
 // Chooses the next rate for a survey to ask about, once both ends have answers.
 //
 // A rate is *open* if two ranges meet there, it has no answer, and its doubt is above the
-// tolerance. With a step, one of the two multiples around it is asked about in its place, so one of
-// those has to be inside the interval and have no answer too.
+// tolerance. If it has to be rounded, one of the two multiples around it is asked about in its
+// place, so one of those has to be inside the interval and have no answer too.
 //
 // An answer can only lower the doubt at a rate. So the doubts in the queue may be too high but are
 // never too low, and one only has to be worked out again when it comes to the front.
@@ -17,7 +17,7 @@ import ./envelope { has_corner }
 import ./findings { Findings, ranges_meet_at_corners }
 import ./floor { Finding, is_among, is_answered, is_bounded }
 import ./fraction { Fraction }
-import ./multiple { fits_step, is_valid_step, stand_ins_for }
+import ./multiple { is_rounded, is_valid_step, stand_ins_for }
 import ./ratio
 
 type Question { rate: Fraction, doubt: Fraction }
@@ -80,7 +80,8 @@ pub fn Questions.next<T: Owned>(edit self, findings: Findings<T>) -> Fraction? {
   claim @is_about(old @low, old @high, old @tolerance, old @step)
   claim terminates
   claim if result is some(rate) {
-    is_new_inside(rate, @low, @high, findings.answers) and fits_step(rate, @step)
+    is_new_inside(rate, @low, @high, findings.answers)
+      and is_rounded(rate, @low, @high, @tolerance, @step)
   }
 
   claim if (old self).misses_only([], findings.answers) {
@@ -149,15 +150,15 @@ fn Questions.if_open<T: Owned>(self, rate: Fraction, findings: Findings<T>) -> Q
 // Returns the rate to ask about in place of this one, or none if it has to be passed over.
 fn Questions.stand_in<T: Owned>(self, rate: Fraction, findings: Findings<T>) -> Fraction? {
   proved require is_new_inside(rate, @low, @high, findings.answers)
-  claim (result is none) == is_passed_over(rate, @low, @high, @step, findings.answers)
+  claim (result is none) == is_passed_over(rate, @low, @high, @tolerance, @step, findings.answers)
   claim if result is some(asked) {
-    stands_in_for(asked, rate, @low, @high, @step, findings.answers)
+    stands_in_for(asked, rate, @low, @high, @tolerance, @step, findings.answers)
       and is_new_inside(asked, @low, @high, findings.answers)
-      and fits_step(asked, @step)
+      and is_rounded(asked, @low, @high, @tolerance, @step)
   }
 
-  stand_ins = stand_ins_for(rate, @step)
-  proof multiple.stand_ins_are_unique(stand_ins, rate, @step)
+  stand_ins = stand_ins_for(rate, @low, @high, @tolerance, @step)
+  proof multiple.stand_ins_are_unique(stand_ins, rate, @low, @high, @tolerance, @step)
   if stand_ins.nearest == rate or @may_ask(stand_ins.nearest, findings) { return stand_ins.nearest }
   if @may_ask(stand_ins.other_side, findings) { stand_ins.other_side } else { none }
 }

@@ -6,7 +6,7 @@ import ./floor {
   BrokenFloor, Estimate, Finding, are_in_order, is_among, is_answered, is_bounded, is_possible,
 }
 import ./fraction { Fraction }
-import ./multiple { fits_step, is_valid_step }
+import ./multiple { is_rounded, is_valid_step }
 import ./questions { Questions, only_new_corners_open }
 
 pub data Outcome<T: Owned> { findings: Findings<T>, is_cut_short: Bool }
@@ -56,9 +56,10 @@ pub fn gather_findings<T: Owned + Copy, E>(
 
   claim before ask<T>(rate, _) { is_new_question(rate, earlier) } except [optimizer]
   claim before ask<T>(rate, _) { rate.is_between(low, high) } except [optimizer]
-  claim before ask<T>(rate, _) { rate == low or rate == high or fits_step(rate, step) } except [
-    optimizer,
-  ]
+  claim before ask<T>(rate, _) {
+    rate == low or rate == high or is_rounded(rate, low, high, tolerance, step)
+  } except [optimizer]
+
   claim before ask<T>(rate, _) {
     follows_the_rule(rate, low, high, tolerance, step, earlier)
   } except [optimizer]

@@ -177,6 +177,10 @@ pub fn explore<T: Owned + Copy, E>(
 // With a `step`, it asks about the nearest whole multiple of that in place of any rate but the two
 // ends. If that multiple already has an answer or is outside the interval, it tries the next one on
 // the rate's other side, and passes over the rate only if neither can be asked.
+//
+// With no step and a tolerance above zero, a rate whose denominator is above 10^18 is treated as if
+// the step were 1/10^18, times the interval's width if that's less than 1. With no step and no
+// tolerance, every rate is exact, and the search may be slow.
 pub fn survey<T: Owned + Copy, E>(
   low: Fraction,
   high: Fraction,
@@ -238,9 +242,9 @@ pub fn survey<T: Owned + Copy, E>(
     }
   } except [optimizer]
 
-  // It asks about the ends, and then always about the open rate with the most doubt, or with a step
-  // a multiple beside it. It's cut short exactly if one is left, and then it has used all its
-  // calls.
+  // It asks about the ends, and then always about the open rate with the most doubt, or the
+  // multiple that stands in for it. It's cut short exactly if one is left, and then it has used all
+  // its calls.
   claim before survey_search.ask<T>(rate, _) {
     survey_search.follows_the_rule(rate, low, high, tolerance, step, earlier)
   } except [optimizer]

@@ -72,17 +72,69 @@ proof fn neighbor_is_one_step_away(
   }
 }
 
-pub proof fn stand_ins_are_unique(stand_ins: StandIns, rate: Fraction, step: Fraction?) {
-  require is_valid_step(step), stand_ins.are_for(rate, step)
+pub proof fn stand_ins_are_unique(
+  stand_ins: StandIns,
+  rate: Fraction,
+  low: Fraction,
+  high: Fraction,
+  tolerance: Fraction,
+  step: Fraction?,
+) {
+  require stand_ins.are_for(rate, low, high, tolerance, step)
   claim every others: StandIns {
-    if others.are_for(rate, step) { others == stand_ins }
+    if others.are_for(rate, low, high, tolerance, step) { others == stand_ins }
   } by {
     if step is some(size) { only_one_pair_is_around(others, stand_ins, rate, size) }
+    prove every a: Fraction {
+      every b: Fraction {
+        if is_fine_step(a, low, high)
+            and others.are_around(rate, a)
+            and is_fine_step(b, low, high)
+            and stand_ins.are_around(rate, b) {
+          others == stand_ins
+        }
+      }
+    } by {
+      fine_step_is_unique(a, b, low, high)
+      only_one_pair_is_around(others, stand_ins, rate, a)
+    }
   }
 }
 
+proof fn narrowed_step_is_fine(
+  step: Fraction,
+  usual: Fraction,
+  width: Fraction,
+  low: Fraction,
+  high: Fraction,
+) {
+  spec exact_usual = Ratio { top: 1, bottom: max_denominator }
+  spec exact_width = high.value().minus(low.value())
+
+  require usual.value().is_same_as(exact_usual), width.value().is_same_as(exact_width)
+  require step.value().is_same_as(usual.value().times(width.value()))
+  require exact_width.top < exact_width.bottom
+
+  claim is_fine_step(step, low, high)
+
+  ratio.substitute(usual.value(), exact_usual, width.value(), exact_width)
+  ratio.sameness_is_transitive(
+    step.value(),
+    usual.value().times(width.value()),
+    exact_usual.times(exact_width),
+  )
+}
+
+proof fn fine_step_is_unique(a: Fraction, b: Fraction, low: Fraction, high: Fraction) {
+  require is_fine_step(a, low, high), is_fine_step(b, low, high)
+  claim a == b
+
+  ratio.sameness_is_transitive(a.value(), fine_step_value(low, high), b.value())
+  fraction.equality_is_by_value(a, b)
+}
+
 proof fn only_one_pair_is_around(a: StandIns, b: StandIns, rate: Fraction, step: Fraction) {
-  require step.numerator.value() > 0, a.are_around(rate, step), b.are_around(rate, step)
+  require a.are_around(rate, step), b.are_around(rate, step)
   claim a == b
 
   nearest_is_unique(a.nearest, b.nearest, rate, step)
@@ -123,7 +175,7 @@ pub proof fn no_multiple_is_skipped(
   spec nearest = stand_ins.nearest
   spec other = stand_ins.other_side
 
-  require step.numerator.value() > 0, stand_ins.are_around(rate, step), is_multiple(multiple, step)
+  require stand_ins.are_around(rate, step), is_multiple(multiple, step)
 
   claim nearest.is_on_the_way(multiple, rate) or other.is_on_the_way(multiple, rate)
 

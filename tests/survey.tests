@@ -408,3 +408,68 @@ test "with a tolerance and no step, a smooth optimizer's rates stay short" {
   expect whole.answers.size == 28 and whole.doubt.to_fixed(6) == "0.009897"
   expect not whole.is_cut_short
 }
+
+test "so they do through a thousand calls" {
+  set_time_limit(120s)
+  setup = Setup { high: Fraction(8), tolerance: Fraction(1, 10.pow(9)), max_calls: 1_000 }
+  report = setup.run(ridge).result()
+  expect report.answers.size == 1_000 and report.is_cut_short
+  expect report.answers.all(
+    answer => answer.rate.denominator.to_int() is some(n) and n <= 10.pow(18)
+  )
+}
+
+test "so they do when the floors are a little low" {
+  run = Setup { high: Fraction(8), tolerance: Fraction(1, 10) }.run(rate => {
+    square = rate.mul(rate)
+    cost = Cost { fixed: square.mul(rate).mul(Fraction(2)), per_unit: square.mul(Fraction(-3)) }
+    Estimate {
+      plan: Plan { details: "cubic", cost },
+      floor: cost.at(rate).mul(Fraction(1_001, 1_000)),
+    }
+  })
+
+  expect run.asked.starts_with("1 8 146/27 51974/14013 ") and run.result().answers.size == 100
+  expect run.result().doubt == Fraction(64, 125) and run.result().is_cut_short
+}
+
+const tiny = Fraction(1, 10.pow(18))
+
+// Returns what's asked after the ends, of two plans that meet at this rate.
+fn Setup.asked_near(self, tie: Fraction) -> Text {
+  flat = Plan<Text> {
+    details: "flat",
+    cost: Cost { fixed: tie.mul(Fraction(3)), per_unit: Fraction(0) },
+  }
+
+  run = @run(rate => cheapest_of([plan("steep", 0, 3), flat], rate))
+  expect run.ranges() == "steep {@low} to {tie}, flat {tie} to {@high}"
+  expect not run.result().is_cut_short
+  run.asked.strip_prefix("{@low} {@high} ") else panic("the ends come first")
+}
+
+fn decimals(text: Str) -> Text {
+  text.words().map(word => "{Fraction.parse(word) else panic("it's a decimal")}").join(" ")
+}
+
+test "a long rate is treated as if there were a fine step, and is still exact in the report" {
+  tie = Fraction(10.pow(18) + 1, 3 * 10.pow(18))
+  setup = Setup { low: Fraction(0), high: Fraction(2), tolerance: cent }
+  expect setup.asked_near(tie) == decimals("0.333333333333333334")
+  expect Setup { ..setup, tolerance: tiny.mul(Fraction(1, 10.pow(12))) }.asked_near(tie)
+    == decimals("0.333333333333333334 0.333333333333333333")
+  expect Setup { ..setup, low: Fraction(3, 10), high: Fraction(2, 5) }.asked_near(tie)
+    == decimals("0.3333333333333333337")
+
+  // It's asked about exactly if there's no tolerance, or if it's a multiple of my own step.
+  expect Setup { ..setup, tolerance: Fraction(0) }.asked_near(tie) == "{tie}"
+  expect Setup { ..setup, step: tiny.mul(Fraction(1, 3)) }.asked_near(tie) == "{tie}"
+}
+
+test "a denominator of just 10^18 isn't long" {
+  // The fine step is 3/10^19.
+  setup = Setup { low: Fraction(0), high: Fraction(3, 10), tolerance: tiny.mul(cent) }
+  expect setup.asked_near(tiny) == "{tiny}"
+  expect setup.asked_near(Fraction(1, 10.pow(18) + 1))
+    == decimals("0.0000000000000000009 0.0000000000000000012")
+}

@@ -64,6 +64,14 @@ fn multiples_beside(rate: Number, step: Number) -> List<Number> {
 
 fn distance(a: Number, b: Number) -> Number { greatest([a.minus(b), b.minus(a)]) }
 
+fn Request.step_at(self, rate: Number) -> Number? {
+  if @step is not none { return @step }
+  limit = Number(1_000_000_000_000_000_000)
+  is_long = limit.is_below(Number { ..Number(1), top: rate.to_fraction().denominator })
+  if not is_long or @tolerance.equals(Number(0)) { return none }
+  in_order([Number(1), @high.minus(@low)])[0].over(limit)
+}
+
 fn Request.can_ask(self, rate: Number, answers: [Said]) -> Bool {
   not (rate.is_below(@low) or @high.is_below(rate) or answers.any(said => said.rate.equals(rate)))
 }
@@ -76,7 +84,12 @@ fn Request.next_rate(self, answers: [Said]) -> Number? {
   var most = @tolerance, next: Number? = none
   for rate in @boundaries(answers) {
     if not @can_ask(rate, answers) { continue }
-    choices: List<Number> = if @step is some(step) { multiples_beside(rate, step) } else { [rate] }
+    choices: List<Number> = if @step_at(rate) is some(step) {
+      multiples_beside(rate, step)
+    } else {
+      [rate]
+    }
+
     asked = choices.first_where(choice => @can_ask(choice, answers)) else continue
     doubt = doubt_at(answers, rate)
     if most.is_below(doubt) { (most, next) = (doubt, asked) }
@@ -100,7 +113,9 @@ fn Request.expect_good_questions(self, calls: [Said]) {
     expect not known.any(said => said.rate.equals(call.rate))
     expect not call.rate.is_below(@low) and not @high.is_below(call.rate)
     expect @next_rate(known) is some(rate) and rate.equals(call.rate)
-    if @step is some(step) and not call.rate.equals(@low) and not call.rate.equals(@high) {
+    if @step_at(call.rate) is some(step)
+        and not call.rate.equals(@low)
+        and not call.rate.equals(@high) {
       expect call.rate.over(step).to_fraction().denominator.to_int() == 1
     }
   }

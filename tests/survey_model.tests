@@ -112,6 +112,24 @@ test "so they do with a step in a crowded world" (
   try_true_floors(crowd.world(), setup, step_for(crowd, units))
 }
 
+// The crowd's ranges are each about 1/10^18 wide, in an interval that may be narrower than 1 or
+// not. So its rates are long, and there are few multiples of the fine step among them.
+fn squeezed_world(crowd: Crowd, unit: Share, reach: (Share, Share)) -> World {
+  lines = Crowd { ..crowd, rate_unit: (unit, 7 * 10.pow(18)) }.world().lines
+  origin = crowd.rate_origin.number()
+  World(lines, origin.minus(Number(reach.0, 12)), origin.plus(Number(reach.1, 12)))
+}
+
+test "so they do with no step, where the rates are long" (
+  crowd: Crowd,
+  setup: Setup,
+  unit: Share,
+  reach: (Share, Share),
+) {
+  set_time_limit(120s)
+  try_true_floors(squeezed_world(crowd, unit, reach), setup)
+}
+
 // At so many halves, the best plan's per-unit cost falls by a power of ten. Where a sharp bend is
 // beside a gentle one, two plans meet far from the middle of the rates that they were found at.
 type Bends = [(Small, Few); 4]
@@ -236,6 +254,17 @@ test "so it does with a step" (
 ) {
   set_time_limit(120s)
   try_continuing(crowd.world(), setup, more_calls, step_for(crowd, units).to_fraction())
+}
+
+test "so it does where the rates are long" (
+  crowd: Crowd,
+  setup: Setup,
+  more_calls: CallCount,
+  unit: Share,
+  reach: (Share, Share),
+) {
+  set_time_limit(120s)
+  try_continuing(squeezed_world(crowd, unit, reach), setup, more_calls)
 }
 
 fn expect_same_as_explore(world: World, picks: [u8; 5]) {
