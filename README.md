@@ -73,7 +73,7 @@ A plan that it never returns can't be noticed, so an optimizer that's wrong but 
 ## Stopping early
 For `survey`, your optimizer returns any plan, and a *floor*: its promise that no plan costs less than that at this rate. A solver's lower bound will do. A plan is *possible* if it breaks no floor. The *doubt* at a rate is the most that a possible plan could save there against the cheapest plan found.
 
-`survey` asks about the low end and then the high end. After that, a rate is *open* if two ranges meet there, it has no answer, and its doubt is above your tolerance. It always asks about the open rate with the most doubt, the lowest on a tie, until none is open or it reaches your limit on calls.
+`survey` asks about the low end and then the high end. After that, a rate is *open* if two ranges meet there, it has no answer, and its doubt is above your tolerance. It always asks about the open rate with the most doubt, the lowest on a tie, until none is open or it reaches your limit on calls. With a step, or if that rate is a very long fraction, it may ask about one close by, as described below.
 
 ```stet
 import local/switchpoints { Cost, Estimate, Fraction, Plan, SurveyReport }
@@ -131,7 +131,7 @@ asked about 1.00, 2.86, 4.67, 6.00
 | In a survey's report | What it is |
 |-|-|
 | `ranges` | As above, but of the cheapest plans that were found. Each has the greatest `doubt` anywhere in it, ends included. |
-| `doubt` | The greatest doubt of all. Weak floors can leave it above the tolerance, since no rate is asked about twice. So can a step. |
+| `doubt` | The greatest doubt of all. Weak floors can leave it above the tolerance, since no rate is asked about twice. So can a step, or a long rate. |
 | `is_cut_short` | Whether a rate was still open when the calls ran out. |
 | `safest` | As above, but with regret measured against the cheapest possible plan. |
 | `answers` | Each `rate` with its `plan` and `floor`, in order of rate, including the earlier ones. |
@@ -150,19 +150,29 @@ asked about 1.00, 2.86, 4.67, 6.00
 
 Floors are compared exactly, so if your solver works in floats, lower its bound by more than its rounding error.
 
-With an optimizer that takes no time, a survey of 1,000 calls usually took a tenth of a second or less, 10,000 took half a second, and 50,000 took 14 seconds. Long fractions are slower. With a best cost that's an exact cubic in the rate, the rates grew to thousands of bits, and 1,000 calls took from 2 to 15 seconds. A tolerance stops such a search sooner, and a step keeps its rates short. With a step of 1/1,000,000, the same 1,000 calls took under a tenth of a second, 10,000 took 1.5 seconds and 50,000 took half a minute.
+With an optimizer that takes no time, a survey of 1,000 calls usually took a tenth of a second or less, 10,000 took up to two seconds, and 50,000 took up to a minute. Long fractions are slower: see "Long rates" below.
 
 ### Asking only about whole cents
 Don't round a rate yourself, since your floor would then be for another rate than the one that you were asked about. Give `survey` a `step`, which may be any fraction above zero. `explore` takes none.
 
 - It picks an open rate as above, and then asks about the nearest whole multiple of the step. Halfway between two, it takes the lower, also for negative rates. Multiples are counted from zero, and not from `low`.
+- If that multiple already has an answer or is outside the interval, it asks about the next multiple on the open rate's other side. If neither can be asked, it passes over the rate, which then isn't open and doesn't make the search cut short.
+- Rates are ranked by their own doubt, and not their multiples'. One that itself has an answer isn't open.
 - The answer is recorded for the rate that was really asked. Nothing in the report is rounded, so ranges may still meet at 14/3.
 - The two ends are asked just as you give them. Neither they nor the rates of `earlier` have to be multiples.
-- A rate isn't open if its nearest multiple already has an answer or is outside the interval. The search goes on to the next, and doesn't try another multiple. So a search that isn't cut short can leave a doubt above your tolerance, even with exact floors. Look at the report's `doubt`, and continue with a finer step if it's too large.
+
+With floors equal to the plans' costs, a search that isn't cut short has missed no plan that saves more than the tolerance at any multiple in the interval. Between two multiples it may have, so the report's `doubt` can be above your tolerance. If those rates matter, continue with a finer step.
+
+### Long rates
+If the best plan changes smoothly with the rate, each rate where two plans tie can have many times the digits of the last. So with no step and a tolerance above zero, an open rate is *long* if its denominator is above 10^18, and is treated as if you had given the *fine step*. That's 1/10^18, times the interval's width if that's less than 1. Other open rates are asked about exactly, and nothing in the report is rounded. As with any step, a long rate is passed over if neither multiple can be asked, and its doubt can then stay above a very small tolerance.
+
+With a tolerance of 1/10^9, 1,000 calls of a ridge regression with five weights took about a second.
+
+**A tolerance of zero with no step stays exact, and may be slow.** Just 20 calls of that regression can then take minutes, so a limit on calls won't protect you. Give a tolerance above zero, however small, or a step.
 
 ## What's proved
 These hold whatever your optimizer answers, except where they say that it has to be right. They have three limits:
-- None is about speed. If the best plan changes smoothly with the rate, the rates can get very long. One survey with no step, and floors 0.1% below the costs, took a minute and a half for 59 calls.
+- None is about speed. With no step and no tolerance, or in `explore`, nothing limits how long the rates get.
 - The rules on failures are about those that the search raises itself. If your optimizer runs another search and that fails, its failure is passed on, and looks the same.
 - The proofs are checked for plans whose `details` are an Int, and those of `explore` for the demo's routes too. They rely on the claims of `big` and std.
 
@@ -191,12 +201,14 @@ Of every report:
 - No possible plan beats a range's plan in that range by more than its doubt, and one does beat it by just that much. If your floors are true, every plan that exists is possible. The report's `doubt` is the greatest of the ranges'.
 - No possible plan beats the safest by more than `worst_regret` in the interval, and one does at `worst_at`. No plan that was found has a smaller worst regret.
 - `answers` holds exactly the earlier answers and what the optimizer returned, in order of rate.
-- It's cut short exactly when a rate is still open, and then it has used all its calls. A survey that isn't cut short may still have missed a much better plan, because of weak floors or a step, so look at its `doubt`.
+- It's cut short exactly when a rate is still open, and then it has used all its calls. A survey that isn't cut short may still have missed a much better plan, because of weak floors or between two multiples of a step, so look at its `doubt`.
+- With a step, and every answer's floor equal to its plan's cost, a survey that isn't cut short has missed no possible plan that saves more than the tolerance at any multiple in the interval.
 
 Of every survey that returns or fails:
 - Every rate that's asked about is in the interval and has no answer yet, earlier or new. There are at most `max_calls` calls.
 - With a step, every rate that's asked about, other than the two ends, is a whole multiple of it.
-- It asks about the ends that have no answer, low first, and then always about the open rate with the most doubt, the lowest on a tie. With a step, it asks about that open rate's nearest multiple, the lower of two that are equally near.
+- With a tolerance above zero and no step, every rate that's asked about, other than the two ends, has a denominator of at most 10^18 or is a whole multiple of the fine step.
+- It asks about the ends that have no answer, low first, and then always about the open rate with the most doubt, the lowest on a tie. With a step, or for a long rate, it asks about that open rate's nearest multiple, the lower of two that are equally near. If that can't be asked, it asks about the next one on the rate's other side.
 - The same answers always lead to the same next question, given the same interval, tolerance and step. So a survey that continues from another's answers asks what a larger limit would have, as long as your optimizer answers as it would have then.
 - It refuses exactly when there's a backward interval, a negative tolerance, two earlier answers for one rate, too few calls for the ends, or a step of zero or less. It then asks nothing. A refusal for the step holds that step.
 - Otherwise it fails with a `BrokenFloor` exactly when some answer's plan breaks some answer's floor, and the error names such a floor and plan. So true floors are never blamed.
@@ -210,7 +222,7 @@ A survey always ends if the optimizer does, and no answer can make it panic, sho
 
 ## What's only tested
 - The order of `explore`'s questions, and which plan is chosen when several are equally good. The tests compare whole searches with brute force, on plans that often tie and on large fractions, for optimizers that are right, wrong once or wrong often.
-- Which plan a survey chooses when several are equally good, which end it names when the regret is the same at both, and the numbers that its refusals hold, other than the step. The tests compare whole surveys with brute force, with and without a step, for true floors and broken ones, and stop and continue them.
+- Which plan a survey chooses when several are equally good, which end it names when the regret is the same at both, and the numbers that its refusals hold, other than the step. The tests compare whole surveys with brute force, with and without a step, with long rates, for true floors and broken ones, and stop and continue them.
 - That with floors equal to the plans' costs, no tolerance, no step, no earlier answers and calls to spare, `survey` asks about the same rates as `explore`, and gives the same ranges and safest plan.
 - Converting fractions to and from text, decimals and floats, and the wording of errors.
 - That another project can add the package, prove it and run the examples above. That's test/importer.sh and test/survey_importer.sh, which `stet test --scripts` runs.
