@@ -148,9 +148,29 @@ asked about 1.00, 2.86, 4.67, 6.00
 | `NonPositiveStep` | The `step` is zero or less, and none of the four refusals above applies. It holds the step. |
 | Your own failure | Your optimizer fails. |
 
+A survey that fails returns no answers. If they're costly, have your optimizer save each one, and pass them as `earlier` next time.
+
 Floors are compared exactly, so if your solver works in floats, lower its bound by more than its rounding error.
 
-With an optimizer that takes no time, a survey of 1,000 calls usually took a tenth of a second or less, 10,000 took up to two seconds, and 50,000 took up to a minute. Long fractions are slower: see "Long rates" below.
+With an optimizer that takes no time, a survey of 1,000 calls usually took a tenth of a second or less, 10,000 took up to two seconds, and 50,000 took up to about a minute. Long fractions are slower: see "Long rates" below.
+
+### When one floor is weak
+No rate is asked about twice, so a floor that's far too low stays in the search. Just one, as from a solver that once ran out of time, can spoil it in two ways.
+- **It can end the search.** A rate that has an answer isn't open, whatever its doubt. If your solver returns truck with a floor of 0 at 20/7, where truck and barge meet, the search stops, isn't cut short, and never finds rail.
+- **It can take your calls.** The doubt is greatest beside that floor, so the search may ask ever nearer to its rate, and leave the rest of the interval unasked.
+
+Either way the report's `doubt` is right, and stays above your tolerance. So check that, and not just `is_cut_short`. Then continue without the weak answer, and give your solver more time. That rate can then be asked about again.
+
+```stet
+// Keeps the answers whose floor is within `max_gap` of their plan's cost.
+fn without_weak(answers: [Finding<Text>], max_gap: Fraction) -> List<Finding<Text>> {
+  answers.filter(answer => {
+    gap = answer.plan.cost.at(answer.rate).sub(answer.floor)
+    not max_gap.is_less_than(gap)
+  })
+}
+```
+Pass `earlier: without_weak(first.answers, tolerance)`. An answer that you leave out takes its plan with it, and if it was for an end, `max_calls` has to allow a call for that end.
 
 ### Asking only about whole cents
 Don't round a rate yourself, since your floor would then be for another rate than the one that you were asked about. Give `survey` a `step`, which may be any fraction above zero. `explore` takes none.
@@ -162,6 +182,17 @@ Don't round a rate yourself, since your floor would then be for another rate tha
 - The two ends are asked just as you give them. Neither they nor the rates of `earlier` have to be multiples.
 
 With floors equal to the plans' costs, a search that isn't cut short has missed no plan that saves more than the tolerance at any multiple in the interval. Between two multiples it may have, so the report's `doubt` can be above your tolerance. If those rates matter, continue with a finer step.
+
+**Check a step that you read from text.** `Fraction.parse` returns none for text that it can't read, such as "1e-2", or "0.01" with a newline after it, and a `step` of none means no step. So `step: Fraction.parse(text)` compiles, and can silently ask your solver about 20/7. To have bad text stop your program, pass `step: read_step(text)`:
+
+```stet
+data UnreadableStep { text: Text }
+
+fn read_step(text: Str) -> Fraction {
+  Fraction.parse(text) else fail UnreadableStep { text }
+}
+```
+Don't make a step from a float either, since `from_float(0.01)` isn't quite a cent.
 
 ### Long rates
 If the best plan changes smoothly with the rate, each rate where two plans tie can have many times the digits of the last. So with no step and a tolerance above zero, an open rate is *long* if its denominator is above 10^18, and is treated as if you had given the *fine step*. That's 1/10^18, times the interval's width if that's less than 1. Other open rates are asked about exactly, and nothing in the report is rounded. As with any step, a long rate is passed over if neither multiple can be asked, and its doubt can then stay above a very small tolerance.
@@ -224,8 +255,9 @@ A survey always ends if the optimizer does, and no answer can make it panic, sho
 - The order of `explore`'s questions, and which plan is chosen when several are equally good. The tests compare whole searches with brute force, on plans that often tie and on large fractions, for optimizers that are right, wrong once or wrong often.
 - Which plan a survey chooses when several are equally good, which end it names when the regret is the same at both, and the numbers that its refusals hold, other than the step. The tests compare whole surveys with brute force, with and without a step, with long rates, for true floors and broken ones, and stop and continue them.
 - That with floors equal to the plans' costs, no tolerance, no step, no earlier answers and calls to spare, `survey` asks about the same rates as `explore`, and gives the same ranges and safest plan.
+- That continuing without a weak answer gets a survey past it, and that `read_step` stops at bad text.
 - Converting fractions to and from text, decimals and floats, and the wording of errors.
-- That another project can add the package, prove it and run the examples above. That's test/importer.sh and test/survey_importer.sh, which `stet test --scripts` runs.
+- That another project can add the package, prove it and run the two programs above. That's test/importer.sh and test/survey_importer.sh, which `stet test --scripts` runs.
 - That a project which says `must not panic` can call every function, and rely on the claims. That's test/strict_importer.sh.
 
 With an optimizer that takes no time, `explore` found 100,000 ranges in about half a second.
