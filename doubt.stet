@@ -229,7 +229,6 @@ pub proof fn same_answers_same_question<T: Owned>(
     }
   } by {
     fraction.equality_is_by_value(first, other)
-    prove first == other
     prove every stand_ins: StandIns {
       if stand_ins.are_for(first, low, high, tolerance, step) { a == b }
     } by {

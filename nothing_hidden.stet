@@ -87,6 +87,7 @@ proof fn ranges_meet_inside<T: Owned>(
   claim ranges[at].low == low or ranges_meet(ranges[at].low, answers)
   claim ranges[at].high == high or ranges_meet(ranges[at].high, answers)
 
+  // Each of its ends is the interval's, or is shared with a neighbor.
   if at > 0 { neighbors_meet(ranges[at - 1], ranges[at], answers) }
   if at + 1 < ranges.size { neighbors_meet(ranges[at], ranges[at + 1], answers) }
 }
@@ -108,12 +109,6 @@ proof fn plan_is_cheapest<T: Owned>(range: SurveyRange<T>, rate: Fraction, answe
   require range.is_accurate(answers), rate.is_between(range.low, range.high)
   claim is_cheapest_all_the_way(range.plan.cost, rate, range.low, answers)
   claim is_cheapest_all_the_way(range.plan.cost, rate, range.high, answers)
-
-  prove every other: Fraction {
-    if other.is_on_the_way(rate, range.low) or other.is_on_the_way(rate, range.high) {
-      other.is_between(range.low, range.high)
-    }
-  }
 }
 
 proof fn closed_end_limits_the_loss<T: Owned>(
@@ -165,7 +160,6 @@ proof fn closed_end_limits_the_loss<T: Owned>(
   }
 
   prove end.is_on_the_way(rate, end)
-  prove is_cheapest_found(cost, end, answers)
   prove is_too_doubtful(end, tolerance, answers) or loses_at_most(cost, tolerance, end, answers)
 }
 
@@ -186,7 +180,6 @@ proof fn exact_answer_leaves_no_doubt<T: Owned>(
       }
     }
   } by {
-    prove answer.allows(rival)
     ratio.order_is_transitive(
       cost.value_at(rate),
       answer.plan.cost.value_at(rate),
@@ -221,7 +214,6 @@ proof fn both_sides_limit_the_loss<T: Owned>(
       }
     }
   } by {
-    prove rate.is_between(below, above)
     doubt.ends_limit_the_loss(line, tolerance, below, above, answers)
   }
 }

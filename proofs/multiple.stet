@@ -19,7 +19,6 @@ proof fn count_decides(steps: Steps, multiple: Fraction, rate: Fraction, step: F
   ratio.substitute(limit, limit, multiple.value(), exact)
   scaling_keeps_order(2 * top - bottom, 2 * steps.count * bottom, step.denominator.value())
   scaling_keeps_order(2 * top + bottom, 2 * steps.count * bottom, step.denominator.value())
-  prove exact.top * least.bottom == 2 * steps.count * bottom * step.denominator.value()
 }
 
 proof fn scaling_keeps_order(a: Int, b: Int, factor: Int) {
@@ -60,16 +59,8 @@ proof fn neighbor_is_one_step_away(
   exact = size.times(Ratio { top: steps.count, bottom: 1 })
   above = size.times(Ratio { top: more.count, bottom: 1 })
   below = size.times(Ratio { top: fewer.count, bottom: 1 })
-  ratio.substitute(multiple.value(), exact, size, size)
   ratio.sameness_is_transitive(multiple.value().plus(size), exact.plus(size), above)
   ratio.sameness_is_transitive(multiple.value().minus(size), exact.minus(size), below)
-  if neighbor.value().is_same_as(multiple.value().plus(size)) {
-    ratio.sameness_is_transitive(neighbor.value(), multiple.value().plus(size), above)
-  }
-
-  if neighbor.value().is_same_as(multiple.value().minus(size)) {
-    ratio.sameness_is_transitive(neighbor.value(), multiple.value().minus(size), below)
-  }
 }
 
 pub proof fn stand_ins_are_unique(
@@ -118,11 +109,6 @@ proof fn narrowed_step_is_fine(
   claim is_fine_step(step, low, high)
 
   ratio.substitute(usual.value(), exact_usual, width.value(), exact_width)
-  ratio.sameness_is_transitive(
-    step.value(),
-    usual.value().times(width.value()),
-    exact_usual.times(exact_width),
-  )
 }
 
 proof fn fine_step_is_unique(a: Fraction, b: Fraction, low: Fraction, high: Fraction) {
@@ -182,13 +168,8 @@ pub proof fn no_multiple_is_skipped(
   neighbor_is_multiple(nearest, other, step)
   near_is_within_a_step(nearest.value(), rate.value(), step.value())
   if rate.is_at_most(nearest) {
-    ratio.order_is_transitive(other.value(), nearest.value().minus(step.value()), rate.value())
     multiples_are_a_step_apart(multiple, nearest, step)
-    ratio.order_is_transitive(multiple.value(), nearest.value().minus(step.value()), other.value())
-    multiples_are_a_step_apart(nearest, multiple, step)
-    ratio.order_is_transitive(rate.value(), multiple.value(), nearest.value().minus(step.value()))
   } else {
-    ratio.order_is_transitive(rate.value(), nearest.value().plus(step.value()), other.value())
     multiples_are_a_step_apart(nearest, multiple, step)
     ratio.order_is_transitive(other.value(), nearest.value().plus(step.value()), multiple.value())
   }
@@ -219,7 +200,6 @@ proof fn multiples_are_a_step_apart(a: Fraction, b: Fraction, step: Fraction) {
     ratio.substitute(b.value(), upper, a.value(), lower)
     prove to_a.count < to_b.count
     prove lower.plus(size).is_at_most(upper)
-    ratio.substitute(a.value(), lower, size, size)
     ratio.substitute(a.value().plus(size), lower.plus(size), b.value(), upper)
   }
 }
