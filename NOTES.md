@@ -38,6 +38,6 @@ Of `survey`, which can stop early:
 - `explore` asks about the low end, then the high end, and then always about the lowest gap that's still open. So the same answers always lead to the same questions.
 - If `survey` has several reasons to refuse, it gives the first of these: a backward interval, a negative tolerance, two earlier answers for one rate, too low a limit, a step of zero or less. A refusal comes before an error in the earlier answers. A negative limit is always too low.
 - If several floors are broken at once, the error names one of them. A plan is checked against its own floor first.
-- `explore`, like `survey`, returns none of its answers if it fails.
+- A search that fails returns none of its answers.
 - `Fraction.parse` refuses a number of more than 5,000 digits, unless it's given a larger `max_digits`.
 - `to_fixed` rounds a half to the even digit.

@@ -257,7 +257,9 @@ A survey always ends if the optimizer does, and no answer can make it panic, sho
 - That with floors equal to the plans' costs, no tolerance, no step, no earlier answers and calls to spare, `survey` asks about the same rates as `explore`, and gives the same ranges and safest plan.
 - That continuing without a weak answer gets a survey past it, and that `read_step` stops at bad text.
 - Converting fractions to and from text, decimals and floats, and the wording of errors.
-- That another project can add the package, prove it and run the two programs above. That's test/importer.sh and test/survey_importer.sh, which `stet test --scripts` runs.
-- That a project which says `must not panic` can call every function, and rely on the claims. That's test/strict_importer.sh.
+- That another project can add the package, prove it and run the two programs above. That's slow/importer.sh and slow/survey_importer.sh.
+- That a project which says `must not panic` can call every function, and rely on the claims. That's slow/strict_importer.sh.
+
+Those three scripts prove the package again, which takes minutes, so `stet test` leaves them out. After a change, run each with `sh` from this folder.
 
 With an optimizer that takes no time, `explore` found 100,000 ranges in about half a second.

@@ -136,6 +136,7 @@ pub spec fn is_kept_short(rate: Fraction, low: Fraction, high: Fraction) -> Bool
     or any step: Fraction { is_fine_step(step, low, high) and is_multiple(rate, step) }
 }
 
+// What holds of every rate that a survey asks about, other than the two ends.
 pub spec fn is_rounded(
   rate: Fraction,
   low: Fraction,

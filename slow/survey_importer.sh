@@ -1,3 +1,3 @@
 #!/bin/sh
 # Proves and runs the README's example of `survey` in a new project.
-exec sh test/importer.sh '## Stopping early' 'That prints:'
+exec sh slow/importer.sh '## Stopping early' 'That prints:'
