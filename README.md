@@ -170,7 +170,7 @@ fn without_weak(answers: [Finding<Text>], max_gap: Fraction) -> List<Finding<Tex
   })
 }
 ```
-Pass `earlier: without_weak(first.answers, tolerance)`. An answer that you leave out takes its plan with it, and if it was for an end, `max_calls` has to allow a call for that end.
+Pass `earlier: without_weak(first.answers, max_gap)`, where `max_gap` is the most that your solver leaves when it has enough time. An answer that you leave out takes its plan with it, and if it was for an end, `max_calls` has to allow a call for that end.
 
 ### Asking only about whole cents
 Don't round a rate yourself, since your floor would then be for another rate than the one that you were asked about. Give `survey` a `step`, which may be any fraction above zero. `explore` takes none.
