@@ -85,6 +85,13 @@ test "other text is refused" {
   expect Fraction.parse("1.234", max_digits: 3) is none
 }
 
+test "a number of more than 5,000 digits is only read with a larger limit" {
+  (most, too_many) = ("9".repeat(5_000), "9".repeat(5_001))
+  expect Fraction.parse(most)?.text() == most
+  expect Fraction.parse(too_many) is none and Fraction.parse("1/{too_many}") is none
+  expect Fraction.parse(too_many, max_digits: 5_001)?.text() == too_many
+}
+
 test "a fraction reads back from its text" (numerator: Int, denominator: Int) {
   if denominator == 0 { return }
   fraction = Fraction(numerator, denominator)

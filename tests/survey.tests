@@ -168,6 +168,25 @@ test "a floor that's broken is an optimizer error, and nothing more is asked" {
   }
 }
 
+test "a plan is checked against its own floor before an earlier plan is" {
+  earlier = [Finding { rate: Fraction(8), plan: barge(), floor: Fraction(140) }]
+  expect Setup { earlier }.run(rate => rail_at_six(rate, 151)).asked == "1 6"
+  expect error_from(151, earlier) == BrokenFloor {
+    floor: Fraction(151),
+    rate: Fraction(6),
+    cost: rail().cost,
+    found_at: Fraction(6),
+  }
+}
+
+test "with a step, a broken floor names the rate that was really asked" {
+  rate = Fraction(143, 50)
+  too_high = Estimate { plan: rail(), floor: Fraction(88) }
+  run = Setup { step: cent }.run(asked => if asked == rate { too_high } else { exact(asked) })
+  error = BrokenFloor { floor: Fraction(88), rate, cost: rail().cost, found_at: rate }
+  expect run.asked == "1 6 143/50" and run.failure == "{error}"
+}
+
 test "earlier answers are checked against each other before any call" {
   run = Setup {
     earlier: [
@@ -209,6 +228,17 @@ test "a tolerance ends a search that always has a new plan" {
 test "a single rate takes one call" {
   run = Setup { low: Fraction(2), high: Fraction(2), max_calls: 1 }.run(exact)
   expect run.asked == "2" and run.ranges() == "rail 2 to 2" and run.doubts() == "0"
+}
+
+test "a single rate is asked about exactly whatever the step, and only once" {
+  rate = Fraction(20, 7)
+  setup = Setup { low: rate, high: rate, step: Fraction(1), max_calls: 1 }
+  first = setup.run(exact)
+  expect first.asked == "20/7" and first.ranges() == "rail 20/7 to 20/7"
+  expect first.doubts() == "0" and not first.result().is_cut_short
+
+  again = Setup { ..setup, max_calls: 0, earlier: first.result().answers }.run(exact)
+  expect again.asked == "" and again.report == first.report
 }
 
 fn refusal(setup: Setup) -> Text {
@@ -317,6 +347,25 @@ test "a step doesn't hide a plan when the ends' plans meet close to an end" {
   ends = Setup { ..setup, max_calls: 2 }.run(rate => cheapest_of(plans, rate))
   expect ends.asked == "0 10" and ends.result().doubt == Fraction(384)
   expect ends.result().is_cut_short
+}
+
+test "a step doesn't hide a plan at negative rates" {
+  plans = [plan("taxi", 0, -1_000), plan("rent", 10, -40), plan("buy", 400, 0)]
+  setup = Setup { low: Fraction(-10), high: Fraction(0), step: Fraction(1) }
+  run = setup.run(rate => cheapest_of(plans, rate))
+  expect run.asked == "-10 0 -1 -9"
+  expect run.ranges() == "buy -10 to -39/4, rent -39/4 to -1/96, taxi -1/96 to 0"
+  expect run.doubts() == "15/2 475/48 475/48" and not run.result().is_cut_short
+  expect run.safest() == "rent loses 10 at -10"
+}
+
+test "continuing with no step clears the doubt that a step left" {
+  first = Setup { step: Fraction(1) }.run(exact)
+  expect first.asked == "1 6 3 5 2 4" and first.ranges() == usual_ranges
+  expect first.doubts() == "5 5 10/3" and not first.result().is_cut_short
+
+  rest = Setup { earlier: first.result().answers }.run(exact)
+  expect rest.asked == "3/2 14/3" and rest.doubts() == "0 0 0" and not rest.result().is_cut_short
 }
 
 test "if the nearest multiple has an answer, the one on the other side is asked about" {
@@ -435,14 +484,19 @@ test "so they do when the floors are a little low" {
 
 const tiny = Fraction(1, 10.pow(18))
 
-// Returns what's asked after the ends, of two plans that meet at this rate.
-fn Setup.asked_near(self, tie: Fraction) -> Text {
+// Surveys two plans that meet at this rate.
+fn Setup.run_near(self, tie: Fraction) -> Run {
   flat = Plan<Text> {
     details: "flat",
     cost: Cost { fixed: tie.mul(Fraction(3)), per_unit: Fraction(0) },
   }
 
-  run = @run(rate => cheapest_of([plan("steep", 0, 3), flat], rate))
+  @run(rate => cheapest_of([plan("steep", 0, 3), flat], rate))
+}
+
+// Returns what's asked after the ends, of two plans that meet at this rate.
+fn Setup.asked_near(self, tie: Fraction) -> Text {
+  run = @run_near(tie)
   expect run.ranges() == "steep {@low} to {tie}, flat {tie} to {@high}"
   expect not run.result().is_cut_short
   run.asked.strip_prefix("{@low} {@high} ") else panic("the ends come first")
@@ -472,6 +526,23 @@ test "a denominator of just 10^18 isn't long" {
   expect setup.asked_near(tiny) == "{tiny}"
   expect setup.asked_near(Fraction(1, 10.pow(18) + 1))
     == decimals("0.0000000000000000009 0.0000000000000000012")
+}
+
+test "halfway between two multiples of the fine step, the lower is asked about first" {
+  tie = Fraction(-1, 2 * 10.pow(18))
+  setup = Setup { low: Fraction(-1), high: Fraction(1), tolerance: cent }
+  expect setup.asked_near(tie) == "-{tiny}"
+
+  strict = Setup { ..setup, tolerance: tiny.mul(Fraction(1, 10.pow(12))) }
+  expect strict.asked_near(tie) == "-{tiny} 0"
+  expect strict.run_near(tie).result().doubt == Fraction(3, 4 * 10.pow(18))
+}
+
+test "an end that's a long rate is asked about exactly" {
+  low = Fraction(1).add(Fraction(1, 3 * 10.pow(18)))
+  run = Setup { low, tolerance: cent }.run(exact)
+  expect run.asked == "{low} 6 20/7 14/3 3/2"
+  expect run.result().ranges[0].low == low and run.doubts() == "0 0 0"
 }
 
 // README.md recommends this, and `read_step` below.
