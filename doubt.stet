@@ -8,6 +8,7 @@ import ./fraction { Fraction }
 import ./multiple { StandIns }
 import ./ratio
 import ./regret
+import ./settings { Settings }
 
 pub spec fn is_cheapest_found<T: Owned>(cost: Cost, rate: Fraction, answers: [Finding<T>]) -> Bool {
   (any answer in answers { answer.plan.cost == cost })
@@ -85,41 +86,32 @@ pub spec fn is_too_doubtful<T: Owned>(
 // It's strictly inside the interval, and has no answer.
 pub spec fn is_new_inside<T: Owned>(
   rate: Fraction,
-  low: Fraction,
-  high: Fraction,
+  settings: Settings,
   answers: [Finding<T>],
 ) -> Bool {
-  not rate.is_at_most(low) and not high.is_at_most(rate) and not is_answered(rate, answers)
+  not rate.is_at_most(settings.low)
+    and not settings.high.is_at_most(rate)
+    and not is_answered(rate, answers)
 }
 
-pub spec fn is_open<T: Owned>(
-  rate: Fraction,
-  low: Fraction,
-  high: Fraction,
-  tolerance: Fraction,
-  step: Fraction?,
-  answers: [Finding<T>],
-) -> Bool {
-  is_new_inside(rate, low, high, answers)
+pub spec fn is_open<T: Owned>(rate: Fraction, settings: Settings, answers: [Finding<T>]) -> Bool {
+  is_new_inside(rate, settings, answers)
     and ranges_meet(rate, answers)
-    and is_too_doubtful(rate, tolerance, answers)
-    and not is_passed_over(rate, low, high, tolerance, step, answers)
+    and is_too_doubtful(rate, settings.tolerance, answers)
+    and not is_passed_over(rate, settings, answers)
 }
 
 // Neither of the rates that could stand in for this one can be asked about.
 pub spec fn is_passed_over<T: Owned>(
   rate: Fraction,
-  low: Fraction,
-  high: Fraction,
-  tolerance: Fraction,
-  step: Fraction?,
+  settings: Settings,
   answers: [Finding<T>],
 ) -> Bool {
   opaque
   any stand_ins: StandIns {
-    stand_ins.are_for(rate, low, high, tolerance, step)
-      and not is_new_inside(stand_ins.nearest, low, high, answers)
-      and not is_new_inside(stand_ins.other_side, low, high, answers)
+    stand_ins.are_for(rate, settings)
+      and not is_new_inside(stand_ins.nearest, settings, answers)
+      and not is_new_inside(stand_ins.other_side, settings, answers)
   }
 }
 
@@ -127,16 +119,13 @@ pub spec fn is_passed_over<T: Owned>(
 pub spec fn stands_in_for<T: Owned>(
   asked: Fraction,
   rate: Fraction,
-  low: Fraction,
-  high: Fraction,
-  tolerance: Fraction,
-  step: Fraction?,
+  settings: Settings,
   answers: [Finding<T>],
 ) -> Bool {
   opaque
   any stand_ins: StandIns {
-    stand_ins.are_for(rate, low, high, tolerance, step)
-      and if is_new_inside(stand_ins.nearest, low, high, answers) {
+    stand_ins.are_for(rate, settings)
+      and if is_new_inside(stand_ins.nearest, settings, answers) {
         asked == stand_ins.nearest
       } else {
         asked == stand_ins.other_side
@@ -147,17 +136,13 @@ pub spec fn stands_in_for<T: Owned>(
 // It's the open rate with the most doubt, or the lowest of those that tie.
 pub spec fn comes_first<T: Owned>(
   rate: Fraction,
-  low: Fraction,
-  high: Fraction,
-  tolerance: Fraction,
-  step: Fraction?,
+  settings: Settings,
   answers: [Finding<T>],
 ) -> Bool {
-  is_open(rate, low, high, tolerance, step, answers) and any most: Fraction {
+  is_open(rate, settings, answers) and any most: Fraction {
     is_doubt(most, rate, answers) and every other: Fraction {
       every amount: Fraction {
-        if is_open(other, low, high, tolerance, step, answers)
-            and is_doubt(amount, other, answers) {
+        if is_open(other, settings, answers) and is_doubt(amount, other, answers) {
           is_ahead(rate, most, other, amount)
         }
       }
@@ -177,62 +162,47 @@ pub spec fn is_ahead(
 // It's the rate that comes first, or the multiple that's asked about in its place.
 pub spec fn stands_in_for_first<T: Owned>(
   rate: Fraction,
-  low: Fraction,
-  high: Fraction,
-  tolerance: Fraction,
-  step: Fraction?,
+  settings: Settings,
   answers: [Finding<T>],
 ) -> Bool {
   opaque
   any first: Fraction {
-    comes_first(first, low, high, tolerance, step, answers)
-      and stands_in_for(rate, first, low, high, tolerance, step, answers)
+    comes_first(first, settings, answers) and stands_in_for(rate, first, settings, answers)
   }
 }
 
 // The rule for what to ask about next. It doesn't matter which of the answers were earlier ones.
-pub spec fn is_next<T: Owned>(
-  rate: Fraction,
-  low: Fraction,
-  high: Fraction,
-  tolerance: Fraction,
-  step: Fraction?,
-  answers: [Finding<T>],
-) -> Bool {
-  if not is_answered(low, answers) { return rate == low }
-  if not is_answered(high, answers) { return rate == high }
-  stands_in_for_first(rate, low, high, tolerance, step, answers)
+pub spec fn is_next<T: Owned>(rate: Fraction, settings: Settings, answers: [Finding<T>]) -> Bool {
+  if not is_answered(settings.low, answers) { return rate == settings.low }
+  if not is_answered(settings.high, answers) { return rate == settings.high }
+  stands_in_for_first(rate, settings, answers)
 }
 
 // The rule leaves no choice, so two surveys that have the same answers ask the same question.
 pub proof fn same_answers_same_question<T: Owned>(
   a: Fraction,
   b: Fraction,
-  low: Fraction,
-  high: Fraction,
-  tolerance: Fraction,
-  step: Fraction?,
+  settings: Settings,
   answers: [Finding<T>],
 ) {
-  require is_next(a, low, high, tolerance, step, answers),
-    is_next(b, low, high, tolerance, step, answers)
+  require is_next(a, settings, answers), is_next(b, settings, answers)
   claim a == b
 
   prove every first: Fraction {
     every other: Fraction {
-      if comes_first(first, low, high, tolerance, step, answers)
-          and comes_first(other, low, high, tolerance, step, answers)
-          and stands_in_for(a, first, low, high, tolerance, step, answers)
-          and stands_in_for(b, other, low, high, tolerance, step, answers) {
+      if comes_first(first, settings, answers)
+          and comes_first(other, settings, answers)
+          and stands_in_for(a, first, settings, answers)
+          and stands_in_for(b, other, settings, answers) {
         a == b
       }
     }
   } by {
     fraction.equality_is_by_value(first, other)
     prove every stand_ins: StandIns {
-      if stand_ins.are_for(first, low, high, tolerance, step) { a == b }
+      if stand_ins.are_for(first, settings) { a == b }
     } by {
-      multiple.stand_ins_are_unique(stand_ins, first, low, high, tolerance, step)
+      multiple.stand_ins_are_unique(stand_ins, first, settings)
     }
   }
 }

@@ -6,6 +6,7 @@ part proofs/multiple
 import big { Integer }
 import ./fraction { Fraction }
 import ./ratio { Ratio }
+import ./settings { Settings }
 
 // A rate is *long* if its denominator is above this.
 const max_denominator = 10.pow(18)
@@ -13,24 +14,18 @@ const max_denominator = 10.pow(18)
 // The rates that may be asked about in place of another, in order of preference.
 pub data StandIns { nearest: Fraction, other_side: Fraction }
 
-pub fn stand_ins_for(
-  rate: Fraction,
-  low: Fraction,
-  high: Fraction,
-  tolerance: Fraction,
-  step: Fraction?,
-) -> StandIns {
-  proved require is_valid_step(step) and not high.is_at_most(low)
-  claim result.are_for(rate, low, high, tolerance, step)
-  claim is_rounded(result.nearest, low, high, tolerance, step)
-  claim is_rounded(result.other_side, low, high, tolerance, step)
+pub fn stand_ins_for(rate: Fraction, settings: Settings) -> StandIns {
+  proved require settings.has_valid_step() and not settings.high.is_at_most(settings.low)
+  claim result.are_for(rate, settings)
+  claim is_rounded(result.nearest, settings)
+  claim is_rounded(result.other_side, settings)
 
-  if step is some(size) { return multiples_around(rate, size) }
+  if settings.step is some(size) { return multiples_around(rate, size) }
 
   // A plan that's found at a long rate can tie with the others at a far longer one, and so on.
-  if tolerance.numerator.sign() > 0
+  if settings.tolerance.numerator.sign() > 0
       and rate.denominator.compare(Integer.from_int(max_denominator)) > 0 {
-    return multiples_around(rate, fine_step(low, high))
+    return multiples_around(rate, fine_step(settings.low, settings.high))
   }
 
   StandIns { nearest: rate, other_side: rate }
@@ -85,10 +80,6 @@ fn nearest_multiple(rate: Fraction, step: Fraction) -> Fraction {
 
 // The claims are written in these terms, which are never compiled.
 
-pub spec fn is_valid_step(step: Fraction?) -> Bool {
-  if step is some(size) { size.numerator.value() > 0 } else { true }
-}
-
 // A plain `any count: Int` would only cover 64 bits.
 spec data Steps { count: Int }
 
@@ -137,15 +128,11 @@ pub spec fn is_kept_short(rate: Fraction, low: Fraction, high: Fraction) -> Bool
 }
 
 // What holds of every rate that a survey asks about, other than the two ends.
-pub spec fn is_rounded(
-  rate: Fraction,
-  low: Fraction,
-  high: Fraction,
-  tolerance: Fraction,
-  step: Fraction?,
-) -> Bool {
-  fits_step(rate, step)
-    and if step is none and tolerance.numerator.value() > 0 { is_kept_short(rate, low, high) }
+pub spec fn is_rounded(rate: Fraction, settings: Settings) -> Bool {
+  fits_step(rate, settings.step)
+    and if settings.step is none and settings.tolerance.numerator.value() > 0 {
+      is_kept_short(rate, settings.low, settings.high)
+    }
 }
 
 // They're the nearest multiple, and the next one on the rate's other side.
@@ -160,18 +147,13 @@ pub spec fn StandIns.are_around(self, rate: Fraction, step: Fraction) -> Bool {
     }
 }
 
-pub spec fn StandIns.are_for(
-  self,
-  rate: Fraction,
-  low: Fraction,
-  high: Fraction,
-  tolerance: Fraction,
-  step: Fraction?,
-) -> Bool {
+pub spec fn StandIns.are_for(self, rate: Fraction, settings: Settings) -> Bool {
   opaque
-  if step is some(size) { return @are_around(rate, size) }
-  if tolerance.numerator.value() > 0 and is_long(rate) {
-    return any fine: Fraction { is_fine_step(fine, low, high) and @are_around(rate, fine) }
+  if settings.step is some(size) { return @are_around(rate, size) }
+  if settings.tolerance.numerator.value() > 0 and is_long(rate) {
+    return any fine: Fraction {
+      is_fine_step(fine, settings.low, settings.high) and @are_around(rate, fine)
+    }
   }
 
   @nearest == rate and @other_side == rate

@@ -11,23 +11,25 @@ import ./floor { Finding, are_exact, is_answered, is_bounded, is_possible }
 import ./fraction { Fraction }
 import ./multiple { StandIns, is_multiple, no_multiple_is_skipped }
 import ./ratio
+import ./settings { Settings }
 import ./survey_report { SurveyRange, cover }
 
 pub proof fn step_hides_no_plan<T: Owned>(
   ranges: [SurveyRange<T>],
-  low: Fraction,
-  high: Fraction,
-  tolerance: Fraction,
+  settings: Settings,
   step: Fraction,
   answers: [Finding<T>],
 ) {
-  require tolerance.numerator.value() >= 0
+  spec low = settings.low
+  spec high = settings.high
+  spec tolerance = settings.tolerance
+
+  require settings.step == step, tolerance.numerator.value() >= 0
   require is_bounded(low, high, answers), are_exact(answers)
   require cover(ranges, low, high), every range in ranges { range.is_accurate(answers) }
-  require every rate: Fraction { not is_open(rate, low, high, tolerance, step, answers) }
-  claim every at in 0..ranges.size {
-    ranges[at].misses_nothing(low, high, tolerance, step, answers)
-  } by {
+  require every rate: Fraction { not is_open(rate, settings, answers) }
+
+  claim every at in 0..ranges.size { ranges[at].misses_nothing(settings, answers) } by {
     range = ranges[at]
     ranges_meet_inside(ranges, at, low, high, answers)
     prove every rate: Fraction {
@@ -38,12 +40,8 @@ pub proof fn step_hides_no_plan<T: Owned>(
       }
     } by {
       plan_is_cheapest(range, rate, answers)
-      closed_end_limits_the_loss(
-        range.plan.cost, rate, range.low, low, high, tolerance, step, answers,
-      )
-      closed_end_limits_the_loss(
-        range.plan.cost, rate, range.high, low, high, tolerance, step, answers,
-      )
+      closed_end_limits_the_loss(range.plan.cost, rate, range.low, settings, step, answers)
+      closed_end_limits_the_loss(range.plan.cost, rate, range.high, settings, step, answers)
       both_sides_limit_the_loss(range, rate, tolerance, answers)
     }
   }
@@ -115,26 +113,27 @@ proof fn closed_end_limits_the_loss<T: Owned>(
   cost: Cost,
   rate: Fraction,
   end: Fraction,
-  low: Fraction,
-  high: Fraction,
-  tolerance: Fraction,
+  settings: Settings,
   step: Fraction,
   answers: [Finding<T>],
 ) {
+  spec low = settings.low
+  spec high = settings.high
+  spec tolerance = settings.tolerance
   spec is_safe = is_safe_on_the_way(cost, rate, end, tolerance, answers)
 
-  require tolerance.numerator.value() >= 0
+  require settings.step == step, tolerance.numerator.value() >= 0
   require is_bounded(low, high, answers), are_exact(answers)
   require is_multiple(rate, step), rate.is_between(low, high)
   require is_cheapest_all_the_way(cost, rate, end, answers)
   require end == low or end == high or ranges_meet(end, answers)
-  require not is_open(end, low, high, tolerance, step, answers)
+  require not is_open(end, settings, answers)
 
   claim is_safe
 
   // A rate that can't be asked has an answer, or is past an end of the interval, which has one.
   prove every blocked: Fraction {
-    if blocked.is_on_the_way(rate, end) and not is_new_inside(blocked, low, high, answers) {
+    if blocked.is_on_the_way(rate, end) and not is_new_inside(blocked, settings, answers) {
       is_safe
     }
   } by {
@@ -152,7 +151,7 @@ proof fn closed_end_limits_the_loss<T: Owned>(
 
   // If the end was passed over, one of its stand-ins is such a rate.
   prove every stand_ins: StandIns {
-    if stand_ins.are_for(end, low, high, tolerance, step) {
+    if stand_ins.are_for(end, settings) {
       stand_ins.nearest.is_on_the_way(rate, end) or stand_ins.other_side.is_on_the_way(rate, end)
     }
   } by {

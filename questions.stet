@@ -17,34 +17,27 @@ import ./envelope { has_corner }
 import ./findings { Findings, ranges_meet_at_corners }
 import ./floor { Finding, is_among, is_answered, is_bounded }
 import ./fraction { Fraction }
-import ./multiple { is_rounded, is_valid_step, stand_ins_for }
+import ./multiple { is_rounded, stand_ins_for }
 import ./ratio
+import ./settings { Settings }
 
 type Question { rate: Fraction, doubt: Fraction }
 
 pub type Questions {
-  pub readonly low: Fraction,
-  pub readonly high: Fraction,
-  pub readonly tolerance: Fraction,
-  pub readonly step: Fraction?,
+  pub readonly settings: Settings,
   // Every open rate is here, along with some that have closed since. The front is at the end.
   queue: List<Question>,
 }
-  claim is_valid_step(@step)
+  claim @settings.has_valid_step()
   claim are_ranked(@queue)
 
-pub fn Questions.new<T: Owned>(
-  findings: Findings<T>,
-  low: Fraction,
-  high: Fraction,
-  tolerance: Fraction,
-  step: Fraction?,
-) -> Questions {
-  proved require is_bounded(low, high, findings.answers) and is_valid_step(step)
-  claim result.is_about(low, high, tolerance, step)
+pub fn Questions.new<T: Owned>(findings: Findings<T>, settings: Settings) -> Questions {
+  proved require is_bounded(settings.low, settings.high, findings.answers)
+    and settings.has_valid_step()
+  claim result.settings == settings
   claim result.misses_only([], findings.answers)
 
-  var questions = Questions { low, high, tolerance, step, queue: [] }
+  var questions = Questions { settings, queue: [] }
   corners = findings.plans.pieces.filter_map(piece => piece.start)
   prove every rate: Fraction {
     if questions.is_open(rate, findings.answers) { corners.has(rate) }
@@ -58,12 +51,10 @@ pub fn Questions.new<T: Owned>(
 
 // This has to be given the corners that each new answer makes.
 pub fn Questions.add<T: Owned>(edit self, corners: [Fraction], findings: Findings<T>) {
-  proved require is_bounded(@low, @high, findings.answers)
-  claim @is_about(old @low, old @high, old @tolerance, old @step)
+  proved require is_bounded(@settings.low, @settings.high, findings.answers)
   claim if (old self).misses_only(corners, findings.answers) { @misses_only([], findings.answers) }
 
   for at, corner in corners {
-    invariant @is_about(old @low, old @high, old @tolerance, old @step)
     invariant every question in old @queue { @queue.has(question) }
     invariant every i in 0..at {
       if @is_open(corners[i], findings.answers) { @holds(corners[i], findings.answers) }
@@ -76,18 +67,15 @@ pub fn Questions.add<T: Owned>(edit self, corners: [Fraction], findings: Finding
 // Finds the open rate with the most doubt, or the lowest of those that tie, and returns the rate to
 // ask about in its place. It stays in the queue, since an answer on one side may leave it open.
 pub fn Questions.next<T: Owned>(edit self, findings: Findings<T>) -> Fraction? {
-  proved require is_bounded(@low, @high, findings.answers)
-  claim @is_about(old @low, old @high, old @tolerance, old @step)
+  proved require is_bounded(@settings.low, @settings.high, findings.answers)
   claim terminates
   claim if result is some(rate) {
-    is_new_inside(rate, @low, @high, findings.answers)
-      and is_rounded(rate, @low, @high, @tolerance, @step)
+    is_new_inside(rate, @settings, findings.answers) and is_rounded(rate, @settings)
   }
 
   claim if (old self).misses_only([], findings.answers) {
     if result is some(rate) {
-      stands_in_for_first(rate, @low, @high, @tolerance, @step, findings.answers)
-        and @misses_only([], findings.answers)
+      stands_in_for_first(rate, @settings, findings.answers) and @misses_only([], findings.answers)
     } else {
       every rate: Fraction { not @is_open(rate, findings.answers) }
     }
@@ -95,7 +83,6 @@ pub fn Questions.next<T: Owned>(edit self, findings: Findings<T>) -> Fraction? {
 
   while @queue.pop() is some(queued) {
     decreases @queue.size + @queue.count(question => not question.is_exact(findings.answers))
-    invariant @is_about(old @low, old @high, old @tolerance, old @step)
     invariant if (old self).misses_only([], findings.answers) { @misses_only([], findings.answers) }
 
     current = @if_open(queued.rate, findings) else continue
@@ -129,7 +116,7 @@ fn Questions.enqueue(edit self, take question: Question) {
 }
 
 fn Questions.if_open<T: Owned>(self, rate: Fraction, findings: Findings<T>) -> Question? {
-  proved require is_bounded(@low, @high, findings.answers)
+  proved require is_bounded(@settings.low, @settings.high, findings.answers)
   claim (result is not none) == @is_open(rate, findings.answers)
   claim if result is some(question) {
     question.rate == rate
@@ -142,31 +129,33 @@ fn Questions.if_open<T: Owned>(self, rate: Fraction, findings: Findings<T>) -> Q
   if @stand_in(rate, findings) is none { return none }
 
   amount = findings.doubt_at(rate)
-  proof doubt.doubt_decides(amount, @tolerance, rate, findings.answers)
+  proof doubt.doubt_decides(amount, @settings.tolerance, rate, findings.answers)
   proof doubt.doubt_decides(amount, amount, rate, findings.answers)
-  if @tolerance.is_less_than(amount) { Question { rate, doubt: amount } } else { none }
+  if @settings.tolerance.is_less_than(amount) { Question { rate, doubt: amount } } else { none }
 }
 
 // Returns the rate to ask about in place of this one, or none if it has to be passed over.
 fn Questions.stand_in<T: Owned>(self, rate: Fraction, findings: Findings<T>) -> Fraction? {
-  proved require is_new_inside(rate, @low, @high, findings.answers)
-  claim (result is none) == is_passed_over(rate, @low, @high, @tolerance, @step, findings.answers)
+  proved require is_new_inside(rate, @settings, findings.answers)
+  claim (result is none) == is_passed_over(rate, @settings, findings.answers)
   claim if result is some(asked) {
-    stands_in_for(asked, rate, @low, @high, @tolerance, @step, findings.answers)
-      and is_new_inside(asked, @low, @high, findings.answers)
-      and is_rounded(asked, @low, @high, @tolerance, @step)
+    stands_in_for(asked, rate, @settings, findings.answers)
+      and is_new_inside(asked, @settings, findings.answers)
+      and is_rounded(asked, @settings)
   }
 
-  stand_ins = stand_ins_for(rate, @low, @high, @tolerance, @step)
-  proof multiple.stand_ins_are_unique(stand_ins, rate, @low, @high, @tolerance, @step)
+  stand_ins = stand_ins_for(rate, @settings)
+  proof multiple.stand_ins_are_unique(stand_ins, rate, @settings)
   if stand_ins.nearest == rate or @may_ask(stand_ins.nearest, findings) { return stand_ins.nearest }
   if @may_ask(stand_ins.other_side, findings) { stand_ins.other_side } else { none }
 }
 
 fn Questions.may_ask<T: Owned>(self, rate: Fraction, findings: Findings<T>) -> Bool {
-  claim result == is_new_inside(rate, @low, @high, findings.answers)
+  claim result == is_new_inside(rate, @settings, findings.answers)
 
-  @low.is_less_than(rate) and rate.is_less_than(@high) and not findings.has_answer(rate)
+  @settings.low.is_less_than(rate)
+    and rate.is_less_than(@settings.high)
+    and not findings.has_answer(rate)
 }
 
 fn comes_before(a: Question, b: Question) -> Bool {
@@ -178,18 +167,8 @@ fn comes_before(a: Question, b: Question) -> Bool {
 
 // The claims are written in these terms, which are never compiled.
 
-pub spec fn Questions.is_about(
-  self,
-  low: Fraction,
-  high: Fraction,
-  tolerance: Fraction,
-  step: Fraction?,
-) -> Bool {
-  @low == low and @high == high and @tolerance == tolerance and @step == step
-}
-
 spec fn Questions.is_open<T: Owned>(self, rate: Fraction, answers: [Finding<T>]) -> Bool {
-  is_open(rate, @low, @high, @tolerance, @step, answers)
+  is_open(rate, @settings, answers)
 }
 
 spec fn Question.outranks(self, other: Question) -> Bool {

@@ -6,6 +6,15 @@ fn even_answers() -> List<Finding<Int>> {
   [0, 2, 4, 6].map(rate => finding(rate, (rate * rate, -2 * rate), -rate * rate))
 }
 
+fn questions_on(findings: Findings<Int>, low: Int, high: Int, tolerance: Int = 0) -> Questions {
+  Questions(findings, Settings {
+    low: Fraction(low),
+    high: Fraction(high),
+    tolerance: Fraction(tolerance),
+    step: none,
+  })
+}
+
 fn drain(edit questions: Questions, findings: Findings<Int>) -> Text {
   var rates = List<Text>()
   while questions.next(findings) is some(rate) {
@@ -18,7 +27,7 @@ fn drain(edit questions: Questions, findings: Findings<Int>) -> Text {
 
 fn open_rates(answers: [Finding<Int>], low: Int, high: Int, tolerance: Int) -> Text {
   findings = findings_of(answers)
-  var questions = Questions(findings, Fraction(low), Fraction(high), Fraction(tolerance), none)
+  var questions = questions_on(findings, low, high, tolerance)
   drain(edit questions, findings)
 }
 
@@ -40,7 +49,7 @@ test "a rate that has an answer isn't open, whatever its doubt" {
 
 test "a better floor elsewhere moves a waiting rate back" {
   var findings = findings_of([finding(0, (0, 4), 0), finding(4, (4, 2), 0), finding(9, (16, 0), 0)])
-  var questions = Questions(findings, Fraction(0), Fraction(9), Fraction(0), none)
+  var questions = questions_on(findings, 0, 9)
 
   // The doubts at 2 and 6 were 8 and 16, and become 24/7 and 16/7.
   questions.add(findings.add(finding(7, (16, 0), 16)), findings)
@@ -49,7 +58,7 @@ test "a better floor elsewhere moves a waiting rate back" {
 
 test "a waiting rate closes when ranges no longer meet there" {
   var findings = findings_of([finding(0, (0, 4), 0), finding(10, (12, 0), 0)])
-  var questions = Questions(findings, Fraction(0), Fraction(10), Fraction(0), none)
+  var questions = questions_on(findings, 0, 10)
   questions.add(findings.add(finding(1, (3, 2), 0)), findings)
   expect drain(edit questions, findings) == "9/2 3/2"
 }

@@ -12,6 +12,7 @@ import ./fraction { Fraction }
 import ./multiple { is_multiple }
 import ./ratio
 import ./regret { Benchmark, Choice, falls_behind, safest_against }
+import ./settings { Settings }
 
 // Of the plans that were found, this one is cheapest at every rate from `low` to `high`, including
 // both. A plan that wasn't found could save up to `doubt` against it.
@@ -228,19 +229,19 @@ internal spec fn SurveyRange.is_accurate(self, answers: [Finding<T>]) -> Bool {
       or may_lose(@plan.cost, @doubt, @high, answers))
 }
 
-// At no multiple of the step does a possible plan beat this one by more than the tolerance.
+// There's a step, and at no multiple of it does a possible plan beat this one by more than the
+// tolerance.
 internal spec fn SurveyRange.misses_nothing(
   self,
-  low: Fraction,
-  high: Fraction,
-  tolerance: Fraction,
-  step: Fraction,
+  settings: Settings,
   answers: [Finding<T>],
 ) -> Bool {
   opaque
-  every rate: Fraction {
-    if is_multiple(rate, step) and rate.is_between(low, high) and rate.is_between(@low, @high) {
-      loses_at_most(@plan.cost, tolerance, rate, answers)
+  settings.step is some(step) and every rate: Fraction {
+    if is_multiple(rate, step)
+        and rate.is_between(settings.low, settings.high)
+        and rate.is_between(@low, @high) {
+      loses_at_most(@plan.cost, settings.tolerance, rate, answers)
     }
   }
 }

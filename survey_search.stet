@@ -6,8 +6,9 @@ import ./floor {
   BrokenFloor, Estimate, Finding, are_in_order, is_among, is_answered, is_bounded, is_possible,
 }
 import ./fraction { Fraction }
-import ./multiple { is_rounded, is_valid_step }
+import ./multiple { is_rounded }
 import ./questions { Questions, only_new_corners_open }
+import ./settings { Settings }
 
 pub data Outcome<T: Owned> { findings: Findings<T>, is_cut_short: Bool }
 
@@ -34,22 +35,20 @@ pub fn unanswered_ends<T: Owned>(
 }
 
 pub fn gather_findings<T: Owned + Copy, E>(
-  low: Fraction,
-  high: Fraction,
+  settings: Settings,
   optimizer: fn(Fraction) -> Estimate<T> fails E,
-  tolerance: Fraction,
   max_calls: Int,
   earlier: [Finding<T>],
-  step: Fraction?,
 ) -> Outcome<T> fails BrokenFloor | E {
+  spec low = settings.low
+  spec high = settings.high
+
   proved require low.is_at_most(high) and have_different_rates(earlier)
-  proved require calls_needed(low, high, earlier) <= max_calls and is_valid_step(step)
+  proved require calls_needed(low, high, earlier) <= max_calls and settings.has_valid_step()
   claim if succeeds { is_bounded(low, high, result.findings.answers) }
   claim if succeeds { are_all_answers(result.findings.answers, earlier) } except [optimizer]
   claim if succeeds {
-    result.is_cut_short == any rate: Fraction {
-      is_open(rate, low, high, tolerance, step, result.findings.answers)
-    }
+    result.is_cut_short == any rate: Fraction { is_open(rate, settings, result.findings.answers) }
   }
 
   claim if succeeds and result.is_cut_short { ask.calls.size == max_calls } except [optimizer]
@@ -57,12 +56,10 @@ pub fn gather_findings<T: Owned + Copy, E>(
   claim before ask<T>(rate, _) { is_new_question(rate, earlier) } except [optimizer]
   claim before ask<T>(rate, _) { rate.is_between(low, high) } except [optimizer]
   claim before ask<T>(rate, _) {
-    rate == low or rate == high or is_rounded(rate, low, high, tolerance, step)
+    rate == low or rate == high or is_rounded(rate, settings)
   } except [optimizer]
 
-  claim before ask<T>(rate, _) {
-    follows_the_rule(rate, low, high, tolerance, step, earlier)
-  } except [optimizer]
+  claim before ask<T>(rate, _) { follows_the_rule(rate, settings, earlier) } except [optimizer]
 
   claim before ask<T>(_, _) { ask.calls.size < max_calls } except [optimizer]
 
@@ -81,7 +78,7 @@ pub fn gather_findings<T: Owned + Copy, E>(
     _ = findings.add(answer)
   }
 
-  ends = unanswered_ends(low, high, earlier)
+  ends = unanswered_ends(settings.low, settings.high, earlier)
   for at, end in ends {
     invariant are_all_answers(findings.answers, earlier)
       and ask never failed
@@ -91,13 +88,12 @@ pub fn gather_findings<T: Owned + Copy, E>(
     _ = findings.add(ask(end, optimizer))
   }
 
-  var questions = Questions(findings, low, high, tolerance, step)
+  var questions = Questions(findings, settings)
   for calls in ends.size..max_calls {
     invariant are_all_answers(findings.answers, earlier)
       and ask never failed
       and ask.calls.size == calls
-    invariant is_bounded(low, high, findings.answers)
-      and questions.is_about(low, high, tolerance, step)
+    invariant is_bounded(low, high, findings.answers) and questions.settings == settings
     invariant questions.misses_only([], findings.answers)
 
     rate = questions.next(findings) else return Outcome { findings, is_cut_short: false }
@@ -142,16 +138,11 @@ pub spec fn is_new_question<T: Owned>(rate: Fraction, earlier: [Finding<T>]) -> 
 // The rate is the next to ask about, given all the answers so far.
 pub spec fn follows_the_rule<T: Owned>(
   rate: Fraction,
-  low: Fraction,
-  high: Fraction,
-  tolerance: Fraction,
-  step: Fraction?,
+  settings: Settings,
   earlier: [Finding<T>],
 ) -> Bool {
   any answers: List<Finding<T>> {
-    are_all_answers(answers, earlier)
-      and are_in_order(answers)
-      and is_next(rate, low, high, tolerance, step, answers)
+    are_all_answers(answers, earlier) and are_in_order(answers) and is_next(rate, settings, answers)
   }
 }
 

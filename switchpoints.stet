@@ -15,7 +15,7 @@ import ./cost
 import ./doubt { is_open }
 import ./floor
 import ./fraction
-import ./multiple { fits_step, is_kept_short, is_valid_step }
+import ./multiple { fits_step, is_kept_short }
 import ./nothing_hidden
 import ./ranges { ranges_of }
 import ./ratio
@@ -23,6 +23,7 @@ import ./regret { can_lose, safest_of }
 import ./search {
   all_answers_agree, are_all_answers, gather_answers, has_calls_left, has_evidence, is_new_question,
 }
+import ./settings { Settings }
 import ./survey_report { cover, is_greatest_doubt, is_safest }
 import ./survey_search {
   all_floors_hold, calls_needed, gather_findings, have_different_rates, unanswered_ends,
@@ -191,12 +192,13 @@ pub fn survey<T: Owned + Copy, E>(
   step: Fraction? = none,
 ) -> SurveyReport<T>
     fails BackwardInterval | NegativeTolerance | DuplicateAnswer | TooFewCalls | NonPositiveStep | BrokenFloor | E {
+  spec given = Settings { low, high, tolerance, step }
   spec is_forward = low.is_at_most(high)
   spec is_tolerable = tolerance.numerator.value() >= 0
   spec has_enough_calls = calls_needed(low, high, earlier) <= max_calls
   spec is_valid_but_for_step =
     is_forward and is_tolerable and have_different_rates(earlier) and has_enough_calls
-  spec is_valid = is_valid_but_for_step and is_valid_step(step)
+  spec is_valid = is_valid_but_for_step and given.has_valid_step()
 
   // The ranges cover the interval, and neighboring plans cost the same where they meet.
   claim if succeeds { cover(result.ranges, low, high) }
@@ -246,23 +248,20 @@ pub fn survey<T: Owned + Copy, E>(
   // multiple that stands in for it. It's cut short exactly if one is left, and then it has used all
   // its calls.
   claim before survey_search.ask<T>(rate, _) {
-    survey_search.follows_the_rule(rate, low, high, tolerance, step, earlier)
+    survey_search.follows_the_rule(rate, given, earlier)
   } except [optimizer]
 
   claim if succeeds {
-    result.is_cut_short
-      == any rate: Fraction { is_open(rate, low, high, tolerance, step, result.answers) }
+    result.is_cut_short == any rate: Fraction { is_open(rate, given, result.answers) }
   }
 
   claim if succeeds and result.is_cut_short { result.answers.size == earlier.size + max_calls }
 
   // A step hides no plan. With exact floors, a search that isn't cut short has missed none that
   // saves more than the tolerance at any multiple in the interval.
-  claim if succeeds and not result.is_cut_short and step is some(size) {
+  claim if succeeds and not result.is_cut_short and step is not none {
     if floor.are_exact(result.answers) {
-      every range in result.ranges {
-        range.misses_nothing(low, high, tolerance, size, result.answers)
-      }
+      every range in result.ranges { range.misses_nothing(given, result.answers) }
     }
   }
 
@@ -282,20 +281,21 @@ pub fn survey<T: Owned + Copy, E>(
     == (is_forward and is_tolerable and not have_different_rates(earlier))
   claim (fails TooFewCalls(_))
     == (is_forward and is_tolerable and have_different_rates(earlier) and not has_enough_calls)
-  claim (fails NonPositiveStep(_)) == (is_valid_but_for_step and not is_valid_step(step))
+  claim (fails NonPositiveStep(_)) == (is_valid_but_for_step and not given.has_valid_step())
   claim if fails NonPositiveStep(refusal) { step == refusal.step }
 
+  settings = Settings { low, high, tolerance, step }
   if high.is_less_than(low) { fail BackwardInterval { low, high } }
   if tolerance.is_less_than(Fraction(0)) { fail NegativeTolerance { tolerance } }
   check_rates_differ(earlier)
   needed = unanswered_ends(low, high, earlier).size
   if max_calls < needed { fail TooFewCalls { max_calls, needed } }
-  check_step(step)
+  check_step(settings)
 
-  outcome = gather_findings(low, high, optimizer, tolerance, max_calls, earlier, step)
+  outcome = gather_findings(settings, optimizer, max_calls, earlier)
   report = survey_report.report_on(outcome.findings, low, high, outcome.is_cut_short)
   proof if not report.is_cut_short and step is some(size) and floor.are_exact(report.answers) {
-    nothing_hidden.step_hides_no_plan(report.ranges, low, high, tolerance, size, report.answers)
+    nothing_hidden.step_hides_no_plan(report.ranges, settings, size, report.answers)
   }
 
   report
@@ -313,10 +313,12 @@ fn check_rates_differ<T: Owned>(answers: [Finding<T>]) fails DuplicateAnswer {
   }
 }
 
-fn check_step(step: Fraction?) fails NonPositiveStep {
-  claim fails == not is_valid_step(step)
+fn check_step(settings: Settings) fails NonPositiveStep {
+  claim fails == not settings.has_valid_step()
 
-  if step is some(size) and size.numerator.sign() <= 0 { fail NonPositiveStep { step: size } }
+  if settings.step is some(size) and size.numerator.sign() <= 0 {
+    fail NonPositiveStep { step: size }
+  }
 }
 
 spec fn covers<T: Owned>(ranges: [Range<T>], low: Fraction, high: Fraction) -> Bool {

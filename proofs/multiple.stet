@@ -63,30 +63,23 @@ proof fn neighbor_is_one_step_away(
   ratio.sameness_is_transitive(multiple.value().minus(size), exact.minus(size), below)
 }
 
-pub proof fn stand_ins_are_unique(
-  stand_ins: StandIns,
-  rate: Fraction,
-  low: Fraction,
-  high: Fraction,
-  tolerance: Fraction,
-  step: Fraction?,
-) {
-  require stand_ins.are_for(rate, low, high, tolerance, step)
+pub proof fn stand_ins_are_unique(stand_ins: StandIns, rate: Fraction, settings: Settings) {
+  require stand_ins.are_for(rate, settings)
   claim every others: StandIns {
-    if others.are_for(rate, low, high, tolerance, step) { others == stand_ins }
+    if others.are_for(rate, settings) { others == stand_ins }
   } by {
-    if step is some(size) { only_one_pair_is_around(others, stand_ins, rate, size) }
+    if settings.step is some(size) { only_one_pair_is_around(others, stand_ins, rate, size) }
     prove every a: Fraction {
       every b: Fraction {
-        if is_fine_step(a, low, high)
+        if is_fine_step(a, settings.low, settings.high)
             and others.are_around(rate, a)
-            and is_fine_step(b, low, high)
+            and is_fine_step(b, settings.low, settings.high)
             and stand_ins.are_around(rate, b) {
           others == stand_ins
         }
       }
     } by {
-      fine_step_is_unique(a, b, low, high)
+      fine_step_is_unique(a, b, settings.low, settings.high)
       only_one_pair_is_around(others, stand_ins, rate, a)
     }
   }

@@ -29,7 +29,7 @@ proof fn front_comes_first<T: Owned>(rest: Questions, front: Question, answers: 
   require rest.is_open(front.rate, answers), front.is_exact(answers)
   require every question in rest.queue { not question.outranks(front) }
   claim if rest.misses_only([front.rate], answers) {
-    comes_first(front.rate, rest.low, rest.high, rest.tolerance, rest.step, answers)
+    comes_first(front.rate, rest.settings, answers)
   } by {
     prove every other: Fraction {
       every amount: Fraction {
@@ -76,7 +76,7 @@ pub proof fn only_new_corners_open<T: Owned>(
     // It was a corner before too, and had at least as much doubt, so it's already in the queue.
     ranges_meet_at_corners(after, rate)
     ranges_meet_at_corners(before, rate)
-    doubt.doubt_never_grows(questions.tolerance, rate, before.answers, after.answers)
+    doubt.doubt_never_grows(questions.settings.tolerance, rate, before.answers, after.answers)
     prove questions.is_open(rate, before.answers)
     prove questions.holds(rate, before.answers)
     prove every question in questions.queue {
