@@ -5,7 +5,7 @@ part proofs/doubt
 import ./cost { Cost }
 import ./floor { Finding, is_among, is_answered, is_possible }
 import ./fraction { Fraction }
-import ./multiple { StandIns }
+import ./multiple { StandIns, needs_rounding }
 import ./ratio
 import ./regret
 import ./settings { Settings }
@@ -101,28 +101,30 @@ pub spec fn is_open<T: Owned>(rate: Fraction, settings: Settings, answers: [Find
     and not is_passed_over(rate, settings, answers)
 }
 
-// Neither of the rates that could stand in for this one can be asked about.
+// It needs rounding, but neither of the multiples around it can be asked about.
 pub spec fn is_passed_over<T: Owned>(
   rate: Fraction,
   settings: Settings,
   answers: [Finding<T>],
 ) -> Bool {
   opaque
-  any stand_ins: StandIns {
+  needs_rounding(rate, settings) and any stand_ins: StandIns {
     stand_ins.are_for(rate, settings)
       and not is_new_inside(stand_ins.nearest, settings, answers)
       and not is_new_inside(stand_ins.other_side, settings, answers)
   }
 }
 
-// It's the nearest stand-in if that can be asked about, and otherwise the one on the other side.
-pub spec fn stands_in_for<T: Owned>(
+// A rate that needs no rounding is asked about itself. For any other, it's the nearest multiple if
+// that can be asked about, and otherwise the one on the other side.
+pub spec fn is_asked_for<T: Owned>(
   asked: Fraction,
   rate: Fraction,
   settings: Settings,
   answers: [Finding<T>],
 ) -> Bool {
   opaque
+  if not needs_rounding(rate, settings) { return asked == rate }
   any stand_ins: StandIns {
     stand_ins.are_for(rate, settings)
       and if is_new_inside(stand_ins.nearest, settings, answers) {
@@ -160,14 +162,14 @@ pub spec fn is_ahead(
 }
 
 // It's the rate that comes first, or the multiple that's asked about in its place.
-pub spec fn stands_in_for_first<T: Owned>(
+pub spec fn is_asked_for_first<T: Owned>(
   rate: Fraction,
   settings: Settings,
   answers: [Finding<T>],
 ) -> Bool {
   opaque
   any first: Fraction {
-    comes_first(first, settings, answers) and stands_in_for(rate, first, settings, answers)
+    comes_first(first, settings, answers) and is_asked_for(rate, first, settings, answers)
   }
 }
 
@@ -175,7 +177,7 @@ pub spec fn stands_in_for_first<T: Owned>(
 pub spec fn is_next<T: Owned>(rate: Fraction, settings: Settings, answers: [Finding<T>]) -> Bool {
   if not is_answered(settings.low, answers) { return rate == settings.low }
   if not is_answered(settings.high, answers) { return rate == settings.high }
-  stands_in_for_first(rate, settings, answers)
+  is_asked_for_first(rate, settings, answers)
 }
 
 // The rule leaves no choice, so two surveys that have the same answers ask the same question.
@@ -192,15 +194,15 @@ pub proof fn same_answers_same_question<T: Owned>(
     every other: Fraction {
       if comes_first(first, settings, answers)
           and comes_first(other, settings, answers)
-          and stands_in_for(a, first, settings, answers)
-          and stands_in_for(b, other, settings, answers) {
+          and is_asked_for(a, first, settings, answers)
+          and is_asked_for(b, other, settings, answers) {
         a == b
       }
     }
   } by {
     fraction.equality_is_by_value(first, other)
     prove every stand_ins: StandIns {
-      if stand_ins.are_for(first, settings) { a == b }
+      if needs_rounding(first, settings) and stand_ins.are_for(first, settings) { a == b }
     } by {
       multiple.stand_ins_are_unique(stand_ins, first, settings)
     }

@@ -11,14 +11,20 @@ import ./settings { Settings }
 // A rate is *long* if its denominator is above this.
 const max_denominator = 10.pow(18)
 
-// The rates that may be asked about in place of another, in order of preference.
+// The two multiples around a rate. They may be asked about in its place, in this order.
 pub data StandIns { nearest: Fraction, other_side: Fraction }
 
-pub fn stand_ins_for(rate: Fraction, settings: Settings) -> StandIns {
+// Returns none if the rate needs no rounding.
+pub fn stand_ins_for(rate: Fraction, settings: Settings) -> StandIns? {
   proved require settings.has_valid_step() and not settings.high.is_at_most(settings.low)
-  claim result.are_for(rate, settings)
-  claim is_rounded(result.nearest, settings)
-  claim is_rounded(result.other_side, settings)
+  claim (result is not none) == needs_rounding(rate, settings)
+  claim if result is some(stand_ins) {
+    stand_ins.are_for(rate, settings)
+      and fits_settings(stand_ins.nearest, settings)
+      and fits_settings(stand_ins.other_side, settings)
+  } else {
+    fits_settings(rate, settings)
+  }
 
   if settings.step is some(size) { return multiples_around(rate, size) }
 
@@ -28,7 +34,7 @@ pub fn stand_ins_for(rate: Fraction, settings: Settings) -> StandIns {
     return multiples_around(rate, fine_step(settings.low, settings.high))
   }
 
-  StandIns { nearest: rate, other_side: rate }
+  none
 }
 
 fn fine_step(low: Fraction, high: Fraction) -> Fraction {
@@ -128,7 +134,7 @@ pub spec fn is_kept_short(rate: Fraction, low: Fraction, high: Fraction) -> Bool
 }
 
 // What holds of every rate that a survey asks about, other than the two ends.
-pub spec fn is_rounded(rate: Fraction, settings: Settings) -> Bool {
+pub spec fn fits_settings(rate: Fraction, settings: Settings) -> Bool {
   fits_step(rate, settings.step)
     and if settings.step is none and settings.tolerance.numerator.value() > 0 {
       is_kept_short(rate, settings.low, settings.high)
@@ -147,14 +153,15 @@ pub spec fn StandIns.are_around(self, rate: Fraction, step: Fraction) -> Bool {
     }
 }
 
+pub spec fn needs_rounding(rate: Fraction, settings: Settings) -> Bool {
+  settings.step is not none or (settings.tolerance.numerator.value() > 0 and is_long(rate))
+}
+
+// They're multiples of the survey's step, or of the fine step if it has none.
 pub spec fn StandIns.are_for(self, rate: Fraction, settings: Settings) -> Bool {
   opaque
   if settings.step is some(size) { return @are_around(rate, size) }
-  if settings.tolerance.numerator.value() > 0 and is_long(rate) {
-    return any fine: Fraction {
-      is_fine_step(fine, settings.low, settings.high) and @are_around(rate, fine)
-    }
+  any fine: Fraction {
+    is_fine_step(fine, settings.low, settings.high) and @are_around(rate, fine)
   }
-
-  @nearest == rate and @other_side == rate
 }

@@ -17,3 +17,17 @@ test "a rate may be more steps from zero than an Int can count" {
   expect nearest_multiple(huge.add(step.mul(Fraction(1, 2))), step) == huge
   expect nearest_multiple(huge.add(step.mul(Fraction(2, 3))), step) == huge.add(step)
 }
+
+fn settings_with(tolerance: Int, step: Fraction? = none) -> Settings {
+  Settings { low: Fraction(0), high: Fraction(6), tolerance: Fraction(tolerance), step }
+}
+
+test "a rate only has stand-ins if there's a step, or it's long and there's a tolerance" {
+  (short, long) = (Fraction(20, 7), Fraction(1, 3 * max_denominator))
+  expect stand_ins_for(short, settings_with(each(0, 1))) is none
+  expect stand_ins_for(long, settings_with(0)) is none
+  expect stand_ins_for(short, settings_with(0, step: Fraction(1)))
+    == StandIns { nearest: Fraction(3), other_side: Fraction(2) }
+  expect stand_ins_for(long, settings_with(1))
+    == StandIns { nearest: Fraction(0), other_side: Fraction(1, max_denominator) }
+}

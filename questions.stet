@@ -10,18 +10,22 @@
 part proofs/questions
 
 import ./doubt {
-  comes_first, is_doubt, is_new_inside, is_open, is_passed_over, is_too_doubtful, stands_in_for,
-  stands_in_for_first,
+  comes_first, is_doubt, is_new_inside, is_open, is_passed_over, is_too_doubtful, is_asked_for,
+  is_asked_for_first,
 }
 import ./envelope { has_corner }
 import ./findings { Findings, ranges_meet_at_corners }
 import ./floor { Finding, is_among, is_answered, is_bounded }
 import ./fraction { Fraction }
-import ./multiple { is_rounded, stand_ins_for }
+import ./multiple { fits_settings, stand_ins_for }
 import ./ratio
 import ./settings { Settings }
 
 type Question { rate: Fraction, doubt: Fraction }
+
+// `to_ask` is the open rate itself, or the multiple that stands in for it. The next answer may
+// change which multiple that is, so only the question is queued.
+type OpenRate { question: Question, to_ask: Fraction }
 
 pub type Questions {
   pub readonly settings: Settings,
@@ -60,22 +64,23 @@ pub fn Questions.add<T: Owned>(edit self, corners: [Fraction], findings: Finding
       if @is_open(corners[i], findings.answers) { @holds(corners[i], findings.answers) }
     }
 
-    if @if_open(corner, findings) is some(question) { @enqueue(question) }
+    if @if_open(corner, findings) is some(open) { @enqueue(open.question) }
   }
 }
 
 // Finds the open rate with the most doubt, or the lowest of those that tie, and returns the rate to
-// ask about in its place. It stays in the queue, since an answer on one side may leave it open.
+// ask about for it, or none if nothing is open. It stays in the queue, since an answer on one side
+// may leave it open.
 pub fn Questions.next<T: Owned>(edit self, findings: Findings<T>) -> Fraction? {
   proved require is_bounded(@settings.low, @settings.high, findings.answers)
   claim terminates
   claim if result is some(rate) {
-    is_new_inside(rate, @settings, findings.answers) and is_rounded(rate, @settings)
+    is_new_inside(rate, @settings, findings.answers) and fits_settings(rate, @settings)
   }
 
   claim if (old self).misses_only([], findings.answers) {
     if result is some(rate) {
-      stands_in_for_first(rate, @settings, findings.answers) and @misses_only([], findings.answers)
+      is_asked_for_first(rate, @settings, findings.answers) and @misses_only([], findings.answers)
     } else {
       every rate: Fraction { not @is_open(rate, findings.answers) }
     }
@@ -85,12 +90,13 @@ pub fn Questions.next<T: Owned>(edit self, findings: Findings<T>) -> Fraction? {
     decreases @queue.size + @queue.count(question => not question.is_exact(findings.answers))
     invariant if (old self).misses_only([], findings.answers) { @misses_only([], findings.answers) }
 
-    current = @if_open(queued.rate, findings) else continue
+    open = @if_open(queued.rate, findings) else continue
+    current = open.question
     proof doubt.doubt_is_unique(current.doubt, queued.doubt, current.rate, findings.answers)
     if current.doubt == queued.doubt {
       proof front_comes_first(self, current, findings.answers)
       @queue.push(queued)
-      return @stand_in(current.rate, findings)
+      return open.to_ask
     }
 
     @enqueue(current)
@@ -115,38 +121,44 @@ fn Questions.enqueue(edit self, take question: Question) {
   @queue.insert(at, question)
 }
 
-fn Questions.if_open<T: Owned>(self, rate: Fraction, findings: Findings<T>) -> Question? {
+fn Questions.if_open<T: Owned>(self, rate: Fraction, findings: Findings<T>) -> OpenRate? {
   proved require is_bounded(@settings.low, @settings.high, findings.answers)
   claim (result is not none) == @is_open(rate, findings.answers)
-  claim if result is some(question) {
-    question.rate == rate
-      and question.is_exact(findings.answers)
-      and question.is_high_enough(findings.answers)
+  claim if result is some(open) {
+    open.question.rate == rate
+      and open.question.is_exact(findings.answers)
+      and open.question.is_high_enough(findings.answers)
+      and is_asked_for(open.to_ask, rate, @settings, findings.answers)
+      and is_new_inside(open.to_ask, @settings, findings.answers)
+      and fits_settings(open.to_ask, @settings)
   }
 
   proof ranges_meet_at_corners(findings, rate)
   if not (findings.plans.turns_at(rate) and @may_ask(rate, findings)) { return none }
-  if @stand_in(rate, findings) is none { return none }
+  to_ask = try @rate_to_ask(rate, findings)
 
   amount = findings.doubt_at(rate)
   proof doubt.doubt_decides(amount, @settings.tolerance, rate, findings.answers)
   proof doubt.doubt_decides(amount, amount, rate, findings.answers)
-  if @settings.tolerance.is_less_than(amount) { Question { rate, doubt: amount } } else { none }
+  if not @settings.tolerance.is_less_than(amount) { return none }
+
+  OpenRate { question: Question { rate, doubt: amount }, to_ask }
 }
 
-// Returns the rate to ask about in place of this one, or none if it has to be passed over.
-fn Questions.stand_in<T: Owned>(self, rate: Fraction, findings: Findings<T>) -> Fraction? {
+// Returns the rate itself if it needs no rounding, and otherwise the first of its stand-ins that
+// can be asked about. If neither can, the rate is passed over, and this returns none.
+fn Questions.rate_to_ask<T: Owned>(self, rate: Fraction, findings: Findings<T>) -> Fraction? {
   proved require is_new_inside(rate, @settings, findings.answers)
   claim (result is none) == is_passed_over(rate, @settings, findings.answers)
   claim if result is some(asked) {
-    stands_in_for(asked, rate, @settings, findings.answers)
+    is_asked_for(asked, rate, @settings, findings.answers)
       and is_new_inside(asked, @settings, findings.answers)
-      and is_rounded(asked, @settings)
+      and fits_settings(asked, @settings)
   }
 
-  stand_ins = stand_ins_for(rate, @settings)
+  stand_ins = stand_ins_for(rate, @settings) else return rate
   proof multiple.stand_ins_are_unique(stand_ins, rate, @settings)
-  if stand_ins.nearest == rate or @may_ask(stand_ins.nearest, findings) { return stand_ins.nearest }
+  if @may_ask(stand_ins.nearest, findings) { return stand_ins.nearest }
   if @may_ask(stand_ins.other_side, findings) { stand_ins.other_side } else { none }
 }
 

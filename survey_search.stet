@@ -6,7 +6,7 @@ import ./floor {
   BrokenFloor, Estimate, Finding, are_in_order, is_among, is_answered, is_bounded, is_possible,
 }
 import ./fraction { Fraction }
-import ./multiple { is_rounded }
+import ./multiple { fits_settings }
 import ./questions { Questions, only_new_corners_open }
 import ./settings { Settings }
 
@@ -56,7 +56,7 @@ pub fn gather_findings<T: Owned + Copy, E>(
   claim before ask<T>(rate, _) { is_new_question(rate, earlier) } except [optimizer]
   claim before ask<T>(rate, _) { rate.is_between(low, high) } except [optimizer]
   claim before ask<T>(rate, _) {
-    rate == low or rate == high or is_rounded(rate, settings)
+    rate == low or rate == high or fits_settings(rate, settings)
   } except [optimizer]
 
   claim before ask<T>(rate, _) { follows_the_rule(rate, settings, earlier) } except [optimizer]
