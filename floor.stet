@@ -103,6 +103,12 @@ pub spec fn are_in_order<T: Owned>(answers: [Finding<T>]) -> Bool {
   }
 }
 
+pub spec fn have_different_rates<T: Owned>(answers: [Finding<T>]) -> Bool {
+  every j in 0..answers.size {
+    every i in 0..j { answers[i].rate != answers[j].rate }
+  }
+}
+
 pub spec fn is_answered<T: Owned>(rate: Fraction, answers: [Finding<T>]) -> Bool {
   any answer in answers { answer.rate == rate }
 }

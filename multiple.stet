@@ -6,7 +6,7 @@ part proofs/multiple
 import big { Integer }
 import ./fraction { Fraction }
 import ./ratio { Ratio }
-import ./settings { Settings }
+import ./settings { Settings, is_valid_step }
 
 // A rate is *long* if its denominator is above this.
 const max_denominator = 10.pow(18)
@@ -16,7 +16,7 @@ pub data StandIns { nearest: Fraction, other_side: Fraction }
 
 // Returns none if the rate needs no rounding.
 pub fn stand_ins_for(rate: Fraction, settings: Settings) -> StandIns? {
-  proved require settings.has_valid_step() and not settings.high.is_at_most(settings.low)
+  proved require is_valid_step(settings.step) and not settings.high.is_at_most(settings.low)
   claim (result is not none) == needs_rounding(rate, settings)
   claim if result is some(stand_ins) {
     stand_ins.are_for(rate, settings)

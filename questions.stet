@@ -19,7 +19,7 @@ import ./floor { Finding, is_among, is_answered, is_bounded }
 import ./fraction { Fraction }
 import ./multiple { fits_settings, stand_ins_for }
 import ./ratio
-import ./settings { Settings }
+import ./settings { Settings, is_valid_step }
 
 type Question { rate: Fraction, doubt: Fraction }
 
@@ -32,12 +32,12 @@ pub type Questions {
   // Every open rate is here, along with some that have closed since. The front is at the end.
   queue: List<Question>,
 }
-  claim @settings.has_valid_step()
+  claim is_valid_step(@settings.step)
   claim are_ranked(@queue)
 
 pub fn Questions.new<T: Owned>(findings: Findings<T>, settings: Settings) -> Questions {
   proved require is_bounded(settings.low, settings.high, findings.answers)
-    and settings.has_valid_step()
+    and is_valid_step(settings.step)
   claim result.settings == settings
   claim result.misses_only([], findings.answers)
 

@@ -7,6 +7,6 @@ pub data Settings { low: Fraction, high: Fraction, tolerance: Fraction, step: Fr
 
 // The claims are written in these terms, which are never compiled.
 
-pub spec fn Settings.has_valid_step(self) -> Bool {
-  if @step is some(size) { size.numerator.value() > 0 } else { true }
+pub spec fn is_valid_step(step: Fraction?) -> Bool {
+  if step is some(size) { size.numerator.value() > 0 } else { true }
 }

@@ -4,11 +4,12 @@ import ./doubt { is_next, is_open }
 import ./findings { Findings }
 import ./floor {
   BrokenFloor, Estimate, Finding, are_in_order, is_among, is_answered, is_bounded, is_possible,
+  have_different_rates,
 }
 import ./fraction { Fraction }
 import ./multiple { fits_settings }
 import ./questions { Questions, only_new_corners_open }
-import ./settings { Settings }
+import ./settings { Settings, is_valid_step }
 
 pub data Outcome<T: Owned> { findings: Findings<T>, is_cut_short: Bool }
 
@@ -44,7 +45,7 @@ pub fn gather_findings<T: Owned + Copy, E>(
   spec high = settings.high
 
   proved require low.is_at_most(high) and have_different_rates(earlier)
-  proved require calls_needed(low, high, earlier) <= max_calls and settings.has_valid_step()
+  proved require calls_needed(low, high, earlier) <= max_calls and is_valid_step(settings.step)
   claim if succeeds { is_bounded(low, high, result.findings.answers) }
   claim if succeeds { are_all_answers(result.findings.answers, earlier) } except [optimizer]
   claim if succeeds {
@@ -120,12 +121,6 @@ pub fn ask<T: Owned, E>(
 
 pub spec fn calls_needed<T: Owned>(low: Fraction, high: Fraction, earlier: [Finding<T>]) -> Int {
   Int(not is_answered(low, earlier)) + Int(high != low and not is_answered(high, earlier))
-}
-
-pub spec fn have_different_rates<T: Owned>(answers: [Finding<T>]) -> Bool {
-  every j in 0..answers.size {
-    every i in 0..j { answers[i].rate != answers[j].rate }
-  }
 }
 
 // Every question so far was answered, and no answer is for this rate.

@@ -13,21 +13,20 @@ must only panic explicitly
 import ./answer { are_consistent, is_best_at, was_found }
 import ./cost
 import ./doubt { is_open }
-import ./floor
+import ./floor { have_different_rates }
 import ./fraction
 import ./multiple { fits_step, is_kept_short }
 import ./nothing_hidden
 import ./ranges { ranges_of }
 import ./ratio
+import ./refusal
 import ./regret { can_lose, safest_of }
 import ./search {
   all_answers_agree, are_all_answers, gather_answers, has_calls_left, has_evidence, is_new_question,
 }
-import ./settings { Settings }
+import ./settings { Settings, is_valid_step }
 import ./survey_report { cover, is_greatest_doubt, is_safest }
-import ./survey_search {
-  all_floors_hold, calls_needed, gather_findings, have_different_rates, unanswered_ends,
-}
+import ./survey_search { all_floors_hold, calls_needed, gather_findings, unanswered_ends }
 
 pub type Fraction = fraction.Fraction
 pub type Cost = cost.Cost
@@ -41,6 +40,11 @@ pub type Finding<T: Owned> = floor.Finding<T>
 pub type BrokenFloor = floor.BrokenFloor
 pub type SurveyRange<T: Owned> = survey_report.SurveyRange<T>
 pub type SurveyReport<T: Owned> = survey_report.SurveyReport<T>
+pub type BackwardInterval = refusal.BackwardInterval
+pub type NegativeTolerance = refusal.NegativeTolerance
+pub type DuplicateAnswer = refusal.DuplicateAnswer
+pub type TooFewCalls = refusal.TooFewCalls
+pub type NonPositiveStep = refusal.NonPositiveStep
 
 // Only claims use this. It's the value that a Fraction stands for.
 pub type Ratio = ratio.Ratio
@@ -52,41 +56,6 @@ pub data Report<T: Owned> {
   safest: Choice<T>,
   // One for each call of the optimizer, in order of rate.
   answers: List<Answer<T>>,
-}
-
-pub data BackwardInterval { low: Fraction, high: Fraction }
-
-pub BackwardInterval is Shown {
-  fn text(self) -> Text {
-    "the interval's low end, {@low}, is above its high end, {@high}"
-  }
-}
-
-pub data NegativeTolerance { tolerance: Fraction }
-
-pub NegativeTolerance is Shown {
-  fn text(self) -> Text { "the tolerance, {@tolerance}, is negative" }
-}
-
-pub data DuplicateAnswer { rate: Fraction }
-
-pub DuplicateAnswer is Shown {
-  fn text(self) -> Text { "two earlier answers are for rate {@rate}" }
-}
-
-// `needed` is the number of different ends of the interval that have no earlier answer.
-pub data TooFewCalls { max_calls: Int, needed: Int }
-
-pub TooFewCalls is Shown {
-  fn text(self) -> Text {
-    "the limit on calls, {@max_calls}, is below the {@needed} that the interval's ends need"
-  }
-}
-
-pub data NonPositiveStep { step: Fraction }
-
-pub NonPositiveStep is Shown {
-  fn text(self) -> Text { "the step, {@step}, is zero or less" }
 }
 
 // Finds the best plans for all the rates from `low` to `high`, including both.
@@ -152,7 +121,7 @@ pub fn explore<T: Owned + Copy, E>(
   claim (fails BackwardInterval(_)) == not low.is_at_most(high)
   claim if fails OptimizerError(error) { has_evidence<T>(error) } except [optimizer]
 
-  if high.is_less_than(low) { fail BackwardInterval { low, high } }
+  refusal.check_interval(low, high)
 
   answers = gather_answers(low, high, optimizer)
   best_ranges = ranges_of(answers)
@@ -198,7 +167,7 @@ pub fn survey<T: Owned + Copy, E>(
   spec has_enough_calls = calls_needed(low, high, earlier) <= max_calls
   spec is_valid_but_for_step =
     is_forward and is_tolerable and have_different_rates(earlier) and has_enough_calls
-  spec is_valid = is_valid_but_for_step and given.has_valid_step()
+  spec is_valid = is_valid_but_for_step and is_valid_step(step)
 
   // The ranges cover the interval, and neighboring plans cost the same where they meet.
   claim if succeeds { cover(result.ranges, low, high) }
@@ -281,16 +250,15 @@ pub fn survey<T: Owned + Copy, E>(
     == (is_forward and is_tolerable and not have_different_rates(earlier))
   claim (fails TooFewCalls(_))
     == (is_forward and is_tolerable and have_different_rates(earlier) and not has_enough_calls)
-  claim (fails NonPositiveStep(_)) == (is_valid_but_for_step and not given.has_valid_step())
-  claim if fails NonPositiveStep(refusal) { step == refusal.step }
+  claim (fails NonPositiveStep(_)) == (is_valid_but_for_step and not is_valid_step(step))
+  claim if fails NonPositiveStep(error) { step == error.step }
 
   settings = Settings { low, high, tolerance, step }
-  if high.is_less_than(low) { fail BackwardInterval { low, high } }
-  if tolerance.is_less_than(Fraction(0)) { fail NegativeTolerance { tolerance } }
-  check_rates_differ(earlier)
-  needed = unanswered_ends(low, high, earlier).size
-  if max_calls < needed { fail TooFewCalls { max_calls, needed } }
-  check_step(settings)
+  refusal.check_interval(low, high)
+  refusal.check_tolerance(tolerance)
+  refusal.check_rates_differ(earlier)
+  refusal.check_limit(max_calls, needed: unanswered_ends(low, high, earlier).size)
+  refusal.check_step(step)
 
   outcome = gather_findings(settings, optimizer, max_calls, earlier)
   report = survey_report.report_on(outcome.findings, low, high, outcome.is_cut_short)
@@ -299,26 +267,6 @@ pub fn survey<T: Owned + Copy, E>(
   }
 
   report
-}
-
-fn check_rates_differ<T: Owned>(answers: [Finding<T>]) fails DuplicateAnswer {
-  claim fails == not have_different_rates(answers)
-
-  var seen = Set<Fraction>()
-  for at, answer in answers {
-    invariant have_different_rates(answers[..at])
-    invariant every rate: Fraction { seen.has(rate) == floor.is_answered(rate, answers[..at]) }
-
-    if not seen.add(answer.rate) { fail DuplicateAnswer { rate: answer.rate } }
-  }
-}
-
-fn check_step(settings: Settings) fails NonPositiveStep {
-  claim fails == not settings.has_valid_step()
-
-  if settings.step is some(size) and size.numerator.sign() <= 0 {
-    fail NonPositiveStep { step: size }
-  }
 }
 
 spec fn covers<T: Owned>(ranges: [Range<T>], low: Fraction, high: Fraction) -> Bool {
