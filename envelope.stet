@@ -87,9 +87,9 @@ pub fn Envelope.count_steeper(self, slope: Fraction) -> Int {
 // Returns the corners that the line makes. A line that's only lowest at one rate gets no piece, and
 // of equal lines, the one that was found at the lowest rate is kept.
 pub fn Envelope.add(edit self, line: Cost, found_at: Fraction) -> List<Fraction> {
-  claim covers(@pieces, line)
+  claim accounts_for(@pieces, line)
   claim every other: Cost {
-    if covers(old @pieces, other) { covers(@pieces, other) }
+    if accounts_for(old @pieces, other) { accounts_for(@pieces, other) }
   }
 
   claim every piece in @pieces {
@@ -105,7 +105,7 @@ pub fn Envelope.add(edit self, line: Cost, found_at: Fraction) -> List<Fraction>
   at = @count_steeper(line.per_unit)
   if edit @pieces.get(at) is some(rival) and rival.hides(line) {
     if rival.line == line and found_at.is_less_than(rival.found_at) { rival.found_at = found_at }
-    proof hidden_line_is_covered(before, at, line)
+    proof hidden_line_is_accounted_for(before, at, line)
     return []
   }
 
@@ -117,7 +117,7 @@ pub fn Envelope.add(edit self, line: Cost, found_at: Fraction) -> List<Fraction>
   if to < @pieces.size { @pieces[to].start = end }
   @pieces.remove_range(from, to)
   @pieces.insert(from, Piece { line, found_at, start })
-  proof replacement_covers_more(before, @pieces, line, from, at, to)
+  proof replacement_accounts_for_more(before, @pieces, line, from, at, to)
   [start, end].filter_map(corner => corner)
 }
 
@@ -217,9 +217,9 @@ pub spec fn divides(pieces: [Piece], at: Int, slope: Fraction) -> Bool {
     and every i in 0..pieces.size { pieces[i].line.per_unit.is_at_most(slope) == (i >= at) }
 }
 
-// The line is nowhere below the pieces, and its slope is within theirs. Every line that was added
-// stays covered.
-pub spec fn covers(pieces: [Piece], line: Cost) -> Bool {
+// The line is nowhere below the pieces, and its slope is within theirs. That stays true of every
+// line that was added.
+pub spec fn accounts_for(pieces: [Piece], line: Cost) -> Bool {
   opaque
   pieces.size > 0
     and line.is_no_steeper(pieces[0].line)
@@ -234,7 +234,7 @@ spec fn reaches(pieces: [Piece], line: Cost, rate: Fraction) -> Bool {
 // No line that was added is lower at the rate.
 pub spec fn Envelope.is_lowest(self, line: Cost, rate: Fraction) -> Bool {
   every other: Cost {
-    if covers(@pieces, other) { line.is_at_most(other, rate) }
+    if accounts_for(@pieces, other) { line.is_at_most(other, rate) }
   }
 }
 

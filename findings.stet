@@ -4,7 +4,7 @@ part proofs/findings
 
 import ./cost { Cost }
 import ./doubt { is_cheapest_found, is_cheapest_possible, is_doubt, ranges_meet }
-import ./envelope { Envelope, covers, has_corner, spans }
+import ./envelope { Envelope, accounts_for, has_corner, spans }
 import ./floor {
   BrokenFloor, Finding, are_consistent, are_in_order, is_among, is_answered, is_possible,
 }
@@ -153,7 +153,7 @@ pub spec fn surround<T: Owned>(answers: [Finding<T>], rate: Fraction) -> Bool {
 
 // Every answer's plan was added to the envelope, and nothing else was.
 pub spec fn holds_plans<T: Owned>(plans: Envelope, answers: [Finding<T>]) -> Bool {
-  (every answer in answers { covers(plans.pieces, answer.plan.cost) })
+  (every answer in answers { accounts_for(plans.pieces, answer.plan.cost) })
     and every piece in plans.pieces { is_plan_of(piece.line, piece.found_at, answers) }
 }
 
@@ -163,12 +163,14 @@ pub spec fn is_plan_of<T: Owned>(line: Cost, rate: Fraction, answers: [Finding<T
 
 // Every answer's floor was added to the envelope, and nothing else was.
 spec fn holds_floors<T: Owned>(floors: Envelope, answers: [Finding<T>]) -> Bool {
-  (every answer in answers { covers_floor(floors, answer) })
+  (every answer in answers { accounts_for_floor(floors, answer) })
     and every piece in floors.pieces { is_floor_of(piece.line, piece.found_at, answers) }
 }
 
-spec fn covers_floor<T: Owned>(floors: Envelope, answer: Finding<T>) -> Bool {
-  any line: Cost { answer.has_floor_line(line) and covers(floors.pieces, line) }
+spec fn accounts_for_floor<T: Owned>(floors: Envelope, answer: Finding<T>) -> Bool {
+  any line: Cost {
+    answer.has_floor_line(line) and accounts_for(floors.pieces, line)
+  }
 }
 
 spec fn is_floor_of<T: Owned>(line: Cost, rate: Fraction, answers: [Finding<T>]) -> Bool {

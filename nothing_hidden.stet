@@ -12,7 +12,7 @@ import ./fraction { Fraction }
 import ./multiple { StandIns, is_multiple, no_multiple_is_skipped }
 import ./ratio
 import ./settings { Settings }
-import ./survey_report { SurveyRange, cover }
+import ./survey_report { SurveyRange, covers }
 
 pub proof fn step_hides_no_plan<T: Owned>(
   ranges: [SurveyRange<T>],
@@ -26,7 +26,7 @@ pub proof fn step_hides_no_plan<T: Owned>(
 
   require settings.step == step, tolerance.numerator.value() >= 0
   require is_bounded(low, high, answers), are_exact(answers)
-  require cover(ranges, low, high), every range in ranges { range.is_accurate(answers) }
+  require covers(ranges, low, high), every range in ranges { range.is_accurate(answers) }
   require every rate: Fraction { not is_open(rate, settings, answers) }
 
   claim every at in 0..ranges.size { ranges[at].misses_nothing(settings, answers) } by {
@@ -80,7 +80,7 @@ proof fn ranges_meet_inside<T: Owned>(
   high: Fraction,
   answers: [Finding<T>],
 ) {
-  require 0 <= at < ranges.size, cover(ranges, low, high)
+  require 0 <= at < ranges.size, covers(ranges, low, high)
   require every range in ranges { range.is_accurate(answers) }
   claim ranges[at].low == low or ranges_meet(ranges[at].low, answers)
   claim ranges[at].high == high or ranges_meet(ranges[at].high, answers)

@@ -1,6 +1,6 @@
 // This file is only here for its proofs, and the package's users can't import it.
 import ./multiple { fits_step, is_kept_short }
-import ./search
+import ./explore_search
 import ./survey_search
 import ./switchpoints { Estimate, Finding, Fraction, Plan, Report, SurveyReport }
 
@@ -26,7 +26,7 @@ pub fn explore_any(low: Fraction, high: Fraction) -> Report<Int> {
 
   // However the search ends, no call has gone around `ask`, which is what the package's own claims
   // are about.
-  claim Optimizer.solve.calls.size == search.ask.calls.size
+  claim Optimizer.solve.calls.size == explore_search.ask.calls.size
   claim if succeeds { Optimizer.solve.calls.size == result.answers.size }
   claim if succeeds { Optimizer.solve.calls.size <= 2 * result.ranges.size + 1 }
 
@@ -41,7 +41,7 @@ pub fn ask_any(rate: Fraction) -> switchpoints.Answer<Int> {
     result.rate == rate and Optimizer.solve(rate) returned result.plan
   }
 
-  search.ask(rate, asked => Optimizer.solve(asked))
+  explore_search.ask(rate, asked => Optimizer.solve(asked))
 }
 
 pub fn survey_any(

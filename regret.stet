@@ -16,22 +16,6 @@ pub data Choice<T: Owned> { plan: Plan<T>, worst_regret: Fraction, worst_at: Fra
 // An end of the interval, and the cost that regret is measured against there.
 pub data Benchmark { rate: Fraction, cost: Cost }
 
-// The answers have to be in order of rate, and include both ends of the interval.
-pub fn safest_of<T: Owned + Copy>(answers: [Answer<T>]) -> Choice<T> {
-  proved require answers.size > 0
-  claim terminates
-  claim was_found(result.plan, answers) and result.is_accurate(answers)
-  claim every answer in answers { can_lose(answer.plan.cost, result.worst_regret, answers) }
-
-  first = answers[0]
-  last = answers[answers.size - 1]
-  low = Benchmark { rate: first.rate, cost: first.plan.cost }
-  high = Benchmark { rate: last.rate, cost: last.plan.cost }
-  safest = safest_against(answers, low, high)
-  proof worst_regret_is_at_an_end(safest.plan.cost, safest.worst_regret, answers)
-  safest
-}
-
 // Of plans that are equally safe, this returns the first.
 pub fn safest_against<T: Owned + Copy>(
   answers: [Answer<T>],

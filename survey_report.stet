@@ -40,7 +40,7 @@ pub fn report_on<T: Owned + Copy>(
 ) -> SurveyReport<T> {
   proved require is_bounded(low, high, findings.answers)
   claim identical(result.answers, findings.answers) and result.is_cut_short == is_cut_short
-  claim cover(result.ranges, low, high)
+  claim covers(result.ranges, low, high)
   claim every range in result.ranges { range.is_accurate(result.answers) }
   claim is_greatest_doubt(result.doubt, result.ranges)
   claim is_safest(result.safest, low, high, result.answers)
@@ -68,7 +68,7 @@ fn ranges_of<T: Owned + Copy>(
   high: Fraction,
 ) -> List<SurveyRange<T>> {
   proved require is_bounded(low, high, findings.answers) and not high.is_at_most(low)
-  claim cover(result, low, high)
+  claim covers(result, low, high)
   claim every range in result { range.is_accurate(findings.answers) }
 
   pieces = findings.plans.pieces
@@ -202,7 +202,7 @@ spec fn are_chained<T: Owned>(ranges: [SurveyRange<T>]) -> Bool {
   }
 }
 
-pub spec fn cover<T: Owned>(ranges: [SurveyRange<T>], low: Fraction, high: Fraction) -> Bool {
+pub spec fn covers<T: Owned>(ranges: [SurveyRange<T>], low: Fraction, high: Fraction) -> Bool {
   ranges.size > 0
     and ranges[0].low == low
     and ranges[ranges.size - 1].high == high

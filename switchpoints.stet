@@ -17,22 +17,23 @@ import ./floor { have_different_rates }
 import ./fraction
 import ./multiple { fits_step, is_kept_short }
 import ./nothing_hidden
-import ./ranges { ranges_of }
+import ./explore_report
 import ./ratio
 import ./refusal
-import ./regret { can_lose, safest_of }
-import ./search {
+import ./regret { can_lose }
+import ./explore_search {
   all_answers_agree, are_all_answers, gather_answers, has_calls_left, has_evidence, is_new_question,
 }
 import ./settings { Settings, is_valid_step }
-import ./survey_report { cover, is_greatest_doubt, is_safest }
+import ./survey_report { is_greatest_doubt, is_safest }
 import ./survey_search { all_floors_hold, calls_needed, gather_findings, unanswered_ends }
 
 pub type Fraction = fraction.Fraction
 pub type Cost = cost.Cost
 pub type Plan<T: Owned> = answer.Plan<T>
 pub type Answer<T: Owned> = answer.Answer<T>
-pub type Range<T: Owned> = ranges.Range<T>
+pub type Range<T: Owned> = explore_report.Range<T>
+pub type Report<T: Owned> = explore_report.Report<T>
 pub type Choice<T: Owned> = regret.Choice<T>
 pub type OptimizerError = answer.OptimizerError
 pub type Estimate<T: Owned> = floor.Estimate<T>
@@ -49,15 +50,6 @@ pub type NonPositiveStep = refusal.NonPositiveStep
 // Only claims use this. It's the value that a Fraction stands for.
 pub type Ratio = ratio.Ratio
 
-pub data Report<T: Owned> {
-  // In order of rate. Each starts where the one before it ends.
-  ranges: List<Range<T>>,
-  // Of all the plans in `answers`, the one whose worst regret is smallest.
-  safest: Choice<T>,
-  // One for each call of the optimizer, in order of rate.
-  answers: List<Answer<T>>,
-}
-
 // Finds the best plans for all the rates from `low` to `high`, including both.
 //
 // The optimizer has to return a plan that's cheapest at the rate that it's given. If it fails, the
@@ -69,7 +61,7 @@ pub fn explore<T: Owned + Copy, E>(
   optimizer: fn(Fraction) -> Plan<T> fails E,
 ) -> Report<T> fails BackwardInterval | OptimizerError | E {
   // The ranges cover the interval, and neighboring plans cost the same where they meet.
-  claim if succeeds { covers(result.ranges, low, high) }
+  claim if succeeds { explore_report.covers(result.ranges, low, high) }
 
   // Each range has a plan that the optimizer returned, and that's best all the way across it.
   claim if succeeds {
@@ -104,17 +96,17 @@ pub fn explore<T: Owned + Copy, E>(
   claim if succeeds { are_all_answers(result.answers) } except [optimizer]
 
   // No rate is asked about twice, and none is outside the interval, however the search ends.
-  claim before search.ask<T>(rate, _) { is_new_question<T>(rate) } except [optimizer]
-  claim before search.ask<T>(rate, _) { rate.is_between(low, high) } except [optimizer]
+  claim before explore_search.ask<T>(rate, _) { is_new_question<T>(rate) } except [optimizer]
+  claim before explore_search.ask<T>(rate, _) { rate.is_between(low, high) } except [optimizer]
 
   // Finding n ranges takes at most 2n + 1 calls.
   claim if succeeds { result.answers.size <= 2 * result.ranges.size + 1 }
 
   // If the optimizer only returns k different costs, it's asked at most 2k + 1 times.
-  claim before search.ask<T>(_, _) { has_calls_left<T>() } except [optimizer]
+  claim before explore_search.ask<T>(_, _) { has_calls_left<T>() } except [optimizer]
 
   // Nothing is asked after a contradiction, and every contradiction is reported.
-  claim before search.ask<T>(_, _) { all_answers_agree<T>() } except [optimizer]
+  claim before explore_search.ask<T>(_, _) { all_answers_agree<T>() } except [optimizer]
   claim (fails OptimizerError(_)) == not all_answers_agree<T>() except [optimizer]
 
   // It only refuses an interval that's backward, and only blames an optimizer that's wrong.
@@ -123,17 +115,7 @@ pub fn explore<T: Owned + Copy, E>(
 
   refusal.check_interval(low, high)
 
-  answers = gather_answers(low, high, optimizer)
-  best_ranges = ranges_of(answers)
-  prove every range in best_ranges {
-    every rate: Fraction {
-      if rate.is_between(range.low, range.high) { is_best_at(range.plan.cost, rate, answers) }
-    }
-  } by {
-    ranges.plan_is_best_throughout(range, answers)
-  }
-
-  Report { ranges: best_ranges, safest: safest_of(answers), answers }
+  explore_report.report_on(gather_answers(low, high, optimizer))
 }
 
 // Finds good plans for all the rates from `low` to `high`, and says how much better ones could
@@ -170,7 +152,7 @@ pub fn survey<T: Owned + Copy, E>(
   spec is_valid = is_valid_but_for_step and is_valid_step(step)
 
   // The ranges cover the interval, and neighboring plans cost the same where they meet.
-  claim if succeeds { cover(result.ranges, low, high) }
+  claim if succeeds { survey_report.covers(result.ranges, low, high) }
 
   // Each range has the cheapest plan that was found, and just the most that a possible plan could
   // save against it.
@@ -267,16 +249,4 @@ pub fn survey<T: Owned + Copy, E>(
   }
 
   report
-}
-
-spec fn covers<T: Owned>(ranges: [Range<T>], low: Fraction, high: Fraction) -> Bool {
-  ranges.size > 0
-    and ranges[0].low == low
-    and ranges[ranges.size - 1].high.is_same_as(high)
-    and (every i in 1..ranges.size { ranges[i - 1].hands_over_to(ranges[i]) })
-    and if low.is_same_as(high) {
-      ranges.size == 1
-    } else {
-      every range in ranges { range.has_width() }
-    }
 }

@@ -99,16 +99,16 @@ pub proof fn piece_is_lowest(envelope: Envelope, at: Int, rate: Fraction) {
   claim envelope.is_lowest(envelope.pieces[at].line, rate)
 
   prove every other: Cost {
-    if covers(envelope.pieces, other) { envelope.pieces[at].line.is_at_most(other, rate) }
+    if accounts_for(envelope.pieces, other) { envelope.pieces[at].line.is_at_most(other, rate) }
   } by {
     beats_what_is_reached(envelope.pieces, at, other, rate)
   }
 }
 
-proof fn hidden_line_is_covered(pieces: [Piece], at: Int, line: Cost) {
+proof fn hidden_line_is_accounted_for(pieces: [Piece], at: Int, line: Cost) {
   require are_joined(pieces), divides(pieces, at, line.per_unit), at < pieces.size
   require pieces[at].is_clear_of(line)
-  claim covers(pieces, line)
+  claim accounts_for(pieces, line)
 
   rival = pieces[at].line
   prove every rate: Fraction { reaches(pieces, line, rate) } by {
@@ -247,7 +247,7 @@ proof fn replacement_reaches_more(
   }
 }
 
-proof fn replacement_covers_more(
+proof fn replacement_accounts_for_more(
   before: [Piece],
   after: [Piece],
   line: Cost,
@@ -257,9 +257,9 @@ proof fn replacement_covers_more(
 ) {
   require is_replacement(before, line, from, at, to),
     has_lines_replaced(before, after, line, from, to)
-  claim covers(after, line)
+  claim accounts_for(after, line)
   claim every other: Cost {
-    if covers(before, other) { covers(after, other) }
+    if accounts_for(before, other) { accounts_for(after, other) }
   } by {
     cost.steepness_is_transitive(other, before[0].line, after[0].line)
     prove every rate: Fraction { reaches(after, other, rate) } by {
@@ -274,7 +274,7 @@ proof fn replacement_covers_more(
 pub proof fn only_corners_are_touched(envelope: Envelope, a: Cost, b: Cost, rate: Fraction) {
   spec pieces = envelope.pieces
 
-  require covers(pieces, a), covers(pieces, b), not has_corner(pieces, rate)
+  require accounts_for(pieces, a), accounts_for(pieces, b), not has_corner(pieces, rate)
   require every piece in pieces {
     a.is_at_most(piece.line, rate) and b.is_at_most(piece.line, rate)
   }
@@ -290,7 +290,7 @@ proof fn touching_line_is_parallel(envelope: Envelope, at: Int, other: Cost, rat
   spec pieces = envelope.pieces
 
   require spans(pieces, at, rate), not has_corner(pieces, rate)
-  require covers(pieces, other), other.is_at_most(pieces[at].line, rate)
+  require accounts_for(pieces, other), other.is_at_most(pieces[at].line, rate)
 
   claim other.is_parallel_to(pieces[at].line)
 

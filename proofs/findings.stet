@@ -37,9 +37,9 @@ proof fn extension_is_consistent<T: Owned>(
 }
 
 spec fn has_gained(before: Envelope, after: Envelope, line: Cost, found_at: Fraction) -> Bool {
-  covers(after.pieces, line)
+  accounts_for(after.pieces, line)
     and (every other: Cost {
-      if covers(before.pieces, other) { covers(after.pieces, other) }
+      if accounts_for(before.pieces, other) { accounts_for(after.pieces, other) }
     })
     and every piece in after.pieces {
       (piece.line == line and piece.found_at == found_at)
@@ -95,7 +95,7 @@ proof fn tightest_floor_decides<T: Owned>(
 
   prove every answer in findings.answers { answer.allows(plan) } by {
     prove every other: Cost {
-      if answer.has_floor_line(other) and covers(findings.floors.pieces, other) {
+      if answer.has_floor_line(other) and accounts_for(findings.floors.pieces, other) {
         answer.allows(plan)
       }
     } by {

@@ -1,7 +1,11 @@
 // Lemmas on why the two ends of the interval decide a plan's worst regret.
 part of regret
 
-proof fn worst_regret_is_at_an_end<T: Owned>(cost: Cost, limit: Fraction, answers: [Answer<T>]) {
+pub proof fn worst_regret_is_at_an_end<T: Owned>(
+  cost: Cost,
+  limit: Fraction,
+  answers: [Answer<T>],
+) {
   spec first = answers[0]
   spec last = answers[answers.size - 1]
 

@@ -1,4 +1,4 @@
-// Chooses the rates to ask about, by the method of Eisner and Severance (1976).
+// Chooses the rates for `explore` to ask about, by the method of Eisner and Severance (1976).
 //
 // The answers are kept in order of rate. The gap between two neighbors is *settled* if one of their
 // plans is best at both of its ends, since costs are straight lines and it's then best all the way

@@ -1,5 +1,5 @@
 // Lemmas on ranges whose plans are best at both of their ends.
-part of ranges
+part of explore_report
 
 // Of two ranges that touch, either the best plan changes between them or they're really one.
 proof fn ranges_join<T: Owned>(last: Range<T>, next: Range<T>, answers: [Answer<T>]) {
@@ -18,7 +18,7 @@ proof fn ranges_join<T: Owned>(last: Range<T>, next: Range<T>, answers: [Answer<
   }
 }
 
-pub proof fn plan_is_best_throughout<T: Owned>(range: Range<T>, answers: [Answer<T>]) {
+proof fn plan_is_best_throughout<T: Owned>(range: Range<T>, answers: [Answer<T>]) {
   require range.is_right(answers)
   claim every rate: Fraction {
     if rate.is_between(range.low, range.high) { is_best_at(range.plan.cost, rate, answers) }

@@ -1,17 +1,42 @@
-// Turns the optimizer's answers into ranges of rates, each with its best plan.
+// Turns the answers that `explore` gathered into ranges and a safest plan.
 
-part proofs/ranges
+part proofs/explore_report
 
 import ./answer { Answer, Plan, are_consistent, are_settled, is_best_at, is_possible, was_found }
 import ./cost { Cost }
 import ./few_calls { are_sparse }
 import ./fraction { Fraction }
 import ./ratio
+import ./regret { Benchmark, Choice, can_lose, safest_against }
 
 // The plan is best at every rate from `low` to `high`, including both.
 pub data Range<T: Owned> { low: Fraction, high: Fraction, plan: Plan<T> }
 
-pub fn ranges_of<T: Owned + Copy>(answers: [Answer<T>]) -> List<Range<T>> {
+pub data Report<T: Owned> {
+  // In order of rate. Each starts where the one before it ends.
+  ranges: List<Range<T>>,
+  // Of all the plans in `answers`, the one whose worst regret is smallest.
+  safest: Choice<T>,
+  // One for each call of the optimizer, in order of rate.
+  answers: List<Answer<T>>,
+}
+
+pub fn report_on<T: Owned + Copy>(take answers: List<Answer<T>>) -> Report<T> {
+  proved require answers.size > 0 and are_consistent(answers) and are_settled(answers)
+
+  ranges = ranges_of(answers)
+  prove every range in ranges {
+    every rate: Fraction {
+      if rate.is_between(range.low, range.high) { is_best_at(range.plan.cost, rate, answers) }
+    }
+  } by {
+    plan_is_best_throughout(range, answers)
+  }
+
+  Report { ranges, safest: safest_of(answers), answers }
+}
+
+fn ranges_of<T: Owned + Copy>(answers: [Answer<T>]) -> List<Range<T>> {
   proved require answers.size > 0 and are_consistent(answers) and are_settled(answers)
   claim terminates
   claim result.size > 0 and result[0].low == answers[0].rate
@@ -86,6 +111,22 @@ fn range_before<T: Owned + Copy>(answers: [Answer<T>], at: Int) -> Range<T> {
   Range { low: left.rate, high: right.rate, plan }
 }
 
+// The answers have to be in order of rate, and include both ends of the interval.
+fn safest_of<T: Owned + Copy>(answers: [Answer<T>]) -> Choice<T> {
+  proved require answers.size > 0
+  claim terminates
+  claim was_found(result.plan, answers) and result.is_accurate(answers)
+  claim every answer in answers { can_lose(answer.plan.cost, result.worst_regret, answers) }
+
+  first = answers[0]
+  last = answers[answers.size - 1]
+  low = Benchmark { rate: first.rate, cost: first.plan.cost }
+  high = Benchmark { rate: last.rate, cost: last.plan.cost }
+  safest = safest_against(answers, low, high)
+  proof regret.worst_regret_is_at_an_end(safest.plan.cost, safest.worst_regret, answers)
+  safest
+}
+
 // The claims are written in these terms, which are never compiled.
 
 pub spec fn Range.has_width(self) -> Bool { not @high.is_at_most(@low) }
@@ -96,6 +137,18 @@ pub spec fn Range.hands_over_to(self, next: Range<T>) -> Bool {
   @high == next.low
     and @plan.cost.ties(next.plan.cost, @high)
     and not @plan.cost.is_no_steeper(next.plan.cost)
+}
+
+pub spec fn covers<T: Owned>(ranges: [Range<T>], low: Fraction, high: Fraction) -> Bool {
+  ranges.size > 0
+    and ranges[0].low == low
+    and ranges[ranges.size - 1].high.is_same_as(high)
+    and (every i in 1..ranges.size { ranges[i - 1].hands_over_to(ranges[i]) })
+    and if low.is_same_as(high) {
+      ranges.size == 1
+    } else {
+      every range in ranges { range.has_width() }
+    }
 }
 
 pub spec fn Range.is_right(self, answers: [Answer<T>]) -> Bool {
