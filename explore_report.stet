@@ -4,7 +4,7 @@ part proofs/explore_report
 
 import ./answer { Answer, Plan, are_consistent, are_settled, is_best_at, is_possible, was_found }
 import ./cost { Cost }
-import ./few_calls { are_sparse }
+import ./proofs/few_calls { are_sparse }
 import ./fraction { Fraction }
 import ./ratio
 import ./regret { Benchmark, Choice, can_lose, safest_against }

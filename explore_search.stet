@@ -6,8 +6,8 @@
 // about.
 import ./answer { Answer, OptimizerError, Plan, are_consistent, are_settled }
 import ./cost { Cost, flatter_stays_ahead }
-import ./ending { repeats_settle_gaps }
-import ./few_calls { are_sparse }
+import ./proofs/ending { repeats_settle_gaps }
+import ./proofs/few_calls { are_sparse }
 import ./fraction { Fraction }
 
 // Returns every answer, in order of rate, once all the gaps are settled.

@@ -16,7 +16,7 @@ import ./doubt { is_open }
 import ./floor { have_different_rates }
 import ./fraction
 import ./multiple { fits_step, is_kept_short }
-import ./nothing_hidden
+import ./proofs/nothing_hidden
 import ./explore_report
 import ./ratio
 import ./refusal

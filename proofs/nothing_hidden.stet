@@ -3,16 +3,16 @@
 // Go from a multiple to either end of its range. That end isn't open, so its doubt is within the
 // tolerance, or there's an answer on the way, where there's no doubt at all. What a rival saves is
 // a straight line, so if it's within the tolerance on both sides, it is at the multiple too.
-import ./cost { Cost }
-import ./doubt {
+import ../cost { Cost }
+import ../doubt {
   is_cheapest_found, is_new_inside, is_open, is_too_doubtful, loses_at_most, ranges_meet,
 }
-import ./floor { Finding, are_exact, is_answered, is_bounded, is_possible }
-import ./fraction { Fraction }
-import ./multiple { StandIns, is_multiple, no_multiple_is_skipped }
-import ./ratio
-import ./settings { Settings }
-import ./survey_report { SurveyRange, covers }
+import ../floor { Finding, are_exact, is_answered, is_bounded, is_possible }
+import ../fraction { Fraction }
+import ../multiple { StandIns, is_multiple, no_multiple_is_skipped }
+import ../ratio
+import ../settings { Settings }
+import ../survey_report { SurveyRange, covers }
 
 pub proof fn step_hides_no_plan<T: Owned>(
   ranges: [SurveyRange<T>],

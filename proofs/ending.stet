@@ -3,8 +3,8 @@
 // A *menu* is any list that has the cost of each answer. An answer either finds another cost on the
 // menu, or repeats one and settles the gaps on both sides of it. It only adds one gap, so the
 // repeats can't get ahead of the finds.
-import ./answer { Answer, are_consistent, are_settled }
-import ./cost { Cost }
+import ../answer { Answer, are_consistent, are_settled }
+import ../cost { Cost }
 import ./few_calls
 
 spec fn is_menu<T: Owned>(menu: [Cost], answers: [Answer<T>]) -> Bool {

@@ -1,6 +1,6 @@
 // Why the search makes few calls. Nothing here is compiled.
-import ./answer { Answer, are_consistent, is_best_at, is_possible }
-import ./cost { Cost, flatter_stays_ahead }
+import ../answer { Answer, are_consistent, is_best_at, is_possible }
+import ../cost { Cost, flatter_stays_ahead }
 
 // Where neighbors have the same per-unit cost, one is at an end of the interval, or at a rate where
 // the best plan changes. So no range has two answers strictly inside it. With one answer in each
