@@ -62,10 +62,10 @@ fn small_gcd(a: Int, b: Int) -> Nat {
 }
 
 // Several of Euclid's steps at once. They lead from (p x + q y, r x + s y) to (x, y).
-type Steps { p: Int, q: Int, r: Int, s: Int }
+type EuclidSteps { p: Int, q: Int, r: Int, s: Int }
   claim @p * @s - @q * @r == 1 or @p * @s - @q * @r == -1
 
-fn Steps.apply(self, a: Integer, b: Integer) -> (Integer, Integer) {
+fn EuclidSteps.apply(self, a: Integer, b: Integer) -> (Integer, Integer) {
   proved require a.value() >= 0 and b.value() >= 0
   claim not result.0.negative and not result.1.negative
   claim gcd(result.0.value(), result.1.value()) == gcd(a.value(), b.value())
@@ -75,7 +75,7 @@ fn Steps.apply(self, a: Integer, b: Integer) -> (Integer, Integer) {
 }
 
 // Runs Euclid's algorithm on just the leading bits, which needs no big arithmetic.
-fn leading_steps(a: Nat, b: Nat) -> Steps {
+fn leading_steps(a: Nat, b: Nat) -> EuclidSteps {
   shift = max(max(a.bit_length(), b.bit_length()) - leading_bits, 0)
   top_a = bits_above(a, shift)
   top_b = bits_above(b, shift)
@@ -94,7 +94,7 @@ fn leading_steps(a: Nat, b: Nat) -> Steps {
     (x, y) = (y, x % y)
   }
 
-  Steps { p, q, r, s }
+  EuclidSteps { p, q, r, s }
 }
 
 fn bits_above(number: Nat, shift: Size) -> Int {

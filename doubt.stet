@@ -3,12 +3,12 @@
 part proofs/doubt
 
 import ./cost { Cost }
-import ./floor { Finding, is_among, is_answered, is_possible }
 import ./fraction { Fraction }
 import ./multiple { StandIns, needs_rounding }
 import ./ratio
 import ./regret
 import ./settings { Settings }
+import ./survey_answer { Finding, is_among, is_answered, is_possible }
 
 pub spec fn is_cheapest_found<T: Owned>(cost: Cost, rate: Fraction, answers: [Finding<T>]) -> Bool {
   (any answer in answers { answer.plan.cost == cost })

@@ -2,10 +2,11 @@
 
 part proofs/explore_report
 
-import ./answer { Answer, Plan, are_consistent, are_settled, is_best_at, is_possible, was_found }
 import ./cost { Cost }
-import ./proofs/few_calls { are_sparse }
+import ./explore_answer { Answer, are_consistent, are_settled, is_best_at, is_possible, was_found }
 import ./fraction { Fraction }
+import ./plan { Plan }
+import ./proofs/few_calls { are_sparse }
 import ./ratio
 import ./regret { Benchmark, Choice, can_lose, safest_against }
 
@@ -78,7 +79,7 @@ fn ranges_of<T: Owned + Copy>(answers: [Answer<T>]) -> List<Range<T>> {
     next = range_before(answers, at)
     proof if at > 1 { ranges_join(ranges[ranges.size - 1], next, answers) }
     proof if are_sparse(answers) and at > 1 and at > 2 * ranges.size {
-      answer.found_plans_are_possible(answers)
+      explore_answer.found_plans_are_possible(answers)
       few_calls.no_plan_spans_three_gaps(ranges[ranges.size - 1].plan.cost, answers, at)
     }
 
@@ -106,8 +107,8 @@ fn range_before<T: Owned + Copy>(answers: [Answer<T>], at: Int) -> Range<T> {
   // The left plan is best across a settled gap, unless it has been overtaken at the right end.
   is_overtaken = right.plan.cost.is_cheaper_than(left.plan.cost, right.rate)
   plan = if is_overtaken { right.plan } else { left.plan }
-  proof answer.no_dearer_is_best_too(plan.cost, left.plan.cost, left.rate, answers)
-  proof answer.no_dearer_is_best_too(plan.cost, right.plan.cost, right.rate, answers)
+  proof explore_answer.no_dearer_is_best_too(plan.cost, left.plan.cost, left.rate, answers)
+  proof explore_answer.no_dearer_is_best_too(plan.cost, right.plan.cost, right.rate, answers)
   Range { low: left.rate, high: right.rate, plan }
 }
 

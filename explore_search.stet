@@ -4,11 +4,12 @@
 // plans is best at both of its ends, since costs are straight lines and it's then best all the way
 // across. Otherwise the two plans tie strictly inside the gap, and that's the next rate to ask
 // about.
-import ./answer { Answer, OptimizerError, Plan, are_consistent, are_settled }
 import ./cost { Cost, flatter_stays_ahead }
+import ./explore_answer { Answer, OptimizerError, are_consistent, are_settled }
+import ./fraction { Fraction }
+import ./plan { Plan }
 import ./proofs/ending { repeats_settle_gaps }
 import ./proofs/few_calls { are_sparse }
-import ./fraction { Fraction }
 
 // Returns every answer, in order of rate, once all the gaps are settled.
 pub fn gather_answers<T: Owned, E>(
@@ -69,12 +70,12 @@ pub fn gather_answers<T: Owned, E>(
     spec passes += 1
 
     if next_question(answers[at], answers[at + 1]) is some(rate) {
-      proof answer.rate_is_new(answers, at, rate)
+      proof explore_answer.rate_is_new(answers, at, rate)
       prove every kept in answers { not kept.rate.is_same_as(rate) }
       proof ending.open_gap_limits_answers(answers, at)
       middle = ask(rate, optimizer)
       check_between(answers[at], middle, answers[at + 1])
-      proof answer.insertion_is_consistent(answers, at, middle)
+      proof explore_answer.insertion_is_consistent(answers, at, middle)
       prove every kept in answers {
         kept.holds_against(middle.plan.cost) and middle.holds_against(kept.plan.cost)
       }

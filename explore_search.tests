@@ -1,4 +1,5 @@
 import ./helpers { Line, cheapest, cost }
+import ./plan { Plan }
 
 // The rates that a correct optimizer is asked about, in the order that it's asked.
 fn questions(lines: [Line], low: Int, high: Int) -> Text {

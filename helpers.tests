@@ -1,8 +1,8 @@
-import ./answer { Plan }
 import ./cost { Cost }
-import ./findings { Findings }
-import ./floor { Finding }
 import ./fraction { Fraction }
+import ./knowledge { Knowledge }
+import ./plan { Plan }
+import ./survey_answer { Finding }
 
 // A fixed and a per-unit cost.
 pub type Line = (Int, Int)
@@ -25,8 +25,8 @@ pub fn finding(rate: Int, line: Line, floor: Int) -> Finding<Int> {
   Finding { rate: Fraction(rate), plan, floor: Fraction(floor) }
 }
 
-pub fn findings_of(answers: [Finding<Int>]) -> Findings<Int> {
-  var findings = Findings<Int>.new()
-  for answer in answers { _ = findings.add(answer) }
-  findings
+pub fn knowledge_of(answers: [Finding<Int>]) -> Knowledge<Int> {
+  var knowledge = Knowledge<Int>.new()
+  for answer in answers { _ = knowledge.add(answer) }
+  knowledge
 }

@@ -80,21 +80,21 @@ fn nearest_multiple(rate: Fraction, step: Fraction) -> Fraction {
   count = below.quotient.add_int(Int(is_past_halfway))
   nearest = Fraction.from_integers(count.mul(step.numerator), step.denominator)
     else panic("a denominator isn't zero")
-  proof count_decides(Steps { count: count.value() }, nearest, rate, step)
+  proof count_decides(StepCount { count: count.value() }, nearest, rate, step)
   nearest
 }
 
 // The claims are written in these terms, which are never compiled.
 
 // A plain `any count: Int` would only cover 64 bits.
-spec data Steps { count: Int }
+spec data StepCount { count: Int }
 
-spec fn Steps.lead_to(self, rate: Fraction, step: Fraction) -> Bool {
+spec fn StepCount.lead_to(self, rate: Fraction, step: Fraction) -> Bool {
   rate.value().is_same_as(step.value().times(Ratio { top: @count, bottom: 1 }))
 }
 
 pub spec fn is_multiple(rate: Fraction, step: Fraction) -> Bool {
-  any steps: Steps { steps.lead_to(rate, step) }
+  any steps: StepCount { steps.lead_to(rate, step) }
 }
 
 spec fn is_nearest_multiple(multiple: Fraction, rate: Fraction, step: Fraction) -> Bool {

@@ -1,6 +1,6 @@
 // This file is only here for its proofs, and the package's users can't import it.
-import ./multiple { fits_step, is_kept_short }
 import ./explore_search
+import ./multiple { fits_step, is_kept_short }
 import ./survey_search
 import ./switchpoints { Estimate, Finding, Fraction, Plan, Report, SurveyReport }
 

@@ -14,12 +14,12 @@ import ./doubt {
   is_asked_for_first,
 }
 import ./envelope { has_corner }
-import ./findings { Findings, ranges_meet_at_corners }
-import ./floor { Finding, is_among, is_answered, is_bounded }
 import ./fraction { Fraction }
+import ./knowledge { Knowledge, ranges_meet_at_corners }
 import ./multiple { fits_settings, stand_ins_for }
 import ./ratio
 import ./settings { Settings, is_valid_step }
+import ./survey_answer { Finding, is_among, is_answered, is_bounded }
 
 type Question { rate: Fraction, doubt: Fraction }
 
@@ -35,66 +35,70 @@ pub type Questions {
   claim is_valid_step(@settings.step)
   claim are_ranked(@queue)
 
-pub fn Questions.new<T: Owned>(findings: Findings<T>, settings: Settings) -> Questions {
-  proved require is_bounded(settings.low, settings.high, findings.answers)
+pub fn Questions.new<T: Owned>(knowledge: Knowledge<T>, settings: Settings) -> Questions {
+  proved require is_bounded(settings.low, settings.high, knowledge.answers)
     and is_valid_step(settings.step)
   claim result.settings == settings
-  claim result.misses_only([], findings.answers)
+  claim result.misses_only([], knowledge.answers)
 
   var questions = Questions { settings, queue: [] }
-  corners = findings.plans.pieces.filter_map(piece => piece.start)
+  corners = knowledge.plans.pieces.filter_map(piece => piece.start)
   prove every rate: Fraction {
-    if questions.is_open(rate, findings.answers) { corners.has(rate) }
+    if questions.is_open(rate, knowledge.answers) { corners.has(rate) }
   } by {
-    ranges_meet_at_corners(findings, rate)
+    ranges_meet_at_corners(knowledge, rate)
   }
 
-  questions.add(corners, findings)
+  questions.add(corners, knowledge)
   questions
 }
 
 // This has to be given the corners that each new answer makes.
-pub fn Questions.add<T: Owned>(edit self, corners: [Fraction], findings: Findings<T>) {
-  proved require is_bounded(@settings.low, @settings.high, findings.answers)
-  claim if (old self).misses_only(corners, findings.answers) { @misses_only([], findings.answers) }
+pub fn Questions.add<T: Owned>(edit self, corners: [Fraction], knowledge: Knowledge<T>) {
+  proved require is_bounded(@settings.low, @settings.high, knowledge.answers)
+  claim if (old self).misses_only(corners, knowledge.answers) {
+    @misses_only([], knowledge.answers)
+  }
 
   for at, corner in corners {
     invariant every question in old @queue { @queue.has(question) }
     invariant every i in 0..at {
-      if @is_open(corners[i], findings.answers) { @holds(corners[i], findings.answers) }
+      if @is_open(corners[i], knowledge.answers) { @holds(corners[i], knowledge.answers) }
     }
 
-    if @if_open(corner, findings) is some(open) { @enqueue(open.question) }
+    if @if_open(corner, knowledge) is some(open) { @enqueue(open.question) }
   }
 }
 
 // Finds the open rate with the most doubt, or the lowest of those that tie, and returns the rate to
 // ask about for it, or none if nothing is open. It stays in the queue, since an answer on one side
 // may leave it open.
-pub fn Questions.next<T: Owned>(edit self, findings: Findings<T>) -> Fraction? {
-  proved require is_bounded(@settings.low, @settings.high, findings.answers)
+pub fn Questions.next<T: Owned>(edit self, knowledge: Knowledge<T>) -> Fraction? {
+  proved require is_bounded(@settings.low, @settings.high, knowledge.answers)
   claim terminates
   claim if result is some(rate) {
-    is_new_inside(rate, @settings, findings.answers) and fits_settings(rate, @settings)
+    is_new_inside(rate, @settings, knowledge.answers) and fits_settings(rate, @settings)
   }
 
-  claim if (old self).misses_only([], findings.answers) {
+  claim if (old self).misses_only([], knowledge.answers) {
     if result is some(rate) {
-      is_asked_for_first(rate, @settings, findings.answers) and @misses_only([], findings.answers)
+      is_asked_for_first(rate, @settings, knowledge.answers) and @misses_only([], knowledge.answers)
     } else {
-      every rate: Fraction { not @is_open(rate, findings.answers) }
+      every rate: Fraction { not @is_open(rate, knowledge.answers) }
     }
   }
 
   while @queue.pop() is some(queued) {
-    decreases @queue.size + @queue.count(question => not question.is_exact(findings.answers))
-    invariant if (old self).misses_only([], findings.answers) { @misses_only([], findings.answers) }
+    decreases @queue.size + @queue.count(question => not question.is_exact(knowledge.answers))
+    invariant if (old self).misses_only([], knowledge.answers) {
+      @misses_only([], knowledge.answers)
+    }
 
-    open = @if_open(queued.rate, findings) else continue
+    open = @if_open(queued.rate, knowledge) else continue
     current = open.question
-    proof doubt.doubt_is_unique(current.doubt, queued.doubt, current.rate, findings.answers)
+    proof doubt.doubt_is_unique(current.doubt, queued.doubt, current.rate, knowledge.answers)
     if current.doubt == queued.doubt {
-      proof front_comes_first(self, current, findings.answers)
+      proof front_comes_first(self, current, knowledge.answers)
       @queue.push(queued)
       return open.to_ask
     }
@@ -121,25 +125,25 @@ fn Questions.enqueue(edit self, take question: Question) {
   @queue.insert(at, question)
 }
 
-fn Questions.if_open<T: Owned>(self, rate: Fraction, findings: Findings<T>) -> OpenRate? {
-  proved require is_bounded(@settings.low, @settings.high, findings.answers)
-  claim (result is not none) == @is_open(rate, findings.answers)
+fn Questions.if_open<T: Owned>(self, rate: Fraction, knowledge: Knowledge<T>) -> OpenRate? {
+  proved require is_bounded(@settings.low, @settings.high, knowledge.answers)
+  claim (result is not none) == @is_open(rate, knowledge.answers)
   claim if result is some(open) {
     open.question.rate == rate
-      and open.question.is_exact(findings.answers)
-      and open.question.is_high_enough(findings.answers)
-      and is_asked_for(open.to_ask, rate, @settings, findings.answers)
-      and is_new_inside(open.to_ask, @settings, findings.answers)
+      and open.question.is_exact(knowledge.answers)
+      and open.question.is_high_enough(knowledge.answers)
+      and is_asked_for(open.to_ask, rate, @settings, knowledge.answers)
+      and is_new_inside(open.to_ask, @settings, knowledge.answers)
       and fits_settings(open.to_ask, @settings)
   }
 
-  proof ranges_meet_at_corners(findings, rate)
-  if not (findings.plans.turns_at(rate) and @may_ask(rate, findings)) { return none }
-  to_ask = try @rate_to_ask(rate, findings)
+  proof ranges_meet_at_corners(knowledge, rate)
+  if not (knowledge.plans.turns_at(rate) and @may_ask(rate, knowledge)) { return none }
+  to_ask = try @rate_to_ask(rate, knowledge)
 
-  amount = findings.doubt_at(rate)
-  proof doubt.doubt_decides(amount, @settings.tolerance, rate, findings.answers)
-  proof doubt.doubt_decides(amount, amount, rate, findings.answers)
+  amount = knowledge.doubt_at(rate)
+  proof doubt.doubt_decides(amount, @settings.tolerance, rate, knowledge.answers)
+  proof doubt.doubt_decides(amount, amount, rate, knowledge.answers)
   if not @settings.tolerance.is_less_than(amount) { return none }
 
   OpenRate { question: Question { rate, doubt: amount }, to_ask }
@@ -147,27 +151,27 @@ fn Questions.if_open<T: Owned>(self, rate: Fraction, findings: Findings<T>) -> O
 
 // Returns the rate itself if it needs no rounding, and otherwise the first of its stand-ins that
 // can be asked about. If neither can, the rate is passed over, and this returns none.
-fn Questions.rate_to_ask<T: Owned>(self, rate: Fraction, findings: Findings<T>) -> Fraction? {
-  proved require is_new_inside(rate, @settings, findings.answers)
-  claim (result is none) == is_passed_over(rate, @settings, findings.answers)
+fn Questions.rate_to_ask<T: Owned>(self, rate: Fraction, knowledge: Knowledge<T>) -> Fraction? {
+  proved require is_new_inside(rate, @settings, knowledge.answers)
+  claim (result is none) == is_passed_over(rate, @settings, knowledge.answers)
   claim if result is some(asked) {
-    is_asked_for(asked, rate, @settings, findings.answers)
-      and is_new_inside(asked, @settings, findings.answers)
+    is_asked_for(asked, rate, @settings, knowledge.answers)
+      and is_new_inside(asked, @settings, knowledge.answers)
       and fits_settings(asked, @settings)
   }
 
   stand_ins = stand_ins_for(rate, @settings) else return rate
   proof multiple.stand_ins_are_unique(stand_ins, rate, @settings)
-  if @may_ask(stand_ins.nearest, findings) { return stand_ins.nearest }
-  if @may_ask(stand_ins.other_side, findings) { stand_ins.other_side } else { none }
+  if @may_ask(stand_ins.nearest, knowledge) { return stand_ins.nearest }
+  if @may_ask(stand_ins.other_side, knowledge) { stand_ins.other_side } else { none }
 }
 
-fn Questions.may_ask<T: Owned>(self, rate: Fraction, findings: Findings<T>) -> Bool {
-  claim result == is_new_inside(rate, @settings, findings.answers)
+fn Questions.may_ask<T: Owned>(self, rate: Fraction, knowledge: Knowledge<T>) -> Bool {
+  claim result == is_new_inside(rate, @settings, knowledge.answers)
 
   @settings.low.is_less_than(rate)
     and rate.is_less_than(@settings.high)
-    and not findings.has_answer(rate)
+    and not knowledge.has_answer(rate)
 }
 
 fn comes_before(a: Question, b: Question) -> Bool {

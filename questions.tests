@@ -1,13 +1,13 @@
-import ./floor { Finding }
-import ./helpers { finding, findings_of }
+import ./helpers { finding, knowledge_of }
+import ./survey_answer { Finding }
 
 // Ranges meet at 1, 3 and 5, with a doubt of 2 at each.
 fn even_answers() -> List<Finding<Int>> {
   [0, 2, 4, 6].map(rate => finding(rate, (rate * rate, -2 * rate), -rate * rate))
 }
 
-fn questions_on(findings: Findings<Int>, low: Int, high: Int, tolerance: Int = 0) -> Questions {
-  Questions(findings, Settings {
+fn questions_on(knowledge: Knowledge<Int>, low: Int, high: Int, tolerance: Int = 0) -> Questions {
+  Questions(knowledge, Settings {
     low: Fraction(low),
     high: Fraction(high),
     tolerance: Fraction(tolerance),
@@ -15,9 +15,9 @@ fn questions_on(findings: Findings<Int>, low: Int, high: Int, tolerance: Int = 0
   })
 }
 
-fn drain(edit questions: Questions, findings: Findings<Int>) -> Text {
+fn drain(edit questions: Questions, knowledge: Knowledge<Int>) -> Text {
   var rates = List<Text>()
-  while questions.next(findings) is some(rate) {
+  while questions.next(knowledge) is some(rate) {
     rates.push("{rate}")
     _ = questions.queue.pop()
   }
@@ -26,9 +26,9 @@ fn drain(edit questions: Questions, findings: Findings<Int>) -> Text {
 }
 
 fn open_rates(answers: [Finding<Int>], low: Int, high: Int, tolerance: Int) -> Text {
-  findings = findings_of(answers)
-  var questions = questions_on(findings, low, high, tolerance)
-  drain(edit questions, findings)
+  knowledge = knowledge_of(answers)
+  var questions = questions_on(knowledge, low, high, tolerance)
+  drain(edit questions, knowledge)
 }
 
 test "the most doubt comes first, and then the lowest rate" {
@@ -48,17 +48,18 @@ test "a rate that has an answer isn't open, whatever its doubt" {
 }
 
 test "a better floor elsewhere moves a waiting rate back" {
-  var findings = findings_of([finding(0, (0, 4), 0), finding(4, (4, 2), 0), finding(9, (16, 0), 0)])
-  var questions = questions_on(findings, 0, 9)
+  var knowledge =
+    knowledge_of([finding(0, (0, 4), 0), finding(4, (4, 2), 0), finding(9, (16, 0), 0)])
+  var questions = questions_on(knowledge, 0, 9)
 
   // The doubts at 2 and 6 were 8 and 16, and become 24/7 and 16/7.
-  questions.add(findings.add(finding(7, (16, 0), 16)), findings)
-  expect drain(edit questions, findings) == "2 6"
+  questions.add(knowledge.add(finding(7, (16, 0), 16)), knowledge)
+  expect drain(edit questions, knowledge) == "2 6"
 }
 
 test "a waiting rate closes when ranges no longer meet there" {
-  var findings = findings_of([finding(0, (0, 4), 0), finding(10, (12, 0), 0)])
-  var questions = questions_on(findings, 0, 10)
-  questions.add(findings.add(finding(1, (3, 2), 0)), findings)
-  expect drain(edit questions, findings) == "9/2 3/2"
+  var knowledge = knowledge_of([finding(0, (0, 4), 0), finding(10, (12, 0), 0)])
+  var questions = questions_on(knowledge, 0, 10)
+  questions.add(knowledge.add(finding(1, (3, 2), 0)), knowledge)
+  expect drain(edit questions, knowledge) == "9/2 3/2"
 }

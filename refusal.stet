@@ -1,7 +1,7 @@
 // The reasons to refuse a search before anything is asked, each with its check.
-import ./floor { Finding, have_different_rates, is_answered }
 import ./fraction { Fraction }
 import ./settings { is_valid_step }
+import ./survey_answer { Finding, have_different_rates, is_answered }
 
 pub data BackwardInterval { low: Fraction, high: Fraction }
 

@@ -5,9 +5,10 @@
 
 part proofs/regret
 
-import ./answer { Answer, Plan, is_possible, was_found }
 import ./cost { Cost, excess_follows_slope }
+import ./explore_answer { Answer, is_possible, was_found }
 import ./fraction { Fraction }
+import ./plan { Plan }
 import ./ratio { Ratio }
 
 // The plan's regret is `worst_regret` at the rate `worst_at`, and no more anywhere in the interval.

@@ -2,17 +2,18 @@
 
 part proofs/survey_report
 
-import ./answer { Answer, Plan }
 import ./cost { Cost }
 import ./doubt { is_cheapest_found, is_cheapest_possible, is_doubt, loses_at_most, may_lose }
 import ./envelope { spans }
-import ./findings { Findings, piece_is_cheapest, surround }
-import ./floor { Finding, is_answered, is_bounded, was_found }
+import ./explore_answer { Answer }
 import ./fraction { Fraction }
+import ./knowledge { Knowledge, piece_is_cheapest, surround }
 import ./multiple { is_multiple }
+import ./plan { Plan }
 import ./ratio
 import ./regret { Benchmark, Choice, falls_behind, safest_against }
 import ./settings { Settings }
+import ./survey_answer { Finding, is_answered, is_bounded, was_found }
 
 // Of the plans that were found, this one is cheapest at every rate from `low` to `high`, including
 // both. A plan that wasn't found could save up to `doubt` against it.
@@ -33,13 +34,13 @@ pub data SurveyReport<T: Owned> {
 }
 
 pub fn report_on<T: Owned + Copy>(
-  findings: Findings<T>,
+  knowledge: Knowledge<T>,
   low: Fraction,
   high: Fraction,
   is_cut_short: Bool,
 ) -> SurveyReport<T> {
-  proved require is_bounded(low, high, findings.answers)
-  claim identical(result.answers, findings.answers) and result.is_cut_short == is_cut_short
+  proved require is_bounded(low, high, knowledge.answers)
+  claim identical(result.answers, knowledge.answers) and result.is_cut_short == is_cut_short
   claim covers(result.ranges, low, high)
   claim every range in result.ranges { range.is_accurate(result.answers) }
   claim is_greatest_doubt(result.doubt, result.ranges)
@@ -47,62 +48,62 @@ pub fn report_on<T: Owned + Copy>(
 
   proof fraction.equality_is_by_value(low, high)
   ranges = if low.is_less_than(high) {
-    ranges_of(findings, low, high)
+    ranges_of(knowledge, low, high)
   } else {
-    [range_at(findings, low)]
+    [range_at(knowledge, low)]
   }
 
   SurveyReport {
     doubt: greatest_doubt(ranges),
     ranges,
     is_cut_short,
-    safest: safest_of(findings, low, high),
-    answers: findings.answers,
+    safest: safest_of(knowledge, low, high),
+    answers: knowledge.answers,
   }
 }
 
 // Cuts the envelope of the plans down to the interval.
 fn ranges_of<T: Owned + Copy>(
-  findings: Findings<T>,
+  knowledge: Knowledge<T>,
   low: Fraction,
   high: Fraction,
 ) -> List<SurveyRange<T>> {
-  proved require is_bounded(low, high, findings.answers) and not high.is_at_most(low)
+  proved require is_bounded(low, high, knowledge.answers) and not high.is_at_most(low)
   claim covers(result, low, high)
-  claim every range in result { range.is_accurate(findings.answers) }
+  claim every range in result { range.is_accurate(knowledge.answers) }
 
-  pieces = findings.plans.pieces
+  pieces = knowledge.plans.pieces
   var ranges = List<SurveyRange<T>>()
-  var at = findings.plans.position_at(low) else panic("there's an answer")
-  var from = end_at(findings, low)
+  var at = knowledge.plans.position_at(low) else panic("there's an answer")
+  var from = end_at(knowledge, low)
   loop {
     invariant spans(pieces, at, from.rate)
     invariant at + 1 == pieces.size or pieces[at + 1].is_ahead_of(from.rate)
     invariant low.is_at_most(from.rate) and not high.is_at_most(from.rate)
-    invariant is_doubt(from.doubt, from.rate, findings.answers)
+    invariant is_doubt(from.doubt, from.rate, knowledge.answers)
     invariant are_chained(ranges) and every range in ranges { range.has_width() }
-    invariant every range in ranges { range.is_accurate(findings.answers) }
+    invariant every range in ranges { range.is_accurate(knowledge.answers) }
     invariant if ranges.size == 0 {
       from.rate == low
     } else {
       ranges[0].low == low and ranges[ranges.size - 1].hands_over_to(pieces[at].line, from.rate)
     }
 
-    plan = findings.answer_for(pieces[at].found_at).plan
+    plan = knowledge.answer_for(pieces[at].found_at).plan
     prove plan.cost == pieces[at].line
     prove at + 1 == pieces.size or pieces[at].leads_to(pieces[at + 1])
     if pieces.get(at + 1)?.start is some(corner) and corner.is_less_than(high) {
-      to = end_at(findings, corner)
+      to = end_at(knowledge, corner)
       prove at + 2 == pieces.size or pieces[at + 1].leads_to(pieces[at + 2])
-      proof piece_is_cheapest(findings, at, from.rate)
-      proof piece_is_cheapest(findings, at, corner)
+      proof piece_is_cheapest(knowledge, at, from.rate)
+      proof piece_is_cheapest(knowledge, at, corner)
       ranges.push(range_of(plan, from, to))
       from = to
       at += 1
     } else {
-      proof piece_is_cheapest(findings, at, from.rate)
-      proof piece_is_cheapest(findings, at, high)
-      ranges.push(range_of(plan, from, end_at(findings, high)))
+      proof piece_is_cheapest(knowledge, at, from.rate)
+      proof piece_is_cheapest(knowledge, at, high)
+      ranges.push(range_of(plan, from, end_at(knowledge, high)))
       return ranges
     }
   }
@@ -110,38 +111,38 @@ fn ranges_of<T: Owned + Copy>(
 
 // At a single rate, plans with different costs can be equally good, and some of those have no piece
 // in the envelope.
-fn range_at<T: Owned + Copy>(findings: Findings<T>, rate: Fraction) -> SurveyRange<T> {
-  proved require is_answered(rate, findings.answers)
-  claim result.low == rate and result.high == rate and result.is_accurate(findings.answers)
+fn range_at<T: Owned + Copy>(knowledge: Knowledge<T>, rate: Fraction) -> SurveyRange<T> {
+  proved require is_answered(rate, knowledge.answers)
+  claim result.low == rate and result.high == rate and result.is_accurate(knowledge.answers)
 
-  var first = findings.answers[0].plan
-  for at, answer in findings.answers {
-    invariant was_found(first, findings.answers)
-    invariant every i in 0..at { first.cost.is_at_most(findings.answers[i].plan.cost, rate) }
+  var first = knowledge.answers[0].plan
+  for at, answer in knowledge.answers {
+    invariant was_found(first, knowledge.answers)
+    invariant every i in 0..at { first.cost.is_at_most(knowledge.answers[i].plan.cost, rate) }
 
     if answer.plan.cost.is_cheaper_than(first.cost, rate) {
       prove every i in 0..at {
-        answer.plan.cost.is_at_most(findings.answers[i].plan.cost, rate)
+        answer.plan.cost.is_at_most(knowledge.answers[i].plan.cost, rate)
       } by {
-        cost.order_is_transitive(answer.plan.cost, first.cost, findings.answers[i].plan.cost, rate)
+        cost.order_is_transitive(answer.plan.cost, first.cost, knowledge.answers[i].plan.cost, rate)
       }
 
       first = answer.plan
     }
   }
 
-  end = end_at(findings, rate)
+  end = end_at(knowledge, rate)
   range_of(first, end, end)
 }
 
 // Two ranges share an end, and its doubt is slow to work out when the fractions are long.
 type End { rate: Fraction, doubt: Fraction }
 
-fn end_at<T: Owned>(findings: Findings<T>, rate: Fraction) -> End {
-  proved require surround(findings.answers, rate)
-  claim result.rate == rate and is_doubt(result.doubt, rate, findings.answers)
+fn end_at<T: Owned>(knowledge: Knowledge<T>, rate: Fraction) -> End {
+  proved require surround(knowledge.answers, rate)
+  claim result.rate == rate and is_doubt(result.doubt, rate, knowledge.answers)
 
-  End { rate, doubt: findings.doubt_at(rate) }
+  End { rate, doubt: knowledge.doubt_at(rate) }
 }
 
 // What any one rival saves is a straight line, so the greatest doubt is at an end of the range.
@@ -174,16 +175,16 @@ fn greatest_doubt<T: Owned>(ranges: [SurveyRange<T>]) -> Fraction {
   greatest
 }
 
-fn safest_of<T: Owned + Copy>(findings: Findings<T>, low: Fraction, high: Fraction) -> Choice<T> {
-  proved require is_bounded(low, high, findings.answers)
-  claim is_safest(result, low, high, findings.answers)
+fn safest_of<T: Owned + Copy>(knowledge: Knowledge<T>, low: Fraction, high: Fraction) -> Choice<T> {
+  proved require is_bounded(low, high, knowledge.answers)
+  claim is_safest(result, low, high, knowledge.answers)
 
-  answers = findings.answers.map(answer => Answer { rate: answer.rate, plan: answer.plan })
-  at_low = Benchmark { rate: low, cost: findings.cheapest_possible(low) }
-  at_high = Benchmark { rate: high, cost: findings.cheapest_possible(high) }
+  answers = knowledge.answers.map(answer => Answer { rate: answer.rate, plan: answer.plan })
+  at_low = Benchmark { rate: low, cost: knowledge.cheapest_possible(low) }
+  at_high = Benchmark { rate: high, cost: knowledge.cheapest_possible(high) }
   safest = safest_against(answers, at_low, at_high)
-  prove every i in 0..answers.size { identical(answers[i].plan, findings.answers[i].plan) }
-  proof benchmarks_decide_regret(safest, at_low, at_high, findings.answers)
+  prove every i in 0..answers.size { identical(answers[i].plan, knowledge.answers[i].plan) }
+  proof benchmarks_decide_regret(safest, at_low, at_high, knowledge.answers)
   safest
 }
 

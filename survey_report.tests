@@ -1,7 +1,7 @@
-import ./helpers { finding, findings_of }
+import ./helpers { finding, knowledge_of }
 
 fn report_of(answers: [Finding<Int>], low: Int, high: Int) -> SurveyReport<Int> {
-  report_on(findings_of(answers), Fraction(low), Fraction(high), false)
+  report_on(knowledge_of(answers), Fraction(low), Fraction(high), false)
 }
 
 fn SurveyReport.ranges_text<T: Owned + Shown>(self) -> Text {

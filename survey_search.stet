@@ -1,17 +1,17 @@
 // Asks an optimizer that gives floors about the ends of an interval, and then about the open rates.
 import ./cost { Cost }
 import ./doubt { is_next, is_open }
-import ./findings { Findings }
-import ./floor {
-  BrokenFloor, Estimate, Finding, are_in_order, is_among, is_answered, is_bounded, is_possible,
-  have_different_rates,
-}
 import ./fraction { Fraction }
+import ./knowledge { Knowledge }
 import ./multiple { fits_settings }
 import ./questions { Questions, only_new_corners_open }
 import ./settings { Settings, is_valid_step }
+import ./survey_answer {
+  BrokenFloor, Estimate, Finding, are_in_order, is_among, is_answered, is_bounded, is_possible,
+  have_different_rates,
+}
 
-pub data Outcome<T: Owned> { findings: Findings<T>, is_cut_short: Bool }
+pub data Outcome<T: Owned> { knowledge: Knowledge<T>, is_cut_short: Bool }
 
 // Returns the different ends of the interval that have no answer, low one first.
 pub fn unanswered_ends<T: Owned>(
@@ -46,10 +46,10 @@ pub fn gather_findings<T: Owned + Copy, E>(
 
   proved require low.is_at_most(high) and have_different_rates(earlier)
   proved require calls_needed(low, high, earlier) <= max_calls and is_valid_step(settings.step)
-  claim if succeeds { is_bounded(low, high, result.findings.answers) }
-  claim if succeeds { are_all_answers(result.findings.answers, earlier) } except [optimizer]
+  claim if succeeds { is_bounded(low, high, result.knowledge.answers) }
+  claim if succeeds { are_all_answers(result.knowledge.answers, earlier) } except [optimizer]
   claim if succeeds {
-    result.is_cut_short == any rate: Fraction { is_open(rate, settings, result.findings.answers) }
+    result.is_cut_short == any rate: Fraction { is_open(rate, settings, result.knowledge.answers) }
   }
 
   claim if succeeds and result.is_cut_short { ask.calls.size == max_calls } except [optimizer]
@@ -68,44 +68,44 @@ pub fn gather_findings<T: Owned + Copy, E>(
   claim (fails BrokenFloor(_)) == not all_floors_hold(earlier) except [optimizer]
   claim if fails BrokenFloor(error) { has_evidence(error, earlier) } except [optimizer]
 
-  var findings = Findings<T>.new()
+  var knowledge = Knowledge<T>.new()
   for at, answer in earlier {
-    invariant findings.answers.size == at
-    invariant every i in 0..at { is_among(earlier[i], findings.answers) }
-    invariant every kept in findings.answers {
+    invariant knowledge.answers.size == at
+    invariant every i in 0..at { is_among(earlier[i], knowledge.answers) }
+    invariant every kept in knowledge.answers {
       any i in 0..at { identical(earlier[i], kept) }
     }
 
-    _ = findings.add(answer)
+    _ = knowledge.add(answer)
   }
 
   ends = unanswered_ends(settings.low, settings.high, earlier)
   for at, end in ends {
-    invariant are_all_answers(findings.answers, earlier)
+    invariant are_all_answers(knowledge.answers, earlier)
       and ask never failed
       and ask.calls.size == at
-    invariant every i in 0..ends.size { is_answered(ends[i], findings.answers) == (i < at) }
+    invariant every i in 0..ends.size { is_answered(ends[i], knowledge.answers) == (i < at) }
 
-    _ = findings.add(ask(end, optimizer))
+    _ = knowledge.add(ask(end, optimizer))
   }
 
-  var questions = Questions(findings, settings)
+  var questions = Questions(knowledge, settings)
   for calls in ends.size..max_calls {
-    invariant are_all_answers(findings.answers, earlier)
+    invariant are_all_answers(knowledge.answers, earlier)
       and ask never failed
       and ask.calls.size == calls
-    invariant is_bounded(low, high, findings.answers) and questions.settings == settings
-    invariant questions.misses_only([], findings.answers)
+    invariant is_bounded(low, high, knowledge.answers) and questions.settings == settings
+    invariant questions.misses_only([], knowledge.answers)
 
-    rate = questions.next(findings) else return Outcome { findings, is_cut_short: false }
-    spec before = findings
-    corners = findings.add(ask(rate, optimizer))
-    proof only_new_corners_open(questions, before, findings, corners)
-    questions.add(corners, findings)
+    rate = questions.next(knowledge) else return Outcome { knowledge, is_cut_short: false }
+    spec before = knowledge
+    corners = knowledge.add(ask(rate, optimizer))
+    proof only_new_corners_open(questions, before, knowledge, corners)
+    questions.add(corners, knowledge)
   }
 
-  is_cut_short = questions.next(findings) is not none
-  Outcome { findings, is_cut_short }
+  is_cut_short = questions.next(knowledge) is not none
+  Outcome { knowledge, is_cut_short }
 }
 
 // Claims can't name the calls of a closure, so every call of the optimizer has to go through this.

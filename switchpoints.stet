@@ -10,35 +10,36 @@ pub module
 
 must only panic explicitly
 
-import ./answer { are_consistent, is_best_at, was_found }
 import ./cost
 import ./doubt { is_open }
-import ./floor { have_different_rates }
-import ./fraction
-import ./multiple { fits_step, is_kept_short }
-import ./proofs/nothing_hidden
+import ./explore_answer { are_consistent, is_best_at, was_found }
 import ./explore_report
-import ./ratio
-import ./refusal
-import ./regret { can_lose }
 import ./explore_search {
   all_answers_agree, are_all_answers, gather_answers, has_calls_left, has_evidence, is_new_question,
 }
+import ./fraction
+import ./multiple { fits_step, is_kept_short }
+import ./plan
+import ./proofs/nothing_hidden
+import ./ratio
+import ./refusal
+import ./regret { can_lose }
 import ./settings { Settings, is_valid_step }
+import ./survey_answer { have_different_rates }
 import ./survey_report { is_greatest_doubt, is_safest }
 import ./survey_search { all_floors_hold, calls_needed, gather_findings, unanswered_ends }
 
 pub type Fraction = fraction.Fraction
 pub type Cost = cost.Cost
-pub type Plan<T: Owned> = answer.Plan<T>
-pub type Answer<T: Owned> = answer.Answer<T>
+pub type Plan<T: Owned> = plan.Plan<T>
+pub type Answer<T: Owned> = explore_answer.Answer<T>
 pub type Range<T: Owned> = explore_report.Range<T>
 pub type Report<T: Owned> = explore_report.Report<T>
 pub type Choice<T: Owned> = regret.Choice<T>
-pub type OptimizerError = answer.OptimizerError
-pub type Estimate<T: Owned> = floor.Estimate<T>
-pub type Finding<T: Owned> = floor.Finding<T>
-pub type BrokenFloor = floor.BrokenFloor
+pub type OptimizerError = explore_answer.OptimizerError
+pub type Estimate<T: Owned> = survey_answer.Estimate<T>
+pub type Finding<T: Owned> = survey_answer.Finding<T>
+pub type BrokenFloor = survey_answer.BrokenFloor
 pub type SurveyRange<T: Owned> = survey_report.SurveyRange<T>
 pub type SurveyReport<T: Owned> = survey_report.SurveyReport<T>
 pub type BackwardInterval = refusal.BackwardInterval
@@ -167,7 +168,8 @@ pub fn survey<T: Owned + Copy, E>(
 
   // The answers are the earlier ones and the optimizer's, with nothing added or left out.
   claim if succeeds {
-    floor.are_in_order(result.answers) and floor.is_bounded(low, high, result.answers)
+    survey_answer.are_in_order(result.answers)
+      and survey_answer.is_bounded(low, high, result.answers)
   }
 
   claim if succeeds { survey_search.are_all_answers(result.answers, earlier) } except [optimizer]
@@ -211,7 +213,7 @@ pub fn survey<T: Owned + Copy, E>(
   // A step hides no plan. With exact floors, a search that isn't cut short has missed none that
   // saves more than the tolerance at any multiple in the interval.
   claim if succeeds and not result.is_cut_short and step is not none {
-    if floor.are_exact(result.answers) {
+    if survey_answer.are_exact(result.answers) {
       every range in result.ranges { range.misses_nothing(given, result.answers) }
     }
   }
@@ -243,8 +245,10 @@ pub fn survey<T: Owned + Copy, E>(
   refusal.check_step(step)
 
   outcome = gather_findings(settings, optimizer, max_calls, earlier)
-  report = survey_report.report_on(outcome.findings, low, high, outcome.is_cut_short)
-  proof if not report.is_cut_short and step is some(size) and floor.are_exact(report.answers) {
+  report = survey_report.report_on(outcome.knowledge, low, high, outcome.is_cut_short)
+  proof if not report.is_cut_short
+      and step is some(size)
+      and survey_answer.are_exact(report.answers) {
     nothing_hidden.step_hides_no_plan(report.ranges, settings, size, report.answers)
   }
 

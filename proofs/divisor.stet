@@ -62,7 +62,7 @@ proof fn greatest_is_gcd(a: Int, b: Int, common: Int) {
 }
 
 // Each pair is made of multiples of the other, so they have the same common divisors.
-proof fn steps_keep_gcd(steps: Steps, a: Int, b: Int) {
+proof fn steps_keep_gcd(steps: EuclidSteps, a: Int, b: Int) {
   spec x = a * steps.s - b * steps.q
   spec y = b * steps.p - a * steps.r
 
@@ -70,7 +70,7 @@ proof fn steps_keep_gcd(steps: Steps, a: Int, b: Int) {
 
   claim gcd(max(x, -x), max(y, -y)) == gcd(a, b)
 
-  Steps { p, q, r, s } = steps
+  EuclidSteps { p, q, r, s } = steps
   turn = p * s - q * r
   i = if x < 0 { -1 } else { 1 }
   j = if y < 0 { -1 } else { 1 }

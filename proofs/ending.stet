@@ -3,8 +3,8 @@
 // A *menu* is any list that has the cost of each answer. An answer either finds another cost on the
 // menu, or repeats one and settles the gaps on both sides of it. It only adds one gap, so the
 // repeats can't get ahead of the finds.
-import ../answer { Answer, are_consistent, are_settled }
 import ../cost { Cost }
+import ../explore_answer { Answer, are_consistent, are_settled }
 import ./few_calls
 
 spec fn is_menu<T: Owned>(menu: [Cost], answers: [Answer<T>]) -> Bool {
@@ -89,8 +89,8 @@ proof fn repeat_settles_both_sides<T: Owned>(answers: [Answer<T>], at: Int, midd
       left.is_settled_up_to(middle) and middle.is_settled_up_to(right)
     }
   } by {
-    if i < at { answer.later_is_flatter(answers[i], left) }
-    if i > at + 1 { answer.later_is_flatter(right, answers[i]) }
+    if i < at { explore_answer.later_is_flatter(answers[i], left) }
+    if i > at + 1 { explore_answer.later_is_flatter(right, answers[i]) }
     few_calls.repeat_is_crossed(left, middle, right)
     cost.order_is_transitive(right.plan.cost, left.plan.cost, middle.plan.cost, middle.rate)
   }

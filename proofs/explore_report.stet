@@ -11,7 +11,7 @@ proof fn ranges_join<T: Owned>(last: Range<T>, next: Range<T>, answers: [Answer<
     is_best_at(last.plan.cost, next.high, answers)
   }
 
-  answer.found_plans_are_possible(answers)
+  explore_answer.found_plans_are_possible(answers)
   ratio.order_is_transitive(next.high.value(), last.low.value(), last.high.value())
   if last.plan.cost.is_no_steeper(next.plan.cost) {
     cost.flatter_stays_ahead(last.plan.cost, next.plan.cost, next.low, next.high)

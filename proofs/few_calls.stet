@@ -1,6 +1,6 @@
 // Why the search makes few calls. Nothing here is compiled.
-import ../answer { Answer, are_consistent, is_best_at, is_possible }
 import ../cost { Cost, flatter_stays_ahead }
+import ../explore_answer { Answer, are_consistent, is_best_at, is_possible }
 
 // Where neighbors have the same per-unit cost, one is at an end of the interval, or at a rate where
 // the best plan changes. So no range has two answers strictly inside it. With one answer in each
@@ -56,7 +56,7 @@ pub proof fn no_plan_spans_three_gaps<T: Owned>(best: Cost, answers: [Answer<T>]
   b = answers[at - 2]
   c = answers[at - 1]
   d = answers[at]
-  answer.found_plans_are_possible(answers)
+  explore_answer.found_plans_are_possible(answers)
   prove a.precedes(b) and b.precedes(c) and c.precedes(d) and is_sparse(a, b, c, d)
   if is_best_at(best, d.rate, answers) {
     // A plan that ties with it at one of the inner rates has to be parallel to it.

@@ -2,7 +2,7 @@
 part of multiple
 
 // A multiple is the nearest exactly if its count is within a half of rate / step.
-proof fn count_decides(steps: Steps, multiple: Fraction, rate: Fraction, step: Fraction) {
+proof fn count_decides(steps: StepCount, multiple: Fraction, rate: Fraction, step: Fraction) {
   spec top = rate.numerator.value() * step.denominator.value()
   spec bottom = rate.denominator.value() * step.numerator.value()
 
@@ -32,7 +32,7 @@ proof fn neighbor_is_multiple(multiple: Fraction, neighbor: Fraction, step: Frac
     or neighbor.value().is_same_as(multiple.value().minus(step.value()))
   claim is_multiple(neighbor, step)
 
-  prove every steps: Steps {
+  prove every steps: StepCount {
     if steps.lead_to(multiple, step) { is_multiple(neighbor, step) }
   } by {
     neighbor_is_one_step_away(steps, multiple, neighbor, step)
@@ -40,14 +40,14 @@ proof fn neighbor_is_multiple(multiple: Fraction, neighbor: Fraction, step: Frac
 }
 
 proof fn neighbor_is_one_step_away(
-  steps: Steps,
+  steps: StepCount,
   multiple: Fraction,
   neighbor: Fraction,
   step: Fraction,
 ) {
   spec size = step.value()
-  spec more = Steps { count: steps.count + 1 }
-  spec fewer = Steps { count: steps.count - 1 }
+  spec more = StepCount { count: steps.count + 1 }
+  spec fewer = StepCount { count: steps.count - 1 }
 
   require steps.lead_to(multiple, step)
 
@@ -132,8 +132,8 @@ proof fn nearest_is_unique(a: Fraction, b: Fraction, rate: Fraction, step: Fract
   require is_nearest_multiple(a, rate, step), is_nearest_multiple(b, rate, step)
   claim a == b
 
-  prove every to_a: Steps {
-    every to_b: Steps {
+  prove every to_a: StepCount {
+    every to_b: StepCount {
       if to_a.lead_to(a, step) and to_b.lead_to(b, step) { a == b }
     }
   } by {
@@ -183,8 +183,8 @@ proof fn multiples_are_a_step_apart(a: Fraction, b: Fraction, step: Fraction) {
 
   claim b.is_at_most(a) or are_apart
 
-  prove every to_a: Steps {
-    every to_b: Steps {
+  prove every to_a: StepCount {
+    every to_b: StepCount {
       if to_a.lead_to(a, step) and to_b.lead_to(b, step) and not b.is_at_most(a) { are_apart }
     }
   } by {

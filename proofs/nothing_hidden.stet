@@ -7,11 +7,11 @@ import ../cost { Cost }
 import ../doubt {
   is_cheapest_found, is_new_inside, is_open, is_too_doubtful, loses_at_most, ranges_meet,
 }
-import ../floor { Finding, are_exact, is_answered, is_bounded, is_possible }
 import ../fraction { Fraction }
 import ../multiple { StandIns, is_multiple, no_multiple_is_skipped }
 import ../ratio
 import ../settings { Settings }
+import ../survey_answer { Finding, are_exact, is_answered, is_bounded, is_possible }
 import ../survey_report { SurveyRange, covers }
 
 pub proof fn step_hides_no_plan<T: Owned>(

@@ -54,8 +54,8 @@ proof fn front_comes_first<T: Owned>(rest: Questions, front: Question, answers: 
 // An answer can only open the corners that its plan makes.
 pub proof fn only_new_corners_open<T: Owned>(
   questions: Questions,
-  before: Findings<T>,
-  after: Findings<T>,
+  before: Knowledge<T>,
+  after: Knowledge<T>,
   corners: [Fraction],
 ) {
   require questions.misses_only([], before.answers)

@@ -18,8 +18,8 @@ pub fn Habit.answer(self, lines: [Line], rate: Number) -> Said {
   Said { rate, line: choices[@pick % choices.size], floor }
 }
 
-type Steps = Int where -2 <= it <= 8
-type EarlierAnswers = List<(Steps, Habit)> where it.size <= 4
+type Sixths = Int where -2 <= it <= 8
+type EarlierAnswers = List<(Sixths, Habit)> where it.size <= 4
 type CallCount = Int where 2 <= it <= 10
 
 // An earlier answer's rate is so many sixths of the way across the interval, so it may be at an end
@@ -30,8 +30,8 @@ pub fn Setup.request(self, world: World) -> Request {
   World { lines, low, high } = world
   step = if low.is_below(high) { high.minus(low).over(Number(6)) } else { Number(1) }
   var earlier = List<Said>()
-  for (steps, habit) in @earlier {
-    rate = Number.from_fraction(low.plus(step.times(Number(steps))).to_fraction())
+  for (sixths, habit) in @earlier {
+    rate = Number.from_fraction(low.plus(step.times(Number(sixths))).to_fraction())
     if not earlier.any(said => said.rate.equals(rate)) { earlier.push(habit.answer(lines, rate)) }
   }
 

@@ -1,5 +1,5 @@
 // Lemmas on why the two envelopes stand for all the answers.
-part of findings
+part of knowledge
 
 proof fn neighbors_split_all<T: Owned>(answers: [Finding<T>], at: Int, rate: Fraction) {
   require are_in_order(answers), 0 <= at <= answers.size
@@ -73,69 +73,69 @@ proof fn floors_are_still_held<T: Owned>(
 }
 
 proof fn cheapest_plan_decides<T: Owned>(
-  findings: Findings<T>,
+  knowledge: Knowledge<T>,
   cheapest: Cost,
   answer: Finding<T>,
 ) {
-  require findings.plans.is_lowest(cheapest, answer.rate), answer.allows(cheapest)
-  claim every other in findings.answers { answer.allows(other.plan.cost) } by {
-    floor.dearer_plan_is_allowed(answer, cheapest, other.plan.cost)
+  require knowledge.plans.is_lowest(cheapest, answer.rate), answer.allows(cheapest)
+  claim every other in knowledge.answers { answer.allows(other.plan.cost) } by {
+    survey_answer.dearer_plan_is_allowed(answer, cheapest, other.plan.cost)
   }
 }
 
 proof fn tightest_floor_decides<T: Owned>(
-  findings: Findings<T>,
+  knowledge: Knowledge<T>,
   tightest: Finding<T>,
   line: Cost,
   plan: Cost,
 ) {
-  require tightest.has_floor_line(line), findings.floors.is_lowest(line, plan.per_unit)
+  require tightest.has_floor_line(line), knowledge.floors.is_lowest(line, plan.per_unit)
   require tightest.allows(plan)
-  claim is_possible(plan, findings.answers)
+  claim is_possible(plan, knowledge.answers)
 
-  prove every answer in findings.answers { answer.allows(plan) } by {
+  prove every answer in knowledge.answers { answer.allows(plan) } by {
     prove every other: Cost {
-      if answer.has_floor_line(other) and accounts_for(findings.floors.pieces, other) {
+      if answer.has_floor_line(other) and accounts_for(knowledge.floors.pieces, other) {
         answer.allows(plan)
       }
     } by {
-      floor.lower_line_is_tighter(tightest, line, answer, other, plan)
+      survey_answer.lower_line_is_tighter(tightest, line, answer, other, plan)
     }
   }
 }
 
 // The floors' lines have the answers' rates as their slopes.
-proof fn floors_surround<T: Owned>(findings: Findings<T>, rate: Fraction) {
-  spec pieces = findings.floors.pieces
+proof fn floors_surround<T: Owned>(knowledge: Knowledge<T>, rate: Fraction) {
+  spec pieces = knowledge.floors.pieces
 
-  require surround(findings.answers, rate)
+  require surround(knowledge.answers, rate)
 
   claim pieces.size > 0
     and rate.is_at_most(pieces[0].line.per_unit)
     and pieces[pieces.size - 1].line.per_unit.is_at_most(rate)
 
-  prove every answer in findings.answers {
+  prove every answer in knowledge.answers {
     pieces.size > 0
       and answer.rate.is_between(pieces[pieces.size - 1].line.per_unit, pieces[0].line.per_unit)
   }
 }
 
 // A plan that's on a floor's line costs just that floor, so no possible plan is cheaper there.
-proof fn one_floor_holds_it_up<T: Owned>(findings: Findings<T>, best: Cost, at: Int) {
-  spec pieces = findings.floors.pieces
+proof fn one_floor_holds_it_up<T: Owned>(knowledge: Knowledge<T>, best: Cost, at: Int) {
+  spec pieces = knowledge.floors.pieces
 
   require spans(pieces, at, best.per_unit)
   require pieces[at].line.value_at(best.per_unit).is_same_as(best.fixed.value().negated())
 
-  claim is_cheapest_possible(best, pieces[at].line.per_unit, findings.answers)
+  claim is_cheapest_possible(best, pieces[at].line.per_unit, knowledge.answers)
 
   line = pieces[at].line
-  envelope.piece_is_lowest(findings.floors, at, best.per_unit)
-  prove every answer in findings.answers {
-    if answer.has_floor_line(line) { is_cheapest_possible(best, line.per_unit, findings.answers) }
+  envelope.piece_is_lowest(knowledge.floors, at, best.per_unit)
+  prove every answer in knowledge.answers {
+    if answer.has_floor_line(line) { is_cheapest_possible(best, line.per_unit, knowledge.answers) }
   } by {
-    floor.line_decides(answer, line, best)
-    tightest_floor_decides(findings, answer, line, best)
+    survey_answer.line_decides(answer, line, best)
+    tightest_floor_decides(knowledge, answer, line, best)
     prove every rival: Cost {
       if answer.allows(rival) { best.is_at_most(rival, answer.rate) }
     }
@@ -144,14 +144,14 @@ proof fn one_floor_holds_it_up<T: Owned>(findings: Findings<T>, best: Cost, at: 
 
 // No possible plan is cheaper at either floor's rate, and so none is between them.
 proof fn two_floors_hold_it_up<T: Owned>(
-  findings: Findings<T>,
+  knowledge: Knowledge<T>,
   best: Cost,
   height: Fraction,
   above: Int,
   below: Int,
   rate: Fraction,
 ) {
-  spec pieces = findings.floors.pieces
+  spec pieces = knowledge.floors.pieces
 
   require spans(pieces, above, best.per_unit), spans(pieces, below, best.per_unit)
   require pieces[above].line.ties(pieces[below].line, best.per_unit)
@@ -159,36 +159,36 @@ proof fn two_floors_hold_it_up<T: Owned>(
   require height.value().is_same_as(pieces[below].line.value_at(best.per_unit))
   require height.value().is_same_as(best.fixed.value().negated())
 
-  claim is_cheapest_possible(best, rate, findings.answers)
+  claim is_cheapest_possible(best, rate, knowledge.answers)
 
   (low, high) = (pieces[below].line, pieces[above].line)
-  one_floor_holds_it_up(findings, best, below)
-  one_floor_holds_it_up(findings, best, above)
+  one_floor_holds_it_up(knowledge, best, below)
+  one_floor_holds_it_up(knowledge, best, above)
   prove every rival: Cost {
-    if is_possible(rival, findings.answers) { best.is_at_most(rival, rate) }
+    if is_possible(rival, knowledge.answers) { best.is_at_most(rival, rate) }
   } by {
     cost.ends_decide_the_middle(best, rival, low.per_unit, rate, high.per_unit)
   }
 }
 
-pub proof fn piece_is_cheapest<T: Owned>(findings: Findings<T>, at: Int, rate: Fraction) {
-  require spans(findings.plans.pieces, at, rate)
-  claim is_cheapest_found(findings.plans.pieces[at].line, rate, findings.answers)
+pub proof fn piece_is_cheapest<T: Owned>(knowledge: Knowledge<T>, at: Int, rate: Fraction) {
+  require spans(knowledge.plans.pieces, at, rate)
+  claim is_cheapest_found(knowledge.plans.pieces[at].line, rate, knowledge.answers)
 
-  envelope.piece_is_lowest(findings.plans, at, rate)
+  envelope.piece_is_lowest(knowledge.plans, at, rate)
 }
 
-pub proof fn ranges_meet_at_corners<T: Owned>(findings: Findings<T>, rate: Fraction) {
-  spec pieces = findings.plans.pieces
-  spec answers = findings.answers
+pub proof fn ranges_meet_at_corners<T: Owned>(knowledge: Knowledge<T>, rate: Fraction) {
+  spec pieces = knowledge.plans.pieces
+  spec answers = knowledge.answers
 
   claim ranges_meet(rate, answers) == has_corner(pieces, rate)
 
   prove every at in 0..pieces.size {
     if pieces[at].start == rate { ranges_meet(rate, answers) }
   } by {
-    piece_is_cheapest(findings, at - 1, rate)
-    piece_is_cheapest(findings, at, rate)
+    piece_is_cheapest(knowledge, at - 1, rate)
+    piece_is_cheapest(knowledge, at, rate)
   }
 
   prove every a: Cost {
@@ -200,6 +200,6 @@ pub proof fn ranges_meet_at_corners<T: Owned>(findings: Findings<T>, rate: Fract
       }
     }
   } by {
-    envelope.only_corners_are_touched(findings.plans, a, b, rate)
+    envelope.only_corners_are_touched(knowledge.plans, a, b, rate)
   }
 }

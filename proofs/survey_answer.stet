@@ -1,5 +1,5 @@
 // Lemmas on how a floor's line decides which plans break it.
-part of floor
+part of survey_answer
 
 pub proof fn line_decides<T: Owned>(answer: Finding<T>, line: Cost, plan: Cost) {
   spec height = line.value_at(plan.per_unit)

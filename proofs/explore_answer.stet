@@ -1,5 +1,5 @@
 // Lemmas on answers that don't contradict each other.
-part of answer
+part of explore_answer
 
 pub proof fn later_is_flatter<T: Owned>(a: Answer<T>, b: Answer<T>) {
   require a.precedes(b)

@@ -1,7 +1,7 @@
-import ./helpers { Line, cost, finding, findings_of }
+import ./helpers { Line, cost, finding, knowledge_of }
 
 fn error_from(answers: [Finding<Int>]) -> BrokenFloor? {
-  _ = findings_of(answers) catch error { return error }
+  _ = knowledge_of(answers) catch error { return error }
   none
 }
 
@@ -15,10 +15,10 @@ fn broken(floor: Int, rate: Int, line: Line, found_at: Int) -> BrokenFloor {
 }
 
 test "answers are kept in order of rate" {
-  findings = findings_of([finding(4, (0, 1), 0), finding(0, (0, 1), 0), finding(2, (0, 1), 0)])
-  expect findings.answers.map(answer => answer.plan.details) == [0, 2, 4]
+  knowledge = knowledge_of([finding(4, (0, 1), 0), finding(0, (0, 1), 0), finding(2, (0, 1), 0)])
+  expect knowledge.answers.map(answer => answer.plan.details) == [0, 2, 4]
   for rate in -1..=5 {
-    expect findings.has_answer(Fraction(rate)) == [0, 2, 4].has(rate)
+    expect knowledge.has_answer(Fraction(rate)) == [0, 2, 4].has(rate)
   }
 }
 
@@ -44,8 +44,8 @@ test "the error says what was promised, and what costs less" {
 }
 
 fn doubts_text(answers: [Finding<Int>], rates: [Int]) -> Text {
-  findings = findings_of(answers)
-  rates.map(rate => "{findings.doubt_at(Fraction(rate))}").join(" ")
+  knowledge = knowledge_of(answers)
+  rates.map(rate => "{knowledge.doubt_at(Fraction(rate))}").join(" ")
 }
 
 test "with one answer, the doubt is how far its plan is above its floor" {

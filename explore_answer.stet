@@ -1,13 +1,11 @@
-// What the optimizer says, and how two things that it says can contradict each other.
+// What the optimizer tells `explore`, and how two things that it says can contradict each other.
 
-part proofs/answer
+part proofs/explore_answer
 
 import ./cost { Cost, flatter_stays_ahead }
 import ./fraction { Fraction }
+import ./plan { Plan }
 import ./ratio
-
-// `details` is the user's own description of the plan, such as a route. It's only handed back.
-pub data Plan<T: Owned> { details: T, cost: Cost }
 
 // The plan that the optimizer returned when it was asked about a rate.
 pub data Answer<T: Owned> { rate: Fraction, plan: Plan<T> }

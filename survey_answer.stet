@@ -1,10 +1,10 @@
-// What an optimizer says if it needn't find the best plan, and how that can contradict itself.
+// What the optimizer tells `survey`, and how a plan and a floor can contradict each other.
 
-part proofs/floor
+part proofs/survey_answer
 
-import ./answer { Plan }
 import ./cost { Cost }
 import ./fraction { Fraction }
+import ./plan { Plan }
 import ./ratio
 
 // The floor is the optimizer's promise that no plan costs less at the rate that it was asked about.

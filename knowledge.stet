@@ -1,17 +1,17 @@
-// Answers with floors that don't contradict each other, and what follows from them.
+// What a survey knows so far: answers that break no floor, and what follows from them.
 
-part proofs/findings
+part proofs/knowledge
 
 import ./cost { Cost }
 import ./doubt { is_cheapest_found, is_cheapest_possible, is_doubt, ranges_meet }
 import ./envelope { Envelope, accounts_for, has_corner, spans }
-import ./floor {
-  BrokenFloor, Finding, are_consistent, are_in_order, is_among, is_answered, is_possible,
-}
 import ./fraction { Fraction }
 import ./ratio
+import ./survey_answer {
+  BrokenFloor, Finding, are_consistent, are_in_order, is_among, is_answered, is_possible,
+}
 
-pub type Findings<T: Owned> {
+pub type Knowledge<T: Owned> {
   pub readonly answers: List<Finding<T>>,
   // Of the plans' costs.
   pub readonly plans: Envelope,
@@ -23,20 +23,20 @@ pub type Findings<T: Owned> {
   claim holds_plans(@plans, @answers)
   claim holds_floors(@floors, @answers)
 
-pub fn Findings.new() -> Findings<T> {
+pub fn Knowledge.new() -> Knowledge<T> {
   claim result.answers.size == 0
 
-  Findings { answers: [], plans: Envelope(), floors: Envelope() }
+  Knowledge { answers: [], plans: Envelope(), floors: Envelope() }
 }
 
-pub fn Findings.has_answer(self, rate: Fraction) -> Bool {
+pub fn Knowledge.has_answer(self, rate: Fraction) -> Bool {
   claim result == is_answered(rate, @answers)
 
   @answers.get(@count_below(rate))?.rate == rate
 }
 
 // Returns the corners that the plan makes with the others.
-pub fn Findings.add(edit self, take answer: Finding<T>) -> List<Fraction> fails BrokenFloor {
+pub fn Knowledge.add(edit self, take answer: Finding<T>) -> List<Fraction> fails BrokenFloor {
   proved require not is_answered(answer.rate, @answers)
   claim if succeeds { is_extension(@answers, old @answers, old answer) }
   claim if fails BrokenFloor(error) { shows_clash(error, old @answers, old answer) }
@@ -63,7 +63,7 @@ pub fn Findings.add(edit self, take answer: Finding<T>) -> List<Fraction> fails 
 
 // Only the cheapest plan at the answer's rate has to be checked against its floor, and only the
 // tightest floor against its plan.
-fn Findings.check(self, answer: Finding<T>) fails BrokenFloor {
+fn Knowledge.check(self, answer: Finding<T>) fails BrokenFloor {
   claim if succeeds { agrees_with(answer, @answers) }
   claim if fails BrokenFloor(error) { shows_clash(error, @answers, answer) }
 
@@ -82,7 +82,7 @@ fn Findings.check(self, answer: Finding<T>) fails BrokenFloor {
 
 // Returns the most that a possible plan could save at the rate, against the cheapest that was
 // found.
-pub fn Findings.doubt_at(self, rate: Fraction) -> Fraction {
+pub fn Knowledge.doubt_at(self, rate: Fraction) -> Fraction {
   proved require surround(@answers, rate)
   claim is_doubt(result, rate, @answers)
 
@@ -96,7 +96,7 @@ pub fn Findings.doubt_at(self, rate: Fraction) -> Fraction {
 // Returns the cost of a plan that breaks no floor, and is as cheap at the rate as such a plan can
 // be. It rests on one floor on each side of the rate, and those needn't be the nearest. Its
 // per-unit cost is where their lines meet. If there's only one floor, any per-unit cost will do.
-pub fn Findings.cheapest_possible(self, rate: Fraction) -> Cost {
+pub fn Knowledge.cheapest_possible(self, rate: Fraction) -> Cost {
   proved require surround(@answers, rate)
   claim is_cheapest_possible(result, rate, @answers)
 
@@ -109,7 +109,7 @@ pub fn Findings.cheapest_possible(self, rate: Fraction) -> Cost {
   best
 }
 
-pub fn Findings.answer_for(self, rate: Fraction) -> read Finding<T> {
+pub fn Knowledge.answer_for(self, rate: Fraction) -> read Finding<T> {
   proved require is_answered(rate, @answers)
   claim result.rate == rate and is_among(result, @answers)
   claim every answer in @answers {
@@ -119,7 +119,7 @@ pub fn Findings.answer_for(self, rate: Fraction) -> read Finding<T> {
   @answers[@count_below(rate)]
 }
 
-fn Findings.count_below(self, rate: Fraction) -> Int {
+fn Knowledge.count_below(self, rate: Fraction) -> Int {
   claim splits_at(@answers, result, rate)
   claim every i in 0..@answers.size {
     if @answers[i].rate == rate { i == result }
