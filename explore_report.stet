@@ -123,7 +123,8 @@ fn safest_of<T: Owned + Copy>(answers: [Answer<T>]) -> Choice<T> {
   last = answers[answers.size - 1]
   low = Benchmark { rate: first.rate, cost: first.plan.cost }
   high = Benchmark { rate: last.rate, cost: last.plan.cost }
-  safest = safest_against(answers, low, high)
+  plans: List<read Plan<T>> = answers.map(answer => answer.plan)
+  safest = safest_against(plans, low, high)
   proof regret.worst_regret_is_at_an_end(safest.plan.cost, safest.worst_regret, answers)
   safest
 }

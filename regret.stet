@@ -6,7 +6,7 @@
 part proofs/regret
 
 import ./cost { Cost, excess_follows_slope }
-import ./explore_answer { Answer, is_possible, was_found }
+import ./explore_answer { Answer, is_possible }
 import ./fraction { Fraction }
 import ./plan { Plan }
 import ./ratio { Ratio }
@@ -19,26 +19,23 @@ pub data Benchmark { rate: Fraction, cost: Cost }
 
 // Of plans that are equally safe, this returns the first.
 pub fn safest_against<T: Owned + Copy>(
-  answers: [Answer<T>],
+  plans: [read Plan<T>],
   low: Benchmark,
   high: Benchmark,
 ) -> Choice<T> {
-  proved require answers.size > 0
+  proved require plans.size > 0
   claim terminates
-  claim was_found(result.plan, answers) and result.is_measured_by(low, high)
-  claim every answer in answers {
-    falls_behind(answer.plan.cost, result.worst_regret, low, high)
-  }
+  claim (any plan in plans { identical(plan, result.plan) }) and result.is_measured_by(low, high)
+  claim every plan in plans { falls_behind(plan.cost, result.worst_regret, low, high) }
 
-  var safest = assess(answers[0].plan, low, high)
-  for at in 1..answers.size {
-    // The choice so far is already right for the answers before this one.
-    invariant was_found(safest.plan, answers) and safest.is_measured_by(low, high)
-    invariant every i in 0..at {
-      falls_behind(answers[i].plan.cost, safest.worst_regret, low, high)
-    }
+  var safest = assess(plans[0], low, high)
+  for at in 1..plans.size {
+    // The choice so far is already right for the plans before this one.
+    invariant (any plan in plans { identical(plan, safest.plan) })
+      and safest.is_measured_by(low, high)
+    invariant every i in 0..at { falls_behind(plans[i].cost, safest.worst_regret, low, high) }
 
-    choice = assess(answers[at].plan, low, high)
+    choice = assess(plans[at], low, high)
     if choice.worst_regret.is_less_than(safest.worst_regret) {
       proof smaller_loss_is_reached_too(choice.worst_regret, safest.worst_regret, low, high)
       safest = choice

@@ -5,7 +5,6 @@ part proofs/survey_report
 import ./cost { Cost }
 import ./doubt { is_cheapest_found, is_cheapest_possible, is_doubt, loses_at_most, may_lose }
 import ./envelope { spans }
-import ./explore_answer { Answer }
 import ./fraction { Fraction }
 import ./knowledge { Knowledge, piece_is_cheapest, surround }
 import ./multiple { is_multiple }
@@ -179,11 +178,11 @@ fn safest_of<T: Owned + Copy>(knowledge: Knowledge<T>, low: Fraction, high: Frac
   proved require is_bounded(low, high, knowledge.answers)
   claim is_safest(result, low, high, knowledge.answers)
 
-  answers = knowledge.answers.map(answer => Answer { rate: answer.rate, plan: answer.plan })
+  plans: List<read Plan<T>> = knowledge.answers.map(answer => answer.plan)
   at_low = Benchmark { rate: low, cost: knowledge.cheapest_possible(low) }
   at_high = Benchmark { rate: high, cost: knowledge.cheapest_possible(high) }
-  safest = safest_against(answers, at_low, at_high)
-  prove every i in 0..answers.size { identical(answers[i].plan, knowledge.answers[i].plan) }
+  safest = safest_against(plans, at_low, at_high)
+  prove every i in 0..plans.size { identical(plans[i], knowledge.answers[i].plan) }
   proof benchmarks_decide_regret(safest, at_low, at_high, knowledge.answers)
   safest
 }
