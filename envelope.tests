@@ -1,4 +1,4 @@
-import ./helpers { Line, cheapest, cost }
+import ./helpers { Line, Small, cheapest, cost }
 
 // Each line is found at its position in the list.
 fn envelope_of(lines: [Line]) -> Envelope {
@@ -45,7 +45,6 @@ test "adding a line returns the corners that it makes" {
 
 test "an empty envelope has no lowest line" { expect Envelope().lowest_at(Fraction(0)) is none }
 
-type Small = Int where -6 <= it <= 6
 type SmallLines = List<(Small, Small)> where 1 <= it.size <= 10
 
 test "no line is below the envelope" (small: SmallLines) {

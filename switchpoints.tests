@@ -1,4 +1,4 @@
-import ./helpers { Line, cheapest }
+import ./helpers { Line, cheapest, tangent }
 
 fn report_on(lines: [Line], low: Int, high: Int) -> Report<Int> {
   explore(Fraction(low), Fraction(high), rate => cheapest(lines, rate))
@@ -64,12 +64,10 @@ data OutOfCalls {}
 
 test "the optimizer's own failure ends a search that has no end" {
   var calls = 0
-
-  // Every tangent of the curve -rate^2 is a plan, and each is best at just one rate.
   expect explore(Fraction(0), Fraction(1), rate => {
     calls += 1
     if calls > 20 { fail OutOfCalls {} }
-    Plan { details: 0, cost: Cost { fixed: rate.mul(rate), per_unit: rate.mul(Fraction(-2)) } }
+    tangent(rate)
   }) fails OutOfCalls {}
 
   expect calls == 21

@@ -1,8 +1,8 @@
 // Compares the package with brute force, on worlds that are small enough for ties to be common.
+import ../helpers { Small }
 import ./brute_force { Line, best_lines, check_search }
 import ./number { Number }
 
-type Small = Int where -6 <= it <= 6
 type SmallLines = List<(Small, Small)> where 1 <= it.size <= 8
 
 fn whole_line(fixed: Int, per_unit: Int) -> Line {

@@ -3,6 +3,7 @@ import switchpoints {
   BackwardInterval, BrokenFloor, Cost, DuplicateAnswer, Estimate, Finding, Fraction,
   NegativeTolerance, NonPositiveStep, Plan, SurveyReport, TooFewCalls, survey,
 }
+import ../helpers { cheapest_of, cubic, tangent, with_floor }
 
 fn plan(name: Str, fixed: Int, per_unit: Int) -> Plan<Text> {
   Plan { details: name, cost: Cost { fixed: Fraction(fixed), per_unit: Fraction(per_unit) } }
@@ -12,18 +13,15 @@ fn rail() -> Plan<Text> { plan("rail", 30, 20) }
 fn barge() -> Plan<Text> { plan("barge", 100, 5) }
 
 // Returns the cheapest plan, with its cost as the floor.
-fn cheapest_of(plans: [Plan<Text>], rate: Fraction) -> Estimate<Text> {
-  var best = plans[0]
-  for other in plans[1..] {
-    if other.cost.is_cheaper_than(best.cost, rate) { best = other }
-  }
-
-  Estimate { plan: best, floor: best.cost.at(rate) }
+fn best_of(plans: [Plan<Text>], rate: Fraction) -> Estimate<Text> {
+  with_floor(cheapest_of(plans, rate), rate)
 }
 
 fn exact(rate: Fraction) -> Estimate<Text> {
-  cheapest_of([plan("truck", 0, 40), rail(), barge()], rate)
+  best_of([plan("truck", 0, 40), rail(), barge()], rate)
 }
+
+fn exact_tangent(rate: Fraction) -> Estimate<Text> { with_floor(tangent(rate), rate) }
 
 data Setup {
   low: Fraction = Fraction(1),
@@ -210,14 +208,8 @@ test "earlier answers count even outside the interval" {
   expect run.safest() == "rail loses 60/13 at 2" and run.answered() == "1 2 20/7 3 6"
 }
 
-// There's a new plan for every rate.
-fn tangent(rate: Fraction) -> Estimate<Text> {
-  cost = Cost { fixed: rate.mul(rate), per_unit: rate.mul(Fraction(-2)) }
-  Estimate { plan: Plan { details: "{rate}", cost }, floor: cost.at(rate) }
-}
-
 test "a tolerance ends a search that always has a new plan" {
-  run = Setup { low: Fraction(0), high: Fraction(8), tolerance: Fraction(1) }.run(tangent)
+  run = Setup { low: Fraction(0), high: Fraction(8), tolerance: Fraction(1) }.run(exact_tangent)
   expect run.asked == "0 8 4 2 6 1 3 5 7" and not run.result().is_cut_short
   expect run.result().ranges.map(range => "{range.low}").join(" ")
     == "0 1/2 3/2 5/2 7/2 9/2 11/2 13/2 15/2"
@@ -315,7 +307,7 @@ test "halfway between two multiples, the lower is asked about" {
 
 test "so it is for negative rates" {
   setup = Setup { low: Fraction(-5), high: Fraction(0), step: Fraction(1), tolerance: Fraction(3) }
-  run = setup.run(tangent)
+  run = setup.run(exact_tangent)
   expect run.asked == "-5 0 -3 -2"
   expect run.ranges() == "-5 -5 to -4, -3 -4 to -5/2, -2 -5/2 to -1, 0 -1 to 0"
   expect run.doubts() == "2 2 2 2" and not run.result().is_cut_short
@@ -338,13 +330,13 @@ test "the ends and the earlier answers needn't be multiples of the step" {
 test "a step doesn't hide a plan when the ends' plans meet close to an end" {
   plans = [plan("taxi", 0, 1_000), plan("rent", 10, 40), plan("buy", 400, 0)]
   setup = Setup { low: Fraction(0), high: Fraction(10), step: Fraction(1) }
-  run = setup.run(rate => cheapest_of(plans, rate))
+  run = setup.run(rate => best_of(plans, rate))
   expect run.asked == "0 10 1 9"
   expect run.ranges() == "taxi 0 to 1/96, rent 1/96 to 39/4, buy 39/4 to 10"
   expect run.doubts() == "475/48 475/48 15/2" and not run.result().is_cut_short
   expect run.safest() == "rent loses 10 at 0"
 
-  ends = Setup { ..setup, max_calls: 2 }.run(rate => cheapest_of(plans, rate))
+  ends = Setup { ..setup, max_calls: 2 }.run(rate => best_of(plans, rate))
   expect ends.asked == "0 10" and ends.result().doubt == Fraction(384)
   expect ends.result().is_cut_short
 }
@@ -352,7 +344,7 @@ test "a step doesn't hide a plan when the ends' plans meet close to an end" {
 test "a step doesn't hide a plan at negative rates" {
   plans = [plan("taxi", 0, -1_000), plan("rent", 10, -40), plan("buy", 400, 0)]
   setup = Setup { low: Fraction(-10), high: Fraction(0), step: Fraction(1) }
-  run = setup.run(rate => cheapest_of(plans, rate))
+  run = setup.run(rate => best_of(plans, rate))
   expect run.asked == "-10 0 -1 -9"
   expect run.ranges() == "buy -10 to -39/4, rent -39/4 to -1/96, taxi -1/96 to 0"
   expect run.doubts() == "15/2 475/48 475/48" and not run.result().is_cut_short
@@ -442,7 +434,7 @@ fn ridge(rate: Fraction) -> Estimate<Text> {
     cost.per_unit = cost.per_unit.add(weight.mul(weight))
   }
 
-  Estimate { plan: Plan { details: "ridge", cost }, floor: cost.at(rate) }
+  with_floor(Plan { details: "ridge", cost }, rate)
 }
 
 test "with a tolerance and no step, a smooth optimizer's rates stay short" {
@@ -470,12 +462,8 @@ test "so they do through a thousand calls" {
 
 test "so they do when the floors are a little low" {
   run = Setup { high: Fraction(8), tolerance: Fraction(1, 10) }.run(rate => {
-    square = rate.mul(rate)
-    cost = Cost { fixed: square.mul(rate).mul(Fraction(2)), per_unit: square.mul(Fraction(-3)) }
-    Estimate {
-      plan: Plan { details: "cubic", cost },
-      floor: cost.at(rate).mul(Fraction(1_001, 1_000)),
-    }
+    found = cubic(rate)
+    Estimate { plan: found, floor: found.cost.at(rate).mul(Fraction(1_001, 1_000)) }
   })
 
   expect run.asked.starts_with("1 8 146/27 51974/14013 ") and run.result().answers.size == 100
@@ -491,7 +479,7 @@ fn Setup.run_near(self, tie: Fraction) -> Run {
     cost: Cost { fixed: tie.mul(Fraction(3)), per_unit: Fraction(0) },
   }
 
-  @run(rate => cheapest_of([plan("steep", 0, 3), flat], rate))
+  @run(rate => best_of([plan("steep", 0, 3), flat], rate))
 }
 
 // Returns what's asked after the ends, of two plans that meet at this rate.
@@ -565,12 +553,12 @@ test "one weak answer can end a survey, which goes on if it's continued without 
 
 test "one weak floor can draw the calls to itself, until it's left out" {
   setup = Setup { low: Fraction(0), high: Fraction(8), max_calls: 6 }
-  weak = Estimate { ..tangent(Fraction(8)), floor: Fraction(-164) }
-  first = setup.run(rate => if rate == Fraction(8) { weak } else { tangent(rate) })
+  weak = Estimate { ..exact_tangent(Fraction(8)), floor: Fraction(-164) }
+  first = setup.run(rate => if rate == Fraction(8) { weak } else { exact_tangent(rate) })
   expect first.asked == "0 8 4 6 7 15/2" and first.result().doubt == Fraction(100)
 
   earlier = without_weak(first.result().answers, Fraction(0))
-  rest = Setup { ..setup, max_calls: 2, earlier }.run(tangent)
+  rest = Setup { ..setup, max_calls: 2, earlier }.run(exact_tangent)
   expect rest.asked == "8 2" and rest.result().doubt == Fraction(2)
   expect first.result().is_cut_short and rest.result().is_cut_short
 }

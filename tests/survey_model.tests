@@ -1,11 +1,11 @@
 // Compares surveys with brute force, for solvers that stop short of the best or break their floors.
 import switchpoints { Estimate, Finding, Fraction, Range, SurveyReport, explore, survey }
+import ../helpers { Small }
 import ./brute_force { Line, best_lines, least_cost }
 import ./number { Number }
 import ./survey_brute_force { Request, Said }
 import ./wide { AnyCosts, Crowd, Quotient, World, any_line }
 
-type Small = Int where -6 <= it <= 6
 type Few = Int where 0 <= it <= 3
 
 // What the solver does on one call. It returns a plan that's best or any plan, and a floor that's

@@ -1,9 +1,9 @@
 // Compares the package with brute force on fractions of any size, and on optimizers that go wrong
 // often and in several ways.
+import ../helpers { Small }
 import ./brute_force { Line, best_lines, check_search }
 import ./number { Number }
 
-type Small = Int where -6 <= it <= 6
 type Positive = Int where it > 0
 pub data Quotient { top: Int, bottom: Positive }
 
