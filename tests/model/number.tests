@@ -1,4 +1,4 @@
-// The brute-force model's own fractions. They're never reduced, and share no arithmetic with the
+// The models' own fractions. They're never reduced, and share no arithmetic with the
 // package, so that a slip in one isn't in the other.
 import big { Integer }
 import switchpoints { Fraction }
@@ -42,4 +42,14 @@ pub fn Number.is_below(self, other: Number) -> Bool {
 
 pub fn Number.equals(self, other: Number) -> Bool {
   @top.mul(other.bottom) == other.top.mul(@bottom)
+}
+
+pub fn is_same(fraction: Fraction, number: Number) -> Bool {
+  Number.from_fraction(fraction).equals(number)
+}
+
+pub fn in_order(numbers: [Number]) -> List<Number> {
+  var sorted = copy numbers
+  sorted.sort_with((a, b) => a.is_below(b))
+  sorted
 }

@@ -1,57 +1,12 @@
-// A slow, plain model of the rules in SPEC.md and NOTES.md, and a check of one search against it.
+// A slow, plain model of `explore`, and a check of one search against it.
 import switchpoints { Cost, Fraction, OptimizerError, Plan, Report, explore }
-import ./number { Number }
+import ./line { Corner, Line, corners_of }
+import ./number { Number, in_order, is_same }
 
-pub data Line { fixed: Number, per_unit: Number }
+fn regret_at(line: Line, corner: Corner) -> Number { line.at(corner.rate).minus(corner.least_cost) }
 
-pub fn Line.at(self, rate: Number) -> Number { @fixed.plus(@per_unit.times(rate)) }
-
-fn Line.beats(self, other: Line, rate: Number) -> Bool { @at(rate).is_below(other.at(rate)) }
-
-fn Line.tie_with(self, flatter: Line) -> Number {
-  flatter.fixed.minus(@fixed).over(@per_unit.minus(flatter.per_unit))
-}
-
-pub fn Line.to_cost(self) -> Cost {
-  Cost { fixed: @fixed.to_fraction(), per_unit: @per_unit.to_fraction() }
-}
-
-pub fn in_order(numbers: [Number]) -> List<Number> {
-  var sorted = copy numbers
-  sorted.sort_with((a, b) => a.is_below(b))
-  sorted
-}
-
-pub fn least_cost(lines: [Line], rate: Number) -> Number {
-  in_order(lines.map(line => line.at(rate)))[0]
-}
-
-pub fn best_lines(lines: [Line], rate: Number) -> List<Line> {
-  least = least_cost(lines, rate)
-  lines.filter(line => line.at(rate).equals(least))
-}
-
-pub data Corner { rate: Number, least_cost: Number }
-
-// The two ends, and each rate between them at which different lines are best, in order.
-pub fn corners_of(lines: [Line], low: Number, high: Number) -> List<Corner> {
-  var rates = List<Number>()
-  for steep in lines {
-    for flat in lines {
-      if not flat.per_unit.is_below(steep.per_unit) { continue }
-      tie = steep.tie_with(flat)
-      is_new = low.is_below(tie) and tie.is_below(high) and not rates.any(rate => rate.equals(tie))
-      if is_new and not lines.any(line => line.beats(steep, tie)) { rates.push(tie) }
-    }
-  }
-
-  in_order(rates + [low, high]).map(rate => Corner { rate, least_cost: least_cost(lines, rate) })
-}
-
-fn Line.regret_at(self, corner: Corner) -> Number { @at(corner.rate).minus(corner.least_cost) }
-
-fn Line.worst_regret(self, corners: [Corner]) -> Number {
-  in_order(corners.map(corner => @regret_at(corner)))[corners.size - 1]
+fn worst_regret(line: Line, corners: [Corner]) -> Number {
+  in_order(corners.map(corner => regret_at(line, corner)))[corners.size - 1]
 }
 
 // A plan's details are the call's position, which tells apart plans that have the same costs.
@@ -61,10 +16,6 @@ fn Call.plan(self) -> Plan<Int> { Plan { details: @position, cost: @line.to_cost
 
 fn Call.gave(self, cost: Cost, rate: Fraction) -> Bool {
   is_same(rate, @rate) and cost == @line.to_cost()
-}
-
-pub fn is_same(fraction: Fraction, number: Number) -> Bool {
-  Number.from_fraction(fraction).equals(number)
 }
 
 fn by_rate(calls: [Call]) -> List<Call> {
@@ -118,18 +69,18 @@ fn expect_right_ranges(report: Report<Int>, answers: [Call], corners: [Corner]) 
     ends = corners[at..at + 2]
     expect is_same(range.low, ends[0].rate) and is_same(range.high, ends[1].rate)
 
-    first_best = answers.first_where(call => call.line.worst_regret(ends).equals(Number(0)))
+    first_best = answers.first_where(call => worst_regret(call.line, ends).equals(Number(0)))
     expect first_best?.plan() == range.plan
   }
 }
 
 fn expect_right_safest(report: Report<Int>, answers: [Call], corners: [Corner]) {
-  regrets = answers.map(call => call.line.worst_regret(corners))
+  regrets = answers.map(call => worst_regret(call.line, corners))
   least = in_order(regrets)[0]
   safest = answers[regrets.find_where(regret => regret.equals(least)) else panic("it's listed")]
   expect report.safest.plan == safest.plan() and is_same(report.safest.worst_regret, least)
 
-  worst = corners.first_where(corner => safest.line.regret_at(corner).equals(least))
+  worst = corners.first_where(corner => regret_at(safest.line, corner).equals(least))
   expect worst is some(corner) and is_same(report.safest.worst_at, corner.rate)
 }
 

@@ -1,54 +1,9 @@
-// Compares the package with brute force on fractions of any size, and on optimizers that go wrong
-// often and in several ways.
+// Compares `explore` with its model, for optimizers that are right, wrong once or wrong often.
 import ../helpers { Small }
-import ./brute_force { Line, best_lines, check_search }
-import ./number { Number }
-
-type Positive = Int where it > 0
-pub data Quotient { top: Int, bottom: Positive }
-
-pub fn Quotient.number(self) -> Number { Number(@top, @bottom) }
-
-pub type AnyCosts = List<(Quotient, Quotient)> where 1 <= it.size <= 8
-
-pub data World { lines: List<Line>, low: Number, high: Number }
-
-pub fn World.new(lines: [Line], a: Number, b: Number) -> World {
-  if a.is_below(b) { World { lines, low: a, high: b } } else { World { lines, low: b, high: a } }
-}
-
-pub fn any_line(cost: (Quotient, Quotient)) -> Line {
-  Line { fixed: cost.0.number(), per_unit: cost.1.number() }
-}
-
-// Costs that are drawn freely seldom tie, and few of them are ever best. So a crowded world starts
-// from lines that are each best somewhere and often meet in threes, and then changes its units.
-pub data Crowd {
-  is_left_out: [Bool; 13],
-  ends: (Small, Small),
-  rate_unit: (Positive, Positive),
-  rate_origin: Quotient,
-  shared_cost: (Quotient, Quotient),
-}
-
-pub fn Crowd.world(self) -> World {
-  unit = Number(@rate_unit.0, @rate_unit.1)
-  origin = @rate_origin.number()
-  common = any_line(@shared_cost)
-
-  // Line k is best at k units from the origin. If k is odd, its two neighbors tie with it there.
-  var lines = List<Line>()
-  for k in -6..=6 {
-    if k != 0 and @is_left_out[k + 6] { continue }
-    per_unit = Number(-2 * k).over(unit)
-    fixed = Number(k * k + k.floor_mod(2)).minus(per_unit.times(origin))
-    lines.push(Line { fixed: fixed.plus(common.fixed), per_unit: per_unit.plus(common.per_unit) })
-  }
-
-  low = origin.plus(unit.times(Number(@ends.0 - 6)))
-  high = origin.plus(unit.times(Number(@ends.1 + 6)))
-  World { lines, low, high }
-}
+import ./model/explore_model { check_search }
+import ./model/line { Line, best_lines }
+import ./model/number { Number }
+import ./worlds { AnyCosts, Crowd, Quotient, SmallLines, World, any_line, any_world, whole_line }
 
 // What the optimizer does on one call. A number picks one of the lines that fit.
 type Reply =
@@ -74,6 +29,16 @@ fn Reply.line(self, lines: [Line], rate: Number) -> Line {
 // An error such as a solver in floats might make.
 fn tiny(size: Int) -> Number { Number(size, Int.max_value()) }
 
+// The seed decides which of the plans that tie the optimizer returns.
+fn try_seeded_optimizer(lines: [Line], low: Number, high: Number, seed: Int) {
+  has_report = check_search(low, high, lines, (rate, count) => {
+    best = best_lines(lines, rate)
+    best[(seed + count) % best.size]
+  })
+
+  expect has_report
+}
+
 fn try_correct_optimizer(world: World, picks: [u8]) {
   has_report = check_search(world.low, world.high, world.lines, (rate, count) => {
     Reply.best(picks[count % picks.size]).line(world.lines, rate)
@@ -82,6 +47,7 @@ fn try_correct_optimizer(world: World, picks: [u8]) {
   expect has_report
 }
 
+type CallNumber = Int where 0 <= it <= 5
 type CallCount = Int where 0 <= it <= 12
 
 // It's right for its first calls, so that faults also come deep in a search. Then it goes round the
@@ -93,13 +59,39 @@ fn try_faulty_optimizer(world: World, right_calls: CallCount, replies: Replies) 
   })
 }
 
+test "a correct optimizer gets the brute-force answer" (
+  costs: SmallLines,
+  a: Small,
+  b: Small,
+  seed: u8,
+) {
+  lines = costs.map(cost => whole_line(cost.0, cost.1))
+  try_seeded_optimizer(lines, Number(min(a, b)), Number(max(a, b)), seed)
+}
+
+test "so does one with any subset of plans that meet in threes" {
+  set_time_limit(120s)
+  all = [(-6, 4), (-5, 3), (-4, 2), (-2, 1), (0, 0), (3, -1), (6, -2), (-6, 6)]
+  for subset in 1..1 << all.size {
+    var lines = List<Line>()
+    for at, (fixed, per_unit) in all {
+      if (subset >> at) % 2 == 1 { lines.push(whole_line(fixed, per_unit)) }
+    }
+
+    for seed in 0..3 {
+      try_seeded_optimizer(lines, Number(0), Number(4), seed)
+      try_seeded_optimizer(lines, Number(1), Number(3), seed)
+    }
+  }
+}
+
 test "a correct optimizer gets the brute-force answer for any fractions" (
   costs: AnyCosts,
   a: Quotient,
   b: Quotient,
   picks: [u8; 7],
 ) {
-  try_correct_optimizer(World(costs.map(any_line), a.number(), b.number()), picks)
+  try_correct_optimizer(any_world(costs, a, b), picks)
 }
 
 test "a correct optimizer gets the brute-force answer in a crowded world" (
@@ -110,13 +102,24 @@ test "a correct optimizer gets the brute-force answer in a crowded world" (
   try_correct_optimizer(crowd.world(), picks)
 }
 
+test "a faulty optimizer is stopped at its first contradiction, and only then" (
+  costs: SmallLines,
+  wrong_call: CallNumber,
+  wrong: (Small, Small),
+) {
+  lines = costs.map(cost => whole_line(cost.0, cost.1))
+  _ = check_search(Number(-3), Number(3), [], (rate, count) => {
+    if count == wrong_call { whole_line(wrong.0, wrong.1) } else { best_lines(lines, rate)[0] }
+  })
+}
+
 test "an optimizer that's often wrong is stopped at its first contradiction, and only then" (
   costs: AnyCosts,
   a: Quotient,
   b: Quotient,
   replies: Replies,
 ) {
-  try_faulty_optimizer(World(costs.map(any_line), a.number(), b.number()), 0, replies)
+  try_faulty_optimizer(any_world(costs, a, b), 0, replies)
 }
 
 test "so is one that goes wrong late in a crowded world" (

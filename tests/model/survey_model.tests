@@ -1,8 +1,8 @@
 // A slow, plain model of a survey, and a check of one survey against it. It looks at every answer,
 // or every pair of them, to decide anything.
 import switchpoints { BrokenFloor, Estimate, Finding, Plan, SurveyReport, survey }
-import ./brute_force { Line, corners_of, in_order, is_same, least_cost }
-import ./number { Number }
+import ./line { Line, corners_of, least_cost }
+import ./number { Number, in_order, is_same }
 
 // A plan's details are its answer's rate, which tells apart plans that have the same costs.
 pub data Said { rate: Number, line: Line, floor: Number }

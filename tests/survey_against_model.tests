@@ -1,18 +1,20 @@
-// Compares surveys with brute force, for solvers that stop short of the best or break their floors.
+// Compares `survey` with its model, for solvers that stop short of the best or break their floors.
+// It's also compared with a longer survey, with `explore`, and with every multiple of a step.
 import switchpoints { Estimate, Finding, Fraction, Range, SurveyReport, explore, survey }
 import ../helpers { Small }
-import ./brute_force { Line, best_lines, least_cost }
-import ./number { Number }
-import ./survey_brute_force { Request, Said }
-import ./wide { AnyCosts, Crowd, Quotient, World, any_line }
-
-type Few = Int where 0 <= it <= 3
+import ./model/line { Line, best_lines, least_cost }
+import ./model/number { Number }
+import ./model/survey_model { Request, Said }
+import ./worlds {
+  AnyCosts, Bends, Crowd, Few, Quotient, Share, SmallLines, World, any_world, lopsided_lines,
+  small_world, squeezed_world, step_for,
+}
 
 // What the solver does on one call. It returns a plan that's best or any plan, and a floor that's
 // `slack` below the best cost. A number picks one of the plans that fit.
-pub data Habit { is_best: Bool, pick: u8, slack: Few }
+data Habit { is_best: Bool, pick: u8, slack: Few }
 
-pub fn Habit.answer(self, lines: [Line], rate: Number) -> Said {
+fn Habit.answer(self, lines: [Line], rate: Number) -> Said {
   choices = if @is_best { best_lines(lines, rate) } else { copy lines }
   floor = least_cost(lines, rate).minus(Number(@slack * @slack))
   Said { rate, line: choices[@pick % choices.size], floor }
@@ -24,9 +26,9 @@ type CallCount = Int where 2 <= it <= 10
 
 // An earlier answer's rate is so many sixths of the way across the interval, so it may be at an end
 // or outside. If the interval is a single rate, it's so many units away.
-pub data Setup { tolerance: Few, max_calls: CallCount, earlier: EarlierAnswers, habits: [Habit; 5] }
+data Setup { tolerance: Few, max_calls: CallCount, earlier: EarlierAnswers, habits: [Habit; 5] }
 
-pub fn Setup.request(self, world: World) -> Request {
+fn Setup.request(self, world: World) -> Request {
   World { lines, low, high } = world
   step = if low.is_below(high) { high.minus(low).over(Number(6)) } else { Number(1) }
   var earlier = List<Said>()
@@ -56,121 +58,6 @@ fn try_true_floors(world: World, setup: Setup, step: Number? = none) {
   }
 }
 
-pub type SmallLines = List<(Small, Small)> where 1 <= it.size <= 8
-
-pub fn small_world(costs: SmallLines, ends: (Small, Small)) -> World {
-  lines = costs.map(cost => Line { fixed: Number(cost.0), per_unit: Number(cost.1) })
-  World(lines, Number(ends.0), Number(ends.1))
-}
-
-test "true floors get the brute-force answer" (
-  costs: SmallLines,
-  ends: (Small, Small),
-  setup: Setup,
-) {
-  set_time_limit(120s)
-  try_true_floors(small_world(costs, ends), setup)
-}
-
-test "so they do at a single rate" (costs: SmallLines, rate: Small, setup: Setup) {
-  try_true_floors(small_world(costs, (rate, rate)), setup)
-}
-
-test "so they do for any fractions" (costs: AnyCosts, a: Quotient, b: Quotient, setup: Setup) {
-  set_time_limit(120s)
-  try_true_floors(World(costs.map(any_line), a.number(), b.number()), setup)
-}
-
-test "so they do in a crowded world" (crowd: Crowd, setup: Setup) {
-  set_time_limit(120s)
-  try_true_floors(crowd.world(), setup)
-}
-
-type Share = Int where 1 <= it <= 12
-
-// So many of the crowd's units, which runs from much finer than its ranges to much wider.
-fn step_for(crowd: Crowd, units: (Share, Share)) -> Number {
-  Number(crowd.rate_unit.0, crowd.rate_unit.1).times(Number(units.0, units.1))
-}
-
-test "with a step, true floors get the brute-force answer" (
-  costs: SmallLines,
-  ends: (Small, Small),
-  setup: Setup,
-  step: (Share, Share),
-) {
-  set_time_limit(120s)
-  try_true_floors(small_world(costs, ends), setup, Number(step.0, step.1))
-}
-
-test "so they do with a step in a crowded world" (
-  crowd: Crowd,
-  setup: Setup,
-  units: (Share, Share),
-) {
-  set_time_limit(120s)
-  try_true_floors(crowd.world(), setup, step_for(crowd, units))
-}
-
-// The crowd's ranges are each about 1/10^18 wide, in an interval that may be narrower than 1 or
-// not. So its rates are long, and there are few multiples of the fine step among them.
-fn squeezed_world(crowd: Crowd, unit: Share, reach: (Share, Share)) -> World {
-  lines = Crowd { ..crowd, rate_unit: (unit, 7 * 10.pow(18)) }.world().lines
-  origin = crowd.rate_origin.number()
-  World(lines, origin.minus(Number(reach.0, 12)), origin.plus(Number(reach.1, 12)))
-}
-
-test "so they do with no step, where the rates are long" (
-  crowd: Crowd,
-  setup: Setup,
-  unit: Share,
-  reach: (Share, Share),
-) {
-  set_time_limit(120s)
-  try_true_floors(squeezed_world(crowd, unit, reach), setup)
-}
-
-// At so many halves, the best plan's per-unit cost falls by a power of ten. Where a sharp bend is
-// beside a gentle one, two plans meet far from the middle of the rates that they were found at.
-type Bends = [(Small, Few); 4]
-
-fn lopsided_lines(bends: Bends) -> List<Line> {
-  var line = Line { fixed: Number(0), per_unit: Number(0) }
-  var lines: List<Line> = [line]
-  for (halves, power) in bends.sorted() {
-    fall = Number(10.pow(power))
-    line.fixed = line.fixed.plus(fall.times(Number(halves, 2)))
-    line.per_unit = line.per_unit.minus(fall)
-    lines.push(line)
-  }
-
-  lines
-}
-
-// This tries every multiple, and knows nothing of how a survey picks its questions.
-test "with exact floors, a step hides no plan that saves more than the tolerance at a multiple" (
-  bends: Bends,
-  thirds: (Share, Share),
-  setup: Setup,
-  size: (Share, Share),
-) {
-  world = World(lopsided_lines(bends), Number(-thirds.0, 3), Number(thirds.1, 3))
-  var exact = copy setup
-  for edit habit in exact.habits { habit = Habit { ..habit, is_best: true, slack: 0 } }
-
-  step = Fraction(size.0, size.1)
-  (_, report) = run(world, exact, Int.max_value(), [], step)
-  expect not report.is_cut_short
-  for count in -48..=48 {
-    rate = step.mul(Fraction(count))
-    for range in report.ranges {
-      if rate.is_less_than(range.low) or range.high.is_less_than(rate) { continue }
-      least = least_cost(world.lines, Number.from_fraction(rate)).to_fraction()
-      expect not Fraction(setup.tolerance, 2).is_less_than(range.plan.cost.at(rate).sub(least))
-    }
-  }
-}
-
 // One answer's floor and fixed cost are off by these many halves, which may or may not be noticed.
 type Position = Int where 0 <= it <= 9
 data Slip { position: Position, floor: Small, fixed: Small }
@@ -188,20 +75,6 @@ fn try_slips(world: World, setup: Setup, slips: [Slip; 2], step: Number? = none)
   _ = request.check((rate, count) => {
     slips[1].apply(setup.habits[count % setup.habits.size].answer(world.lines, rate), count)
   })
-}
-
-test "a broken floor is reported as soon as it shows, and only then" (
-  crowd: Crowd,
-  setup: Setup,
-  slips: [Slip; 2],
-) {
-  set_time_limit(120s)
-  try_slips(crowd.world(), setup, slips)
-}
-
-test "so it is with a step" (crowd: Crowd, setup: Setup, slips: [Slip; 2], units: (Share, Share)) {
-  set_time_limit(120s)
-  try_slips(crowd.world(), setup, slips, step_for(crowd, units))
 }
 
 // Returns the rates that were asked, and the report. The solver's answer depends only on the rate.
@@ -237,6 +110,114 @@ fn try_continuing(world: World, setup: Setup, more_calls: Int, step: Fraction? =
   expect then_asked.is_empty() == not first.is_cut_short
 }
 
+fn expect_same_as_explore(world: World, picks: [u8; 5]) {
+  var habits = [Habit { is_best: true, pick: 0, slack: 0 }; 5]
+  for at, pick in picks { habits[at].pick = pick }
+  setup = Setup { tolerance: 0, max_calls: 2, earlier: [], habits }
+
+  (asked, surveyed) = run(world, setup, Int.max_value(), [])
+  explored = explore(world.low.to_fraction(), world.high.to_fraction(), rate => {
+    habit_for(rate, setup.habits).answer(world.lines, Number.from_fraction(rate)).to_finding().plan
+  })
+
+  expect surveyed.answers.map(answer => answer.rate) == explored.answers.map(answer => answer.rate)
+  expect surveyed.ranges.map(range => Range { low: range.low, high: range.high, plan: range.plan })
+    == explored.ranges
+  expect surveyed.safest == explored.safest
+  expect surveyed.doubt == Fraction(0) and not surveyed.is_cut_short
+  expect asked.size <= 2 * surveyed.ranges.size + 1
+}
+
+test "true floors get the brute-force answer" (
+  costs: SmallLines,
+  ends: (Small, Small),
+  setup: Setup,
+) {
+  set_time_limit(120s)
+  try_true_floors(small_world(costs, ends), setup)
+}
+
+test "so they do at a single rate" (costs: SmallLines, rate: Small, setup: Setup) {
+  try_true_floors(small_world(costs, (rate, rate)), setup)
+}
+
+test "so they do for any fractions" (costs: AnyCosts, a: Quotient, b: Quotient, setup: Setup) {
+  set_time_limit(120s)
+  try_true_floors(any_world(costs, a, b), setup)
+}
+
+test "so they do in a crowded world" (crowd: Crowd, setup: Setup) {
+  set_time_limit(120s)
+  try_true_floors(crowd.world(), setup)
+}
+
+test "with a step, true floors get the brute-force answer" (
+  costs: SmallLines,
+  ends: (Small, Small),
+  setup: Setup,
+  step: (Share, Share),
+) {
+  set_time_limit(120s)
+  try_true_floors(small_world(costs, ends), setup, Number(step.0, step.1))
+}
+
+test "so they do with a step in a crowded world" (
+  crowd: Crowd,
+  setup: Setup,
+  units: (Share, Share),
+) {
+  set_time_limit(120s)
+  try_true_floors(crowd.world(), setup, step_for(crowd, units))
+}
+
+test "so they do with no step, where the rates are long" (
+  crowd: Crowd,
+  setup: Setup,
+  unit: Share,
+  reach: (Share, Share),
+) {
+  set_time_limit(120s)
+  try_true_floors(squeezed_world(crowd, unit, reach), setup)
+}
+
+// This tries every multiple, and knows nothing of how a survey picks its questions.
+test "with exact floors, a step hides no plan that saves more than the tolerance at a multiple" (
+  bends: Bends,
+  thirds: (Share, Share),
+  setup: Setup,
+  size: (Share, Share),
+) {
+  world = World(lopsided_lines(bends), Number(-thirds.0, 3), Number(thirds.1, 3))
+  var exact = copy setup
+  for edit habit in exact.habits { habit = Habit { ..habit, is_best: true, slack: 0 } }
+
+  step = Fraction(size.0, size.1)
+  (_, report) = run(world, exact, Int.max_value(), [], step)
+  expect not report.is_cut_short
+  for count in -48..=48 {
+    rate = step.mul(Fraction(count))
+    for range in report.ranges {
+      if rate.is_less_than(range.low) or range.high.is_less_than(rate) { continue }
+      least = least_cost(world.lines, Number.from_fraction(rate)).to_fraction()
+      expect not Fraction(setup.tolerance, 2).is_less_than(range.plan.cost.at(rate).sub(least))
+    }
+  }
+}
+
+test "a broken floor is reported as soon as it shows, and only then" (
+  crowd: Crowd,
+  setup: Setup,
+  slips: [Slip; 2],
+) {
+  set_time_limit(120s)
+  try_slips(crowd.world(), setup, slips)
+}
+
+test "so it is with a step" (crowd: Crowd, setup: Setup, slips: [Slip; 2], units: (Share, Share)) {
+  set_time_limit(120s)
+  try_slips(crowd.world(), setup, slips, step_for(crowd, units))
+}
+
 test "continuing from a report's answers asks just what a larger limit would have" (
   crowd: Crowd,
   setup: Setup,
@@ -265,24 +246,6 @@ test "so it does where the rates are long" (
 ) {
   set_time_limit(120s)
   try_continuing(squeezed_world(crowd, unit, reach), setup, more_calls)
-}
-
-fn expect_same_as_explore(world: World, picks: [u8; 5]) {
-  var habits = [Habit { is_best: true, pick: 0, slack: 0 }; 5]
-  for at, pick in picks { habits[at].pick = pick }
-  setup = Setup { tolerance: 0, max_calls: 2, earlier: [], habits }
-
-  (asked, surveyed) = run(world, setup, Int.max_value(), [])
-  explored = explore(world.low.to_fraction(), world.high.to_fraction(), rate => {
-    habit_for(rate, setup.habits).answer(world.lines, Number.from_fraction(rate)).to_finding().plan
-  })
-
-  expect surveyed.answers.map(answer => answer.rate) == explored.answers.map(answer => answer.rate)
-  expect surveyed.ranges.map(range => Range { low: range.low, high: range.high, plan: range.plan })
-    == explored.ranges
-  expect surveyed.safest == explored.safest
-  expect surveyed.doubt == Fraction(0) and not surveyed.is_cut_short
-  expect asked.size <= 2 * surveyed.ranges.size + 1
 }
 
 test "with exact floors, a survey asks and finds what explore does" (
