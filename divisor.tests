@@ -1,4 +1,8 @@
-test "it agrees with big's gcd" (a: List<u64>, b: List<u64>, common: List<u64>) {
+test "the greatest common divisor agrees with big's" (
+  a: List<u64>,
+  b: List<u64>,
+  common: List<u64>,
+) {
   factor = Nat.from_limbs(common).add(Nat.from_u64(1))
   first = Nat.from_limbs(a).mul(factor)
   second = Nat.from_limbs(b).mul(factor)
@@ -10,13 +14,13 @@ fn near_a_limit() -> Nat {
   power.add_int(each(-1, 0, 1)).magnitude
 }
 
-test "it agrees at zero, and where numbers stop fitting in an Int" {
+test "the greatest common divisor is right at zero, and where numbers stop fitting in an Int" {
   first = near_a_limit()
   second = near_a_limit()
   expect greatest_common(first, second) == first.gcd(second)
 }
 
-test "it finds a factor of neighboring Fibonacci numbers, which take the most steps" {
+test "a common factor of neighboring Fibonacci numbers is found, though it takes the most steps" {
   factor = Nat.from_u64(7).pow(40)
   var a = copy factor, b = copy factor
   for _ in 0..2_000 { (a, b) = (a.add(b), a) }

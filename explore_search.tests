@@ -12,7 +12,7 @@ fn questions(lines: [Line], low: Int, high: Int) -> Text {
   asked.join(" ")
 }
 
-test "it asks about the ends, and then where known plans tie" {
+test "explore asks about the ends, and then where known plans tie" {
   expect questions([(10, 3), (17, 0)], 0, 10) == "0 10 7/3"
   expect questions([(0, 4), (3, 2), (12, 0)], 0, 10) == "0 10 3 3/2 9/2"
 }
@@ -59,7 +59,7 @@ test "an answer that's worse than a known plan is an optimizer error" {
   expect error_from([(0, 4), (12, 0), (7, 2)]) == blame(3, (7, 2), (0, 4), 0)
 }
 
-test "so is an earlier answer that a later plan beats" {
+test "an earlier answer that a later plan beats is an optimizer error" {
   expect error_from([(1, 1), (0, 1)]) == blame(0, (1, 1), (0, 1), 10)
   expect error_from([(0, 4), (12, 0), (-1, 2)]) == blame(0, (0, 4), (-1, 2), 3)
   expect error_from([(0, 4), (12, 0), (15, -1)]) == blame(10, (12, 0), (15, -1), 3)

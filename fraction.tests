@@ -37,7 +37,7 @@ test "a decimal keeps its value" {
 type Whole = Decimal(0)
 type Finest = Decimal(18)
 
-test "so does one with the fewest or the most places" (units: Int) {
+test "a decimal with the fewest or the most places keeps its value" (units: Int) {
   expect Fraction.from_decimal(Whole.units(units)) == Fraction(units)
   expect Fraction.from_decimal(Finest.units(units)) == Fraction(units, 1_000_000_000_000_000_000)
 }
@@ -79,7 +79,7 @@ test "whole numbers, decimals and fractions are read" {
   expect Fraction.parse("-14/4") == Fraction(-7, 2)
 }
 
-test "other text is refused" {
+test "text that isn't a whole number, a decimal or a fraction is refused" {
   text = each("", ".", "-", ".-5", "1.2.3", "1/0", "1/-2", "1/", "1.5/2", "1/2/3", "1e3", " 1")
   expect Fraction.parse(text) is none
   expect Fraction.parse("1.234", max_digits: 3) is none

@@ -6,7 +6,7 @@ test "a rate is rounded to the nearest multiple" {
   expect nearest_multiple(Fraction(-4), Fraction(10)) == Fraction(0)
 }
 
-test "halfway between two multiples, it takes the lower" {
+test "a rate that's halfway between two multiples is rounded to the lower" {
   lower = each(-3..=3)
   expect nearest_multiple(Fraction(2 * lower + 1, 10), Fraction(1, 5)) == Fraction(lower, 5)
 }

@@ -69,7 +69,7 @@ test "a correct optimizer gets the brute-force answer" (
   try_seeded_optimizer(lines, Number(min(a, b)), Number(max(a, b)), seed)
 }
 
-test "so does one with any subset of plans that meet in threes" {
+test "a correct optimizer gets the brute-force answer for any subset of plans that meet in threes" {
   set_time_limit(120s)
   all = [(-6, 4), (-5, 3), (-4, 2), (-2, 1), (0, 0), (3, -1), (6, -2), (-6, 6)]
   for subset in 1..1 << all.size {
@@ -122,7 +122,7 @@ test "an optimizer that's often wrong is stopped at its first contradiction, and
   try_faulty_optimizer(any_world(costs, a, b), 0, replies)
 }
 
-test "so is one that goes wrong late in a crowded world" (
+test "an optimizer that goes wrong late in a crowded world is stopped at its first contradiction" (
   crowd: Crowd,
   right_calls: CallCount,
   replies: Replies,

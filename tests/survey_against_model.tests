@@ -137,16 +137,25 @@ test "true floors get the brute-force answer" (
   try_true_floors(small_world(costs, ends), setup)
 }
 
-test "so they do at a single rate" (costs: SmallLines, rate: Small, setup: Setup) {
+test "true floors get the brute-force answer at a single rate" (
+  costs: SmallLines,
+  rate: Small,
+  setup: Setup,
+) {
   try_true_floors(small_world(costs, (rate, rate)), setup)
 }
 
-test "so they do for any fractions" (costs: AnyCosts, a: Quotient, b: Quotient, setup: Setup) {
+test "true floors get the brute-force answer for any fractions" (
+  costs: AnyCosts,
+  a: Quotient,
+  b: Quotient,
+  setup: Setup,
+) {
   set_time_limit(120s)
   try_true_floors(any_world(costs, a, b), setup)
 }
 
-test "so they do in a crowded world" (crowd: Crowd, setup: Setup) {
+test "true floors get the brute-force answer in a crowded world" (crowd: Crowd, setup: Setup) {
   set_time_limit(120s)
   try_true_floors(crowd.world(), setup)
 }
@@ -161,7 +170,7 @@ test "with a step, true floors get the brute-force answer" (
   try_true_floors(small_world(costs, ends), setup, Number(step.0, step.1))
 }
 
-test "so they do with a step in a crowded world" (
+test "with a step, true floors get the brute-force answer in a crowded world" (
   crowd: Crowd,
   setup: Setup,
   units: (Share, Share),
@@ -170,7 +179,7 @@ test "so they do with a step in a crowded world" (
   try_true_floors(crowd.world(), setup, step_for(crowd, units))
 }
 
-test "so they do with no step, where the rates are long" (
+test "with no step, true floors get the brute-force answer where the rates are long" (
   crowd: Crowd,
   setup: Setup,
   unit: Share,
@@ -213,7 +222,12 @@ test "a broken floor is reported as soon as it shows, and only then" (
   try_slips(crowd.world(), setup, slips)
 }
 
-test "so it is with a step" (crowd: Crowd, setup: Setup, slips: [Slip; 2], units: (Share, Share)) {
+test "with a step, a broken floor is reported as soon as it shows, and only then" (
+  crowd: Crowd,
+  setup: Setup,
+  slips: [Slip; 2],
+  units: (Share, Share),
+) {
   set_time_limit(120s)
   try_slips(crowd.world(), setup, slips, step_for(crowd, units))
 }
@@ -227,7 +241,7 @@ test "continuing from a report's answers asks just what a larger limit would hav
   try_continuing(crowd.world(), setup, more_calls)
 }
 
-test "so it does with a step" (
+test "with a step, continuing asks just what a larger limit would have" (
   crowd: Crowd,
   setup: Setup,
   more_calls: CallCount,
@@ -237,7 +251,7 @@ test "so it does with a step" (
   try_continuing(crowd.world(), setup, more_calls, step_for(crowd, units).to_fraction())
 }
 
-test "so it does where the rates are long" (
+test "where the rates are long, continuing asks just what a larger limit would have" (
   crowd: Crowd,
   setup: Setup,
   more_calls: CallCount,
@@ -256,7 +270,10 @@ test "with exact floors, a survey asks and finds what explore does" (
   expect_same_as_explore(small_world(costs, ends), picks)
 }
 
-test "so it does in a crowded world, where plans meet in threes" (crowd: Crowd, picks: [u8; 5]) {
+test "with exact floors, a survey asks and finds what explore does where plans meet in threes" (
+  crowd: Crowd,
+  picks: [u8; 5],
+) {
   set_time_limit(120s)
   expect_same_as_explore(crowd.world(), picks)
 }

@@ -93,7 +93,7 @@ test "with a tolerance and no step, a smooth optimizer's rates stay short" {
   expect not whole.is_cut_short
 }
 
-test "so they do through a thousand calls" {
+test "with a tolerance and no step, the rates stay short through a thousand calls" {
   set_time_limit(120s)
   setup = Setup { high: Fraction(8), tolerance: Fraction(1, 10.pow(9)), max_calls: 1_000 }
   report = setup.run(ridge).result()
@@ -103,7 +103,7 @@ test "so they do through a thousand calls" {
   )
 }
 
-test "so they do when the floors are a little low" {
+test "with a tolerance and no step, a survey whose floors are a little low makes all its calls" {
   run = Setup { high: Fraction(8), tolerance: Fraction(1, 10) }.run(rate => {
     found = cubic(rate)
     Estimate { plan: found, floor: found.cost.at(rate).mul(Fraction(1_001, 1_000)) }

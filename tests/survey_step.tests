@@ -17,7 +17,7 @@ test "halfway between two multiples, the lower is asked about" {
   expect run.doubts() == "5/3 5/3" and not run.result().is_cut_short
 }
 
-test "so it is for negative rates" {
+test "halfway between two negative multiples, the lower is asked about" {
   setup = Setup { low: Fraction(-5), high: Fraction(0), step: Fraction(1), tolerance: Fraction(3) }
   run = setup.run(exact_tangent)
   expect run.asked == "-5 0 -3 -2"
@@ -37,20 +37,20 @@ test "if the nearest multiple is outside the interval, the one on the other side
   expect run.doubts() == "15/4 15/4" and not run.result().is_cut_short
 }
 
-test "if neither can be asked, the rate is passed over, and doesn't cut the search short" {
+test "if neither multiple can be asked, the rate is passed over and doesn't cut the search short" {
   setup = Setup { low: Fraction(6, 5), high: Fraction(9, 5), step: Fraction(1) }
   run = Setup { ..setup, max_calls: each(2, 100) }.run(exact)
   expect run.asked == "6/5 9/5" and run.doubts() == "3 3" and not run.result().is_cut_short
 }
 
-test "so it is whichever of them is the nearer" {
+test "a rate with both multiples outside the interval is passed over, whichever is the nearer" {
   // Truck and barge meet at 20/7, which is nearest to 0 for one step and to 5 for the other.
   run = Setup { high: Fraction(49, 10), step: Fraction(each(10, 5)) }.run(exact)
   expect run.asked == "1 49/10" and run.ranges() == "truck 1 to 20/7, barge 20/7 to 49/10"
   expect Fraction(0).is_less_than(run.result().doubt) and not run.result().is_cut_short
 }
 
-test "the search goes on past such a rate, to one with less doubt" {
+test "the search goes on from a rate that's passed over to one with less doubt" {
   // The doubt at 14/3 is the greater, but both of its multiples have weak earlier answers.
   weak =
     [9, 10].map(halves => Finding { rate: Fraction(halves, 2), plan: rail(), floor: Fraction(0) })
@@ -128,7 +128,7 @@ test "a step doesn't hide a plan at negative rates" {
   expect run.safest() == "rent loses 10 at -10"
 }
 
-test "a survey is cut short until then, and can be continued" {
+test "a survey is cut short while the other side's multiple is unasked, and can be continued" {
   first = Setup { step: cent, max_calls: 5 }.run(exact)
   expect first.asked == "1 6 143/50 467/100 3/2" and first.ranges() == usual_ranges
   expect first.doubts() == "0 271/5430 271/5430" and first.result().is_cut_short
