@@ -8,7 +8,7 @@ If your optimizer is slow, or only gets near the best, use `survey`. It can stop
 ## Using it
 Add this folder to your project with `stet add PATH/TO/switchpoints local/switchpoints`.
 
-```stet
+```stet file=examples/explore.stet
 import local/switchpoints { Cost, Fraction, Plan }
 
 // Your optimizer. This one tries three ways to ship, but it could be a route search or a solver.
@@ -36,7 +36,7 @@ fn main() {
 }
 ```
 It prints:
-```
+```text output=examples/explore.stet
 1 to 3/2: truck
 3/2 to 14/3: rail
 14/3 to 6: barge
@@ -75,7 +75,7 @@ For `survey`, your optimizer returns any plan, and a *floor*: its promise that n
 
 `survey` asks about the low end and then the high end. After that, a rate is *open* if two ranges meet there, it has no answer, and its doubt is above your tolerance. It always asks about the open rate with the most doubt, the lowest on a tie, until none is open or it reaches your limit on calls. With a step, or if that rate is a very long fraction, it may ask about one close by, as described below.
 
-```stet
+```stet file=examples/survey.stet
 import local/switchpoints { Cost, Estimate, Fraction, Plan, SurveyReport }
 
 // Your optimizer. This one only promises that its plan is within 1 of the best.
@@ -114,8 +114,8 @@ fn main() {
   Console.print("asked about {cents.answers.map(answer => answer.rate.to_fixed(2)).join(", ")}")
 }
 ```
-That prints:
-```
+It prints:
+```text output=examples/survey.stet
 2 answers, cut short: true
   1 to 20/7: truck, doubt 293/7
   20/7 to 6: barge, doubt 293/7
@@ -161,9 +161,11 @@ No rate is asked about twice, so a floor that's far too low stays in the search.
 
 Either way the report's `doubt` is right, and stays above your tolerance. So check that, and not just `is_cut_short`. Then continue without the weak answer, and give your solver more time. That rate can then be asked about again.
 
-```stet
+```stet file=examples/without_weak.stet
+import local/switchpoints { Finding, Fraction }
+
 // Keeps the answers whose floor is within `max_gap` of their plan's cost.
-fn without_weak(answers: [Finding<Text>], max_gap: Fraction) -> List<Finding<Text>> {
+pub fn without_weak(answers: [Finding<Text>], max_gap: Fraction) -> List<Finding<Text>> {
   answers.filter(answer => {
     gap = answer.plan.cost.at(answer.rate).sub(answer.floor)
     not max_gap.is_less_than(gap)
@@ -185,12 +187,12 @@ With floors equal to the plans' costs, a search that isn't cut short has missed 
 
 **Check a step that you read from text.** `Fraction.parse` returns none for text that it can't read, such as "1e-2", or "0.01" with a newline after it, and a `step` of none means no step. So `step: Fraction.parse(text)` compiles, and can silently ask your solver about 20/7. To have bad text stop your program, pass `step: read_step(text)`:
 
-```stet
-data UnreadableStep { text: Text }
+```stet file=examples/read_step.stet
+import local/switchpoints { Fraction }
 
-fn read_step(text: Str) -> Fraction {
-  Fraction.parse(text) else fail UnreadableStep { text }
-}
+pub data UnreadableStep { text: Text }
+
+pub fn read_step(text: Str) -> Fraction { Fraction.parse(text) else fail UnreadableStep { text } }
 ```
 Don't make a step from a float either, since `from_float(0.01)` isn't quite a cent.
 
@@ -257,9 +259,10 @@ A survey always ends if the optimizer does, and no answer can make it panic, sho
 - That with floors equal to the plans' costs, no tolerance, no step, no earlier answers and calls to spare, `survey` asks about the same rates as `explore`, and gives the same ranges and safest plan.
 - That continuing without a weak answer gets a survey past it, and that `read_step` stops at bad text.
 - Converting fractions to and from text, decimals and floats, and the wording of errors.
-- That another project can add the package, prove it and run the two programs above. That's slow/importer.sh and slow/survey_importer.sh.
+- That the code above is what's in examples/, and that the two programs print what's shown.
+- That another project can add the package, prove it and run those programs. That's slow/importer.sh.
 - That a project which says `must not panic` can call every function, and rely on the claims. That's slow/strict_importer.sh.
 
-Those three scripts prove the package again, which takes minutes, so `stet test` leaves them out. After a change, run each with `sh` from this folder.
+Those two scripts prove the package again, which takes minutes, so `stet test` leaves them out. After a change, run each with `sh` from this folder.
 
 With an optimizer that takes no time, `explore` found 100,000 ranges in about half a second.
