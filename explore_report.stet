@@ -24,17 +24,19 @@ pub data Report<T: Owned> {
 
 pub fn report_on<T: Owned + Copy>(take answers: List<Answer<T>>) -> Report<T> {
   proved require answers.size > 0 and are_consistent(answers) and are_settled(answers)
-
-  ranges = ranges_of(answers)
-  prove every range in ranges {
+  claim identical(result.answers, old answers)
+  claim covers(result.ranges, result.answers[0].rate, result.answers[result.answers.size - 1].rate)
+  claim every range in result.ranges {
     every rate: Fraction {
-      if rate.is_between(range.low, range.high) { is_best_at(range.plan.cost, rate, answers) }
+      if rate.is_between(range.low, range.high) {
+        is_best_at(range.plan.cost, rate, result.answers)
+      }
     }
   } by {
-    plan_is_best_throughout(range, answers)
+    plan_is_best_throughout(range, result.answers)
   }
 
-  Report { ranges, safest: safest_of(answers), answers }
+  Report { ranges: ranges_of(answers), safest: safest_of(answers), answers }
 }
 
 fn ranges_of<T: Owned + Copy>(answers: [Answer<T>]) -> List<Range<T>> {
