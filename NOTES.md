@@ -30,8 +30,5 @@ Of fractions:
 - Of plans that have the same fixed and per-unit costs, or are equally safe, the one that was returned for the lowest rate gets their shared range, or is chosen as the safest.
 - If the safest plan's regret is the same at both ends, `worst_at` is the low end.
 - `explore` asks about the low end, then the high end, and then always about the lowest gap that's still open. So the same answers always lead to the same questions.
-- If `survey` has several reasons to refuse, it gives the first of these: a backward interval, a negative tolerance, two earlier answers for one rate, too low a limit, a step of zero or less. A refusal comes before an error in the earlier answers. A negative limit is always too low.
 - If several floors are broken at once, the error names one of them. A plan is checked against its own floor first.
-- A search that fails returns none of its answers.
-- `Fraction.parse` refuses a number of more than 5,000 digits, unless it's given a larger `max_digits`.
 - `to_fixed` rounds a half to the even digit.

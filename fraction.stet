@@ -1,5 +1,5 @@
-// Exact fractions of any size. Two plans seldom tie at a round number, so rates and costs are never
-// rounded.
+// Fractions of any size. Two plans seldom tie at a round number, so arithmetic on them is exact. A
+// survey may round the rate that it asks about, which multiple.stet does.
 import big { Integer, Nat }
 import ./divisor { are_coprime, greatest_common }
 import ./ratio { Ratio }
@@ -87,6 +87,7 @@ pub fn Fraction.from_float(number: F64) -> Fraction? {
 
 // Reads a whole number, a decimal or a fraction, such as "3", "-1.35" or "7/2". Returns none for
 // anything else, and for a number of more than `max_digits` digits, which would be slow to read.
+// That's 5,000 by default, and a fraction that a search returned can have more.
 pub fn Fraction.parse(text: Str, max_digits: Size = big.max_decimal_digits) -> Fraction? {
   if text.cut('/') is (top, some(bottom)) {
     numerator = try Integer.parse_decimal(top, max_digits)
