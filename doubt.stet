@@ -1,4 +1,5 @@
-// What doubt means, in terms of every answer and every possible plan. Nothing here is compiled.
+// What doubt means, in terms of every answer and every possible plan, and the rule that picks a
+// survey's next question from it, which is `is_next`. Nothing here is compiled.
 
 part proofs/doubt
 

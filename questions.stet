@@ -10,8 +10,8 @@
 part proofs/questions
 
 import ./doubt {
-  comes_first, is_doubt, is_new_inside, is_open, is_passed_over, is_too_doubtful, is_asked_for,
-  is_asked_for_first,
+  comes_first, is_asked_for, is_asked_for_first, is_doubt, is_new_inside, is_open, is_passed_over,
+  is_too_doubtful,
 }
 import ./envelope { has_corner }
 import ./fraction { Fraction }
@@ -71,8 +71,8 @@ pub fn Questions.add<T: Owned>(edit self, corners: [Fraction], knowledge: Knowle
 }
 
 // Finds the open rate with the most doubt, or the lowest of those that tie, and returns the rate to
-// ask about for it, or none if nothing is open. It stays in the queue, since an answer on one side
-// may leave it open.
+// ask about for it, or none if nothing is open. The open rate stays in the queue, since an answer
+// on one side of it may leave it open.
 pub fn Questions.next<T: Owned>(edit self, knowledge: Knowledge<T>) -> Fraction? {
   proved require is_bounded(@settings.low, @settings.high, knowledge.answers)
   claim terminates

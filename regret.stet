@@ -79,6 +79,8 @@ internal spec fn Choice.is_measured_by(self, low: Benchmark, high: Benchmark) ->
       or (@worst_at == high.rate and high.regret_of(@plan.cost).is_same_as(worst)))
 }
 
+// Only `explore`'s claims use the rest, since its answers are the best plans at their rates.
+
 pub spec fn regret_at<T: Owned>(cost: Cost, best: Answer<T>) -> Ratio {
   cost.excess_value(best.plan.cost, best.rate)
 }
