@@ -249,6 +249,6 @@ These times are for optimizers that take next to no time themselves.
 | `survey` of a ridge regression with five weights, 1,000 calls with a tolerance of 1/10^9 | About a second |
 | The same, 20 calls with no tolerance and no step | Minutes |
 
-Your project's first `stet prove` can take a few minutes, since it proves the package's claims again.
+Your project's first `stet prove` can take a few minutes, since it may have to prove the package's claims again.
 
 To change the package itself, see [MAINTAINING.md](MAINTAINING.md).
