@@ -5,7 +5,7 @@ part proofs/doubt
 
 import ./cost { Cost }
 import ./fraction { Fraction }
-import ./multiple { StandIns, needs_rounding }
+import ./multiple { StandIns, fits_settings }
 import ./ratio
 import ./regret
 import ./settings { Settings }
@@ -109,7 +109,7 @@ pub spec fn is_passed_over<T: Owned>(
   answers: [Finding<T>],
 ) -> Bool {
   opaque
-  needs_rounding(rate, settings) and any stand_ins: StandIns {
+  not fits_settings(rate, settings) and any stand_ins: StandIns {
     stand_ins.are_for(rate, settings)
       and not is_new_inside(stand_ins.nearest, settings, answers)
       and not is_new_inside(stand_ins.other_side, settings, answers)
@@ -125,7 +125,7 @@ pub spec fn is_asked_for<T: Owned>(
   answers: [Finding<T>],
 ) -> Bool {
   opaque
-  if not needs_rounding(rate, settings) { return asked == rate }
+  if fits_settings(rate, settings) { return asked == rate }
   any stand_ins: StandIns {
     stand_ins.are_for(rate, settings)
       and if is_new_inside(stand_ins.nearest, settings, answers) {
@@ -203,7 +203,7 @@ pub proof fn same_answers_same_question<T: Owned>(
   } by {
     fraction.equality_is_by_value(first, other)
     prove every stand_ins: StandIns {
-      if needs_rounding(first, settings) and stand_ins.are_for(first, settings) { a == b }
+      if not fits_settings(first, settings) and stand_ins.are_for(first, settings) { a == b }
     } by {
       multiple.stand_ins_are_unique(stand_ins, first, settings)
     }

@@ -14,16 +14,14 @@ const max_denominator = 10.pow(18)
 // The two multiples around a rate. They may be asked about in its place, in this order.
 pub data StandIns { nearest: Fraction, other_side: Fraction }
 
-// Returns none if the rate needs no rounding.
+// Returns none if the rate needs no rounding, since it can be asked about as it is.
 pub fn stand_ins_for(rate: Fraction, settings: Settings) -> StandIns? {
   proved require is_valid_step(settings.step) and not settings.high.is_at_most(settings.low)
-  claim (result is not none) == needs_rounding(rate, settings)
+  claim (result is none) == fits_settings(rate, settings)
   claim if result is some(stand_ins) {
     stand_ins.are_for(rate, settings)
       and fits_settings(stand_ins.nearest, settings)
       and fits_settings(stand_ins.other_side, settings)
-  } else {
-    fits_settings(rate, settings)
   }
 
   if settings.step is some(size) { return multiples_around(rate, size) }
@@ -31,7 +29,14 @@ pub fn stand_ins_for(rate: Fraction, settings: Settings) -> StandIns? {
   // A plan that's found at a long rate can tie with the others at a far longer one, and so on.
   if settings.tolerance.numerator.sign() > 0
       and rate.denominator.compare(Integer.from_int(max_denominator)) > 0 {
-    return multiples_around(rate, fine_step(settings.low, settings.high))
+    fine = fine_step(settings.low, settings.high)
+    prove every step: Fraction {
+      if is_fine_step(step, settings.low, settings.high) { step == fine }
+    } by {
+      fine_step_is_unique(step, fine, settings.low, settings.high)
+    }
+
+    return multiples_around(rate, fine)
   }
 
   none
@@ -57,12 +62,20 @@ fn fine_step(low: Fraction, high: Fraction) -> Fraction {
   narrowed
 }
 
-fn multiples_around(rate: Fraction, step: Fraction) -> StandIns {
+// Returns none if the rate is itself a multiple.
+fn multiples_around(rate: Fraction, step: Fraction) -> StandIns? {
   proved require step.numerator.value() > 0
-  claim result.are_around(rate, step)
-  claim is_multiple(result.nearest, step) and is_multiple(result.other_side, step)
+  claim (result is none) == is_multiple(rate, step)
+  claim if result is some(around) {
+    around.are_around(rate, step)
+      and is_multiple(around.nearest, step)
+      and is_multiple(around.other_side, step)
+  }
 
   nearest = nearest_multiple(rate, step)
+  proof if is_multiple(rate, step) { nearest_is_unique(nearest, rate, rate, step) }
+  if nearest == rate { return none }
+
   other_side = if nearest.is_less_than(rate) { nearest.add(step) } else { nearest.sub(step) }
   proof neighbor_is_multiple(nearest, other_side, step)
   StandIns { nearest, other_side }
@@ -133,7 +146,7 @@ pub spec fn is_kept_short(rate: Fraction, low: Fraction, high: Fraction) -> Bool
     or any step: Fraction { is_fine_step(step, low, high) and is_multiple(rate, step) }
 }
 
-// What holds of every rate that a survey asks about, other than the two ends.
+// The rate needs no rounding. That holds of every rate that a survey asks about, but the two ends.
 pub spec fn fits_settings(rate: Fraction, settings: Settings) -> Bool {
   fits_step(rate, settings.step)
     and if settings.step is none and settings.tolerance.numerator.value() > 0 {
@@ -151,10 +164,6 @@ pub spec fn StandIns.are_around(self, rate: Fraction, step: Fraction) -> Bool {
     } else {
       @other_side.value().is_same_as(@nearest.value().plus(step.value()))
     }
-}
-
-pub spec fn needs_rounding(rate: Fraction, settings: Settings) -> Bool {
-  settings.step is not none or (settings.tolerance.numerator.value() > 0 and is_long(rate))
 }
 
 // They're multiples of the survey's step, or of the fine step if it has none.

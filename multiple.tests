@@ -31,3 +31,7 @@ test "a rate only has stand-ins if there's a step, or it's long and there's a to
   expect stand_ins_for(long, settings_with(1))
     == StandIns { nearest: Fraction(0), other_side: Fraction(1, max_denominator) }
 }
+
+test "a rate that's already a multiple has no stand-ins" {
+  expect stand_ins_for(Fraction(14, 3), settings_with(0, step: Fraction(1, 6))) is none
+}
