@@ -67,8 +67,9 @@ pub fn Envelope.count_steeper(self, slope: Fraction) -> Int {
 
   var count = 0, most = @pieces.size
   while count < most {
-    // The pieces before `count` are steeper, and those from `most` on aren't.
     invariant 0 <= count <= most <= @pieces.size
+
+    // The pieces before `count` are steeper, and those from `most` on aren't.
     invariant count == 0 or not @pieces[count - 1].line.per_unit.is_at_most(slope)
     invariant most == @pieces.size or @pieces[most].line.per_unit.is_at_most(slope)
 

@@ -78,12 +78,12 @@ pub proof fn only_new_corners_open<T: Owned>(
     ranges_meet_at_corners(before, rate)
     doubt.doubt_never_grows(questions.settings.tolerance, rate, before.answers, after.answers)
     prove questions.is_open(rate, before.answers)
-    prove questions.holds(rate, before.answers)
     prove every question in questions.queue {
       if question.rate == rate and question.is_high_enough(before.answers) {
         question.is_high_enough(after.answers)
       }
     } by {
+      // The doubt that was queued for it is still high enough.
       if is_too_doubtful(rate, question.doubt, after.answers) {
         doubt.doubt_never_grows(question.doubt, rate, before.answers, after.answers)
       }

@@ -53,6 +53,7 @@ proof fn benchmarks_decide_regret<T: Owned>(
     may_lose(other.plan.cost, worst, low.rate, answers)
       or may_lose(other.plan.cost, worst, high.rate, answers)
   } by {
+    // Its regret against a benchmark is what that possible plan would save.
     doubt.cheapest_saves_most(other.plan.cost, low.cost, worst, low.rate, answers)
     doubt.cheapest_saves_most(other.plan.cost, high.cost, worst, high.rate, answers)
   }
